@@ -1,0 +1,61 @@
+// These tests run the real main on a simulated network and clock.
+import server/scenarios { checkpoint, send_sigterm, wait, write_bytes }
+
+with scenarios
+
+fn with_server(scenario: fn()) {
+  scenarios.run(main, settings: ["--listen", "127.0.0.1:8090"], scenario)
+}
+
+// Sends text on the named connection, which stays open, and returns what arrives within a second.
+fn send(connection: Str, text: Str) -> Text {
+  write_bytes(connection, text, 1s).bytes().utf8_lossy()
+}
+
+const kelp = "SOURCE kelp | Smith, John | 2019 | Kelp\n"
+
+test "a key or a work can be listed only once" {
+  with_server(() => {
+    expect send("ann", kelp) == "OK\n"
+    expect send("ann", "SOURCE kelp | Lee | 2001 | Sand\n")
+      == "ERR exists another source has the key kelp\n"
+    expect send("ann", "source again | Smith, J. | 2019 | Kelp\r\n")
+      == "ERR duplicate that work is already listed as kelp\n"
+    expect send("bea", kelp) == "OK\n"
+  })
+}
+
+test "only a first line that isn't a command closes the connection" {
+  with_server(() => {
+    reply = write_bytes("stranger", "EHLO there\n{kelp}", 1s)
+    expect reply.bytes().starts_with("ERR unknown") and not reply.bytes().contains("OK")
+    expect reply.is_closed()
+
+    expect send("ann", "\n{kelp}") == "OK\n"
+    expect send("ann", "SUORCE\n").starts_with("ERR unknown")
+    expect send("ann", "{"x".repeat(9_000)}\n") == "ERR limit at most 8192 bytes in a command\n"
+    goodbye = write_bytes("ann", "QUIT\n", 1s)
+    expect goodbye.bytes() == "OK bye\n" and goodbye.is_closed()
+  })
+}
+
+test "a writer may think for an hour, but not for ever" {
+  with_server(() => {
+    expect send("ann", kelp) == "OK\n"
+    wait(1h)
+    expect send("ann", kelp).starts_with("ERR exists")
+    wait(2h)
+    expect send("ann", "") == "BYE silent for too long\n"
+  })
+}
+
+test "a shutdown doesn't wait for an idle client" {
+  with_server(() => {
+    expect send("ann", kelp) == "OK\n"
+    since = checkpoint()
+    send_sigterm()
+    expect since.exit_codes() == [0]
+    expect checkpoint().at - since.at < 1000
+    expect send("ann", "") == "BYE the server is stopping\n"
+  })
+}

@@ -1,0 +1,14 @@
+// Why a request was refused. A refused request changes nothing.
+
+pub type Code =
+  | unknown    // There's no such command.
+  | bad        // An argument is malformed.
+  | exists     // Another source has that key.
+  | duplicate  // That work is already in the reference list, under another key.
+  | limit      // The request or the thesis would be too large.
+
+pub data Refusal { code: Code, reason: Text }
+
+pub fn Refusal.new(code: Code, reason: Str) -> Refusal { Refusal { code, reason } }
+
+pub fn Refusal.reply(self) -> Text { "ERR {@code.name} {@reason}\n" }

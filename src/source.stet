@@ -1,0 +1,118 @@
+// One work in the reference list, and the line that describes it.
+import unicode
+import ./refusal { Refusal }
+
+// The writer's own name for a source.
+pub type SourceKey = Text where is_key(it)
+
+fn is_key(text: Str) -> Bool {
+  1 <= text.size <= 64
+    and text.bytes.all(c => c.is_letter() or c.is_digit() or c is '-' | '_' | ':' | '.')
+}
+
+pub type Date = undated | year(Int) | in_press
+
+pub fn Date.text(self) -> Text {
+  match self {
+    :undated => "n.d."
+    :year(year) => "{year}"
+    :in_press => "in press"
+  }
+}
+
+// An organization has only a surname.
+pub data Author {
+  surname: Text,
+  given: Text,
+  // These are for comparing, and ignore case and the dots after initials.
+  surname_key: Text,
+  given_key: Text,
+}
+
+pub type Authors = List<Author> where it.size >= 1
+
+pub data Source {
+  key: SourceKey,
+  authors: Authors,
+  date: Date,
+  title: Text,
+  title_key: Text,
+  details: Text,  // The publisher or the journal, which may be empty.
+}
+
+// Reads "key | Surname, Given; Surname, Given | year | title | details".
+pub fn parse(line: Str) -> Source {
+  var fields = line.split('|').map(field => tidy(field))
+  if fields.size == 4 { fields.push("") }
+  [key, authors, date, title, details] = fields[..]
+    else fail Refusal(:bad, "a source is: key | authors | year | title | optional details")
+  if fields.any(field => field.char_list().any(c => c.is_unsafe_to_print())) {
+    fail Refusal(:bad, "a source can't hold control characters")
+  }
+
+  if title.is_empty() { fail Refusal(:bad, "a source needs a title") }
+
+  Source {
+    key: parse_key(key),
+    authors: authors.split(';').map(name => parse_author(name)),
+    date: parse_date(date),
+    title,
+    title_key: unicode.name_key(title.trim_suffix(".")),
+    details,
+  }
+}
+
+pub fn parse_key(text: Str) -> SourceKey {
+  SourceKey.of(text) else fail Refusal(:bad, "a key is 1 to 64 ASCII letters, digits or -_:.")
+}
+
+// Leaves one space between words, and gives each accented letter one spelling.
+pub fn tidy(text: Str) -> Text { unicode.nfc(unicode.words(text).join(" ")) }
+
+fn parse_author(name: Str) -> Author {
+  (before, after) = name.cut(',')
+  surname = before.trim()
+  given = (after else "").trim()
+  if surname.is_empty() or given.has(',') {
+    fail Refusal(:bad, "authors are: Surname, Given; Surname, Given")
+  }
+
+  Author {
+    surname,
+    given,
+    surname_key: unicode.name_key(surname.replace("’", "'")),
+    given_key: unicode.name_key(tidy(given.replace(".", " ").replace(" -", "-"))),
+  }
+}
+
+fn parse_date(text: Str) -> Date {
+  if text == "n.d." { return :undated }
+  if text == "in press" { return :in_press }
+  if text.parse_digits(10) is some(year) and 1 <= year <= 9999 { return :year(year) }
+  fail Refusal(:bad, "a year is 1 to 9999, n.d. or in press")
+}
+
+// Details don't count, since one work's publisher is often spelled in two ways.
+pub fn Source.is_same_work(self, other: Source) -> Bool {
+  @title_key == other.title_key
+    and @date == other.date
+    and @authors.size == other.authors.size
+    and every i in 0..@authors.size { @authors[i].may_be(other.authors[i]) }
+}
+
+// "J. Smith" may be "John R. Smith", but "Jane Smith" isn't.
+fn Author.may_be(self, other: Author) -> Bool {
+  if @surname_key != other.surname_key { return false }
+  ours = @given_key.replace("-", " ")
+  theirs = other.given_key.replace("-", " ")
+  for i, name in ours.words().list() {
+    other_name = theirs.words().get(i) else break
+    if name != other_name and name != initial(other_name) and initial(name) != other_name {
+      return false
+    }
+  }
+
+  true
+}
+
+fn initial(name: Str) -> Str { unicode.first_graphemes(name, 1) }

@@ -1,0 +1,56 @@
+// Handles one connection, which owns its thesis: it reads each request and sends the reply.
+import net
+import server/listener
+import ./protocol
+import ./refusal { Refusal }
+import ./session { Session }
+
+const max_line_size = 8_192
+
+pub const options: listener.Options = listener.Options {
+  idle_timeout: 2h,  // The writer may have to look a book up before she answers.
+  read_timeout: 5m,
+  shutdown_timeout: 4s,
+  files_per_connection: 0,
+}
+
+pub fn handle_connection(edit connection: listener.Connection) {
+  var session = Session(), has_begun = false
+  loop {
+    connection.mark_idle()  // A shutdown doesn't wait for a connection that is between requests.
+    request = read_request(edit connection) catch Refusal(refusal) {
+      connection.send(refusal.reply())
+
+      // A stranger may be speaking another protocol. But a later typo mustn't cost a thesis.
+      if not has_begun and refusal.code is :unknown { return }
+      has_begun = true
+      continue
+    }
+
+    has_begun = true
+    is_last = request is :quit
+    connection.send(session.respond(request) catch refusal { refusal.reply() })
+    if is_last { return }
+  }
+}
+
+fn read_request(edit connection: listener.Connection) -> protocol.Request {
+  loop {
+    line = connection.read_line(max_line_size) catch :too_long {
+      connection.skip_line()
+      fail Refusal(:limit, "at most {max_line_size} bytes in a command")
+    }
+
+    if not line.trim().is_empty() { return protocol.parse(line) }
+    connection.mark_idle()
+  }
+}
+
+pub fn send_goodbye(socket: net.Conn, reason: listener.EndReason) {
+  match reason {
+    :full => _ = Net.write(socket, "BYE the server is full\n")
+    :idle => _ = Net.write(socket, "BYE silent for too long\n")
+    :draining => _ = Net.write(socket, "BYE the server is stopping\n")
+    :too_long | :stopped(_) | :closed | :aborted => {}
+  }
+}
