@@ -39,6 +39,18 @@ test "only a first line that isn't a command closes the connection" {
   })
 }
 
+test "a chapter's text is never run as commands, even if the chapter is refused" {
+  with_server(() => {
+    expect send("ann", "CHAPTER 1\nQUIT\n.\n") == "OK\n"
+    expect send("ann", "chapter 2 <<END\r\n.\r\nQUIT\r\nEND\r\n") == "OK\n"
+    expect send("ann", "CHAPTER 100\nQUIT\n.\n") == "ERR bad a chapter's number is 0 to 99\n"
+    expect send("ann", "CHAPTER 3\n[@smith\nQUIT\n.\n")
+      == "ERR bad the marker on line 1 isn't closed\n"
+    latin_1 = concat(["CHAPTER 4\ncaf", [0xe9], "\nQUIT\n.\n"])
+    expect write_bytes("ann", latin_1, 1s).bytes() == "ERR bad a request has to be UTF-8\n"
+  })
+}
+
 test "a writer may think for an hour, but not for ever" {
   with_server(() => {
     expect send("ann", kelp) == "OK\n"

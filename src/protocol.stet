@@ -1,16 +1,46 @@
-// Parses a line into a request. README.md lists the commands.
+// Parses a request. README.md lists the commands.
+import ./chapter { Chapter, ChapterNumber }
 import ./refusal { Refusal }
 import ./source { Source }
 
-pub type Request = add_source(Source) | quit
+pub type Request = add_source(Source) | put_chapter(number: ChapterNumber, chapter: Chapter) | quit
 
-pub fn parse(line: [u8]) -> Request {
-  text = line.utf8() else fail Refusal(:bad, "a request has to be UTF-8")
-  (command, after) = text.trim().cut(' ')
-  rest = (after else "").trim()
+// If text follows this command, returns the line that will end it. That goes for a malformed
+// CHAPTER too, so that its text is never run as commands.
+pub fn end_of_text(line: [u8]) -> List<u8>? {
+  (head, after) = line.cut_bytes("<<")
+  if not (try head.words().first()).equals_no_case_ascii("CHAPTER") { return none }
+  end = (after else "").trim()
+  if end.is_empty() { copy ".".bytes } else { copy end }
+}
+
+// `text` is empty unless the command is one that text follows.
+pub fn parse(line: [u8], text: [u8]) -> Request {
+  (command, rest) = split_command(utf8(line))
   match (command.upper_ascii()[..], rest) {
     ("SOURCE", _) => :add_source(source.parse(rest))
+    ("CHAPTER", _) => {
+      (number, _) = rest.cut_text("<<")
+      :put_chapter(parse_chapter_number(number.trim()), chapter.parse(utf8(text)))
+    }
     ("QUIT", "") => :quit
-    else => fail Refusal(:unknown, "the commands are SOURCE and QUIT")
+    else => fail Refusal(:unknown, "the commands are SOURCE, CHAPTER and QUIT")
   }
+}
+
+fn split_command(line: Str) -> (Str, Str) {
+  command = line.words().first() else ""
+  (command, line.trim().trim_prefix(command).trim())
+}
+
+fn utf8(bytes: [u8]) -> Str {
+  bytes.utf8() else fail Refusal(:bad, "a request has to be UTF-8")
+}
+
+fn parse_chapter_number(text: Str) -> ChapterNumber {
+  if text.parse_digits(10) is some(digits) and ChapterNumber.of(digits) is some(number) {
+    return number
+  }
+
+  fail Refusal(:bad, "a chapter's number is 0 to {chapter.chapter_count - 1}")
 }

@@ -1,8 +1,8 @@
 // One writer's dialogue. Nothing here waits, so its tests need no network.
 import ./protocol { Request }
-import ./references { References }
+import ./thesis { Thesis }
 
-pub type Session { references: References = References() }
+pub type Session { thesis: Thesis = Thesis() }
 
 pub fn Session.new() -> Session { Session {} }
 
@@ -10,7 +10,11 @@ pub fn Session.new() -> Session { Session {} }
 pub fn Session.respond(edit self, take request: Request) -> Text {
   match take request {
     :add_source(source) => {
-      _ = @references.add(source)
+      _ = @thesis.references.add(source)
+      "OK\n"
+    }
+    :put_chapter(number, chapter) => {
+      @thesis.put_chapter(number, chapter)
       "OK\n"
     }
     :quit => "OK bye\n"

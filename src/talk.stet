@@ -1,6 +1,7 @@
 // Handles one connection, which owns its thesis: it reads each request and sends the reply.
 import net
 import server/listener
+import ./chapter { max_chapter_size }
 import ./protocol
 import ./refusal { Refusal }
 import ./session { Session }
@@ -35,15 +36,47 @@ pub fn handle_connection(edit connection: listener.Connection) {
 }
 
 fn read_request(edit connection: listener.Connection) -> protocol.Request {
+  line = read_command(edit connection)
+  end = protocol.end_of_text(line) else return protocol.parse(line, "")
+  protocol.parse(line, read_text(edit connection, end))
+}
+
+fn read_command(edit connection: listener.Connection) -> List<u8> {
   loop {
     line = connection.read_line(max_line_size) catch :too_long {
       connection.skip_line()
       fail Refusal(:limit, "at most {max_line_size} bytes in a command")
     }
 
-    if not line.trim().is_empty() { return protocol.parse(line) }
+    if not line.trim().is_empty() { return line }
     connection.mark_idle()
   }
+}
+
+// Returns the lines before `end`, each with the ending that it came with. Text that's too large is
+// still read to its end, so that the session can go on.
+fn read_text(edit connection: listener.Connection, end: [u8]) -> List<u8> {
+  var text = List<u8>(), is_too_large = false
+  loop {
+    line = connection.read_until('\n', max_chapter_size) catch :too_long {
+      connection.skip_line()
+      is_too_large = true
+      continue
+    }
+
+    if (line.strip_suffix("\r") else line) == end { break }
+    if text.size + line.size + 1 > max_chapter_size { is_too_large = true }
+    if not is_too_large {
+      text.extend(line)
+      text.push('\n')
+    }
+  }
+
+  if is_too_large {
+    fail Refusal(:limit, "at most {max_chapter_size} bytes in a chapter")
+  }
+
+  text
 }
 
 pub fn send_goodbye(socket: net.Conn, reason: listener.EndReason) {

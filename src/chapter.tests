@@ -1,0 +1,15 @@
+test "a marker may hold several citations, have locators and run over a line's end" {
+  chapter = parse("One.\nTwo [@Smith,\n2019 | p.  12; @lee].\n[@kelp]\n")
+  expect chapter.citations.map(it => "{it.marker}/{it.line}/{it.words.join("+")}/{it.locator}")
+    == ["0/2/smith+2019/p. 12", "0/2/lee/", "1/4/kelp/"]
+}
+
+test "a citation that can't be read is refused" {
+  expect parse(each("[@]", "[@smith;]", "[@ | p. 3]", "[@smi\u{7}th]")) fails Refusal {
+    code: :bad,
+    ..,
+  }
+
+  expect parse("[@{"a ".repeat(41)}]") fails Refusal { code: :limit, .. }
+  expect parse("[@{"a".repeat(501)}]") fails Refusal { code: :limit, .. }
+}
