@@ -1,13 +1,12 @@
-// The reference list, which holds each work once.
+// The reference list, which holds each work once, and the rules for matching a citation with it.
 import ./refusal { Refusal }
-import ./source { Source }
+import ./source { Source, SourceId }
+import ./word_index { WordIndex }
+import ./words
 
 const max_sources = 3_000
 
-// A source's position in the list, which never changes.
-pub type SourceId = Size
-
-pub type References { pub readonly sources: List<Source> = [] }
+pub type References { pub readonly sources: List<Source> = [], index: WordIndex = WordIndex() }
 
 pub fn References.new() -> References { References {} }
 
@@ -22,6 +21,32 @@ pub fn References.add(edit self, take source: Source) -> SourceId {
 
   if @sources.size >= max_sources { fail Refusal(:limit, "at most {max_sources} sources") }
 
+  @index.add(@sources.size, source)
   @sources.push(source)
   @sources.size - 1
+}
+
+// A match is certain if just one source has all the words, and they name its first author or are
+// its key. Otherwise "smith" could silently cite someone else's book about Smith.
+pub fn References.certain_match(self, rough: [Text]) -> SourceId? {
+  [id] = @index.with_all(rough, 2)[..] else return none
+  source = @sources[id]
+  names_author = words.split(source.authors[0].surname).any(word => rough.has(word))
+  if names_author or words.split(source.key) == rough { id } else { none }
+}
+
+// The sources to offer for a citation. They have all of its words, or else come the closest.
+pub data Candidates { ids: List<SourceId>, have_all_words: Bool }
+
+pub fn References.candidates(self, rough: [Text]) -> Candidates {
+  var ids = @index.with_all(rough, max_sources)
+  have_all_words = not ids.is_empty()
+  if not have_all_words {
+    scores = @index.scores(rough)
+    best = scores.values().max()
+    ids = scores.filter_map((id, score) => if score == best { id } else { none })
+  }
+
+  ids.sort_by(id => @sources[id].key[..])
+  Candidates { ids, have_all_words }
 }

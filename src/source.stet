@@ -10,6 +10,9 @@ fn is_key(text: Str) -> Bool {
     and text.bytes.all(c => c.is_letter() or c.is_digit() or c is '-' | '_' | ':' | '.')
 }
 
+// A source's position in the reference list, which never changes.
+pub type SourceId = Size
+
 pub type Date = undated | year(Int) | in_press
 
 pub fn Date.text(self) -> Text {
@@ -27,6 +30,22 @@ pub data Author {
   // These are for comparing, and ignore case and the dots after initials.
   surname_key: Text,
   given_key: Text,
+}
+
+// "John Ronald" gives "J. R.", and "Jean-Paul" gives "J.-P.".
+pub fn Author.initials(self) -> Text {
+  names = @given.replace(".", " ").replace(" -", "-")
+  names.words().map(name => name.split('-').map(part => dotted_initial(part)).join("-")).join(" ")
+}
+
+// A nickname's brackets or quotes aren't its initial.
+fn dotted_initial(name: Str) -> Text {
+  letters = unicode.split_prefix_where(name, c => not unicode.is_letter(c)).1
+  if letters.is_empty() { name } else { "{initial(letters)}." }
+}
+
+pub fn Author.surname_first(self, given: Str) -> Text {
+  if given.is_empty() { @surname } else { "{@surname}, {given}" }
 }
 
 pub type Authors = List<Author> where it.size >= 1

@@ -35,3 +35,9 @@ test "a work is recognized however it's spelled" {
   expect not is_kelp_book("Müller, John R. | 2019 | Kelp, vol. 2")
   expect not is_kelp_book("Müller, John R.; Lee | 2019 | Kelp")
 }
+
+test "initials" {
+  source = parse("k | A, John Ronald; A, J.R.; A, Jean-Paul; A, J.-P.; A, Émile (Milo); A | 1 | T")
+  expect source.authors.map(author => author.initials())
+    == ["J. R.", "J. R.", "J.-P.", "J.-P.", "É. M.", ""]
+}

@@ -1,0 +1,48 @@
+fn shelf() -> References {
+  var references = References()
+  for line in [
+    "a | Smith, John | 2019 | Kelp forests",
+    "b | Smith, John | 2019 | Tides",
+    "c | Smith, Kate; Lee, Ann; Müller, Eva | 2020 | Tides and sand",
+    "rev-1 | Jones, Mary | n.d. | Reading Darwin",
+  ] {
+    _ = references.add(source.parse(line))
+  }
+
+  references
+}
+
+fn matched_key(rough: Str) -> Text {
+  references = shelf()
+  references.sources[references.certain_match(words.split(rough)) else return "?"].key
+}
+
+fn offered_keys(rough: Str) -> Text {
+  references = shelf()
+  references.candidates(words.split(rough)).ids.map(id => references.sources[id].key).join(" ")
+}
+
+test "a citation that fits one source, and names its first author or key, is certain" {
+  expect matched_key(each("smith kelp", "KELP, Smith (2019)")) == "a"
+  expect matched_key("b") == "b"
+  expect matched_key(each("smith 2020", "K. Smith", "Smith et al.", "smith & muller")) == "c"
+  expect matched_key(each("jones", "Jones n.d.", "rev-1")) == "rev-1"
+}
+
+test "any other citation is uncertain, and the closest sources are offered" {
+  for (rough, offered) in [
+    ("smith", "a b c"),
+    ("smith 2019", "a b"),
+    ("smith tides", "b c"),
+    ("darwin", "rev-1"),
+    ("lee 2020", "c"),
+    ("smyth kelp", "a"),
+    ("smith forest", "a"),
+    ("smith 2019a", "a b"),
+    ("a", "a c"),  // It's one source's key, and Ann Lee's initial.
+    ("nobody", ""),
+  ] {
+    expect matched_key(rough) == "?"
+    expect offered_keys(rough) == offered
+  }
+}
