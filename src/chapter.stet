@@ -1,7 +1,7 @@
 // A chapter, and the rough citations in its markers.
 import ./markers { Layout }
 import ./refusal { Refusal }
-import ./source
+import ./source { SourceId }
 import ./words
 
 pub const max_chapter_size = 4 << 20
@@ -18,14 +18,22 @@ pub data Citation {
   line: Int,     // The line on which its marker begins.
   rough: Text,
   words: List<Text>,
-  locator: Text,  // A page or a section, which may be empty.
+  locator: Text,             // A page or a section, which may be empty.
+  answer: SourceId? = none,  // The work that the writer says it means.
 }
+
+// Where a citation is. The writer counts from 1, so "3.1" is the first one in chapter 3.
+pub data Place { chapter: ChapterNumber, index: Size }
+
+pub fn Place.text(self) -> Text { "{@chapter}.{@index + 1}" }
 
 pub type Chapter {
   pub readonly size: Size,
   pub readonly layout: Layout,
   pub readonly citations: List<Citation>,
 }
+
+pub fn Chapter.answer(edit self, index: Size, work: SourceId) { @citations[index].answer = work }
 
 pub fn parse(text: Str) -> Chapter {
   layout = markers.split(text)

@@ -16,12 +16,12 @@ const kelp = "SOURCE kelp | Smith, John | 2019 | Kelp\n"
 
 test "a key or a work can be listed only once" {
   with_server(() => {
-    expect send("ann", kelp) == "OK\n"
+    expect send("ann", kelp) == "OK 0 open\n"
     expect send("ann", "SOURCE kelp | Lee | 2001 | Sand\n")
       == "ERR exists another source has the key kelp\n"
     expect send("ann", "source again | Smith, J. | 2019 | Kelp\r\n")
       == "ERR duplicate that work is already listed as kelp\n"
-    expect send("bea", kelp) == "OK\n"
+    expect send("bea", kelp) == "OK 0 open\n"
   })
 }
 
@@ -31,7 +31,7 @@ test "only a first line that isn't a command closes the connection" {
     expect reply.bytes().starts_with("ERR unknown") and not reply.bytes().contains("OK")
     expect reply.is_closed()
 
-    expect send("ann", "\n{kelp}") == "OK\n"
+    expect send("ann", "\n{kelp}") == "OK 0 open\n"
     expect send("ann", "SUORCE\n").starts_with("ERR unknown")
     expect send("ann", "{"x".repeat(9_000)}\n") == "ERR limit at most 8192 bytes in a command\n"
     goodbye = write_bytes("ann", "QUIT\n", 1s)
@@ -41,8 +41,8 @@ test "only a first line that isn't a command closes the connection" {
 
 test "a chapter's text is never run as commands, even if the chapter is refused" {
   with_server(() => {
-    expect send("ann", "CHAPTER 1\nQUIT\n.\n") == "OK\n"
-    expect send("ann", "chapter 2 <<END\r\n.\r\nQUIT\r\nEND\r\n") == "OK\n"
+    expect send("ann", "CHAPTER 1\nQUIT\n.\n") == "OK 0 open\n"
+    expect send("ann", "chapter 2 <<END\r\n.\r\nQUIT\r\nEND\r\n") == "OK 0 open\n"
     expect send("ann", "CHAPTER 100\nQUIT\n.\n") == "ERR bad a chapter's number is 0 to 99\n"
     expect send("ann", "CHAPTER 3\n[@smith\nQUIT\n.\n")
       == "ERR bad the marker on line 1 isn't closed\n"
@@ -53,7 +53,7 @@ test "a chapter's text is never run as commands, even if the chapter is refused"
 
 test "a writer may think for an hour, but not for ever" {
   with_server(() => {
-    expect send("ann", kelp) == "OK\n"
+    expect send("ann", kelp) == "OK 0 open\n"
     wait(1h)
     expect send("ann", kelp).starts_with("ERR exists")
     wait(2h)
@@ -63,7 +63,7 @@ test "a writer may think for an hour, but not for ever" {
 
 test "a shutdown doesn't wait for an idle client" {
   with_server(() => {
-    expect send("ann", kelp) == "OK\n"
+    expect send("ann", kelp) == "OK 0 open\n"
     since = checkpoint()
     send_sigterm()
     expect since.exit_codes() == [0]

@@ -1,9 +1,14 @@
 // Parses a request. README.md lists the commands.
-import ./chapter { Chapter, ChapterNumber }
+import ./chapter { Chapter, ChapterNumber, Place }
 import ./refusal { Refusal }
-import ./source { Source }
+import ./source { Source, SourceKey }
 
-pub type Request = add_source(Source) | put_chapter(number: ChapterNumber, chapter: Chapter) | quit
+pub type Request =
+  | add_source(Source)
+  | put_chapter(number: ChapterNumber, chapter: Chapter)
+  | questions(ChapterNumber?)
+  | answer(place: Place, key: SourceKey)
+  | quit
 
 // If text follows this command, returns the line that will end it. That goes for a malformed
 // CHAPTER too, so that its text is never run as commands.
@@ -23,8 +28,14 @@ pub fn parse(line: [u8], text: [u8]) -> Request {
       (number, _) = rest.cut_text("<<")
       :put_chapter(parse_chapter_number(number.trim()), chapter.parse(utf8(text)))
     }
+    ("QUESTIONS", "") => :questions(none)
+    ("QUESTIONS", _) => :questions(parse_chapter_number(rest))
+    ("ANSWER", _) => {
+      [place, key] = rest.words().list()[..] else fail Refusal(:bad, "an answer is: ANSWER 3.1 key")
+      :answer(parse_place(place), source.parse_key(key))
+    }
     ("QUIT", "") => :quit
-    else => fail Refusal(:unknown, "the commands are SOURCE, CHAPTER and QUIT")
+    else => fail Refusal(:unknown, "the commands are SOURCE, CHAPTER, QUESTIONS, ANSWER and QUIT")
   }
 }
 
@@ -43,4 +54,13 @@ fn parse_chapter_number(text: Str) -> ChapterNumber {
   }
 
   fail Refusal(:bad, "a chapter's number is 0 to {chapter.chapter_count - 1}")
+}
+
+fn parse_place(text: Str) -> Place {
+  (number, after) = text.cut('.')
+  if after?.parse_digits(10) is some(position) and 1 <= position <= chapter.max_citations {
+    return Place { chapter: parse_chapter_number(number), index: position - 1 }
+  }
+
+  fail Refusal(:bad, "a citation is named by its chapter and position, as in 3.1")
 }

@@ -26,6 +26,11 @@ pub fn References.add(edit self, take source: Source) -> SourceId {
   @sources.size - 1
 }
 
+pub fn References.id_of(self, key: Str) -> SourceId {
+  @sources.find_where(source => source.key == key)
+    else fail Refusal(:missing, "no source has the key {key}")
+}
+
 // A match is certain if just one source has all the words, and they name its first author or are
 // its key. Otherwise "smith" could silently cite someone else's book about Smith.
 pub fn References.certain_match(self, rough: [Text]) -> SourceId? {

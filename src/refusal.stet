@@ -3,6 +3,7 @@
 pub type Code =
   | unknown    // There's no such command.
   | bad        // An argument is malformed.
+  | missing    // There's no such source or citation.
   | exists     // Another source has that key.
   | duplicate  // That work is already in the reference list, under another key.
   | limit      // The request or the thesis would be too large.

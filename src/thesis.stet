@@ -1,5 +1,5 @@
 // All that the writer has sent. It keeps no trace of the order in which her chapters came.
-import ./chapter { Chapter, chapter_count, ChapterNumber, max_citations }
+import ./chapter { Chapter, chapter_count, ChapterNumber, Citation, max_citations, Place }
 import ./references { References }
 import ./refusal { Refusal }
 
@@ -15,8 +15,10 @@ pub type Thesis {
 
 pub fn Thesis.new() -> Thesis { Thesis {} }
 
-// Adds a chapter or replaces it. An empty one is removed.
+// Adds a chapter or replaces it. An empty one is removed. Answers are lost if the text has changed,
+// since they might now belong to other citations.
 pub fn Thesis.put_chapter(edit self, number: ChapterNumber, take chapter: Chapter) {
+  if @chapters[number] is some(earlier) and earlier.layout == chapter.layout { return }
   @check_room(number, chapter)
   @chapters[number] = if chapter.size == 0 { none } else { chapter }
 }
@@ -35,4 +37,18 @@ fn Thesis.check_room(self, number: ChapterNumber, chapter: Chapter) {
   }
 
   if citations > max_citations { fail Refusal(:limit, "at most {max_citations} citations") }
+}
+
+pub fn Thesis.citation_at(self, place: Place) -> read Citation? {
+  some(chapter) = @chapters[place.chapter] else return none
+  chapter.citations.get(place.index)
+}
+
+pub fn Thesis.answer(edit self, place: Place, key: Str) {
+  work = @references.id_of(key)
+  if edit @chapters[place.chapter] is some(chapter) and place.index < chapter.citations.size {
+    return chapter.answer(place.index, work)
+  }
+
+  fail Refusal(:missing, "there's no citation {place.text()}")
 }

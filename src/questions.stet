@@ -1,0 +1,31 @@
+// Words the questions about uncertain citations.
+import ./chapter { Place }
+import ./thesis { Thesis }
+
+// A reply shows no more than this, and its last line counts all the open questions.
+const max_questions_shown = 20
+const max_options_shown = 10
+
+pub fn ask(thesis: Thesis, places: [Place]) -> Text {
+  places.first_items(max_questions_shown).map(place => question(thesis, place)).join("")
+}
+
+fn question(thesis: Thesis, place: Place) -> Text {
+  citation = thesis.citation_at(place) else panic("a question is about a citation")
+  candidates = thesis.references.candidates(citation.words)
+  doubt: Text = match (candidates.have_all_words, candidates.ids.size) {
+    (_, 0) => "no source fits"
+    (false, _) => "no source fits exactly"
+    (true, 1) => "the first author isn't named"
+    (true, count) => "{count} sources fit"
+  }
+
+  var text = "ASK {place.text()} | line {citation.line} | {citation.rough} | {doubt}\n"
+  for id in candidates.ids.first_items(max_options_shown) {
+    source = thesis.references.sources[id]
+    authors = source.authors.map(author => author.surname_first(author.given)).join("; ")
+    text.add("OPTION {source.key} | {authors} | {source.date.text()} | {source.title}\n")
+  }
+
+  text
+}
