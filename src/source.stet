@@ -48,6 +48,10 @@ pub fn Author.surname_first(self, given: Str) -> Text {
   if given.is_empty() { @surname } else { "{@surname}, {given}" }
 }
 
+pub fn Author.surname_last(self, given: Str) -> Text {
+  if given.is_empty() { @surname } else { "{given} {@surname}" }
+}
+
 pub type Authors = List<Author> where it.size >= 1
 
 pub data Source {

@@ -1,0 +1,89 @@
+// The citation styles, and how each one writes a citation and an entry in the bibliography.
+import ./source { Author, Source }
+
+// max_named: a work with more authors than this is cited with "et al.".
+// always_initials: first authors who share a surname get initials even in different years.
+pub table Style | max_named: Int | conjunction: Str | serial_comma: Str | before_date: Str
+    | always_initials: Bool {
+  apa     | 2 | "&"   | "," | ", " | true
+  harvard | 3 | "and" | ""  | ", " | false
+  chicago | 3 | "and" | "," | " "  | true
+}
+
+// How much of an author's name a citation shows.
+pub type Detail = surname | initials | full_name
+
+// How many authors are named when nothing has to be told apart.
+pub fn Style.usual_count(self, source: Source) -> Int {
+  if source.authors.size <= @max_named { source.authors.size } else { 1 }
+}
+
+// Writes "J. Smith, Lee, et al., 2019", with one author for each item of `details`.
+pub fn Style.cite(self, source: Source, details: [Detail]) -> Text {
+  var names = List<Text>()
+  for at, detail in details {
+    author = source.authors[at]
+    names.push(author.surname_last(given_name(author, detail)))
+  }
+
+  // "et al." stands for at least two people.
+  if source.authors.size == names.size + 1 { names.push(source.authors[names.size].surname) }
+
+  comma = if names.size == 1 or (names.size == source.authors.size == 2) {
+    ""
+  } else {
+    @serial_comma
+  }
+
+  authors = if names.size == source.authors.size {
+    @list(names, comma)
+  } else {
+    "{names.join(", ")}{comma} et al."
+  }
+
+  "{authors}{@before_date}{source.date.text()}"
+}
+
+// Writes a bibliography's entry. It spells out any given name that the citation does, so that a
+// reader can get from one to the other.
+pub fn Style.entry(self, source: Source, details: [Detail], letter: Str) -> Text {
+  var names = List<Text>()
+  for at, author in source.authors {
+    is_full = self is :chicago or details.get(at) == :full_name
+    given = given_name(author, if is_full { :full_name } else { :initials })
+    is_inverted = at == 0 or self is not :chicago
+    names.push(if is_inverted { author.surname_first(given) } else { author.surname_last(given) })
+  }
+
+  authors = @list(names, @serial_comma)
+  date = "{source.date.text()}{letter}"
+  head = match self {
+    :apa => "{sentence(authors)} ({date})."
+    :harvard => "{authors} ({date})"
+    :chicago => "{sentence(authors)} {sentence(date)}"
+  }
+
+  entry = "{head} {sentence(source.title)}"
+  if source.details.is_empty() { entry } else { "{entry} {sentence(source.details)}" }
+}
+
+fn given_name(author: Author, detail: Detail) -> Text {
+  match detail {
+    :surname => ""
+    :initials => author.initials()
+    :full_name => author.given
+  }
+}
+
+fn Style.list(self, names: [Text], comma: Str) -> Text {
+  last = names.size - 1
+  if last == 0 { return names[0] }
+  "{names[..last].join(", ")}{comma} {@conjunction} {names[last]}"
+}
+
+// A full stop after a web address would break it.
+fn sentence(text: Str) -> Text {
+  is_closed = [".", "?", "!"].any(mark => text.ends_with(mark))
+  ends_in_address = text.words().last()?.contains("://") == true
+  if is_closed or ends_in_address { text } else { "{text}." }
+}
