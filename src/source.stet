@@ -27,10 +27,13 @@ pub fn Date.text(self) -> Text {
 pub data Author {
   surname: Text,
   given: Text,
-  // These are for comparing, and ignore case and the dots after initials.
+  // These two come from `comparable`.
   surname_key: Text,
   given_key: Text,
 }
+
+// Authors are cited as one person if this is the same.
+pub fn Author.person(self) -> (Text, Text) { (@surname_key, @given_key) }
 
 // "John Ronald" gives "J. R.", and "Jean-Paul" gives "J.-P.".
 pub fn Author.initials(self) -> Text {
@@ -80,7 +83,7 @@ pub fn parse(line: Str) -> Source {
     authors: authors.split(';').map(name => parse_author(name)),
     date: parse_date(date),
     title,
-    title_key: unicode.name_key(title.trim_suffix(".")),
+    title_key: comparable(title),
     details,
   }
 }
@@ -92,6 +95,21 @@ pub fn parse_key(text: Str) -> SourceKey {
 // Leaves one space between words, and gives each accented letter one spelling.
 pub fn tidy(text: Str) -> Text { unicode.nfc(unicode.words(text).join(" ")) }
 
+// Drops the differences that a reader wouldn't notice or couldn't rely on: case, dots, hyphens, the
+// shape of an apostrophe, and invisible characters. Accents still count.
+pub fn comparable(text: Str) -> Text {
+  var plain = ""
+  for c in unicode.name_key(unicode.nfkc(text)).chars {
+    if c is '.' or unicode.category(c) is :dash_punctuation {
+      plain.push(' ')
+    } else if not unicode.is_default_ignorable(c) {
+      plain.push_char(if c is '’' { '\'' } else { c })
+    }
+  }
+
+  tidy(plain)
+}
+
 fn parse_author(name: Str) -> Author {
   (before, after) = name.cut(',')
   surname = before.trim()
@@ -100,12 +118,7 @@ fn parse_author(name: Str) -> Author {
     fail Refusal(:bad, "authors are: Surname, Given; Surname, Given")
   }
 
-  Author {
-    surname,
-    given,
-    surname_key: unicode.name_key(surname.replace("’", "'")),
-    given_key: unicode.name_key(tidy(given.replace(".", " ").replace(" -", "-"))),
-  }
+  Author { surname, given, surname_key: comparable(surname), given_key: comparable(given) }
 }
 
 fn parse_date(text: Str) -> Date {
@@ -126,10 +139,9 @@ pub fn Source.is_same_work(self, other: Source) -> Bool {
 // "J. Smith" may be "John R. Smith", but "Jane Smith" isn't.
 fn Author.may_be(self, other: Author) -> Bool {
   if @surname_key != other.surname_key { return false }
-  ours = @given_key.replace("-", " ")
-  theirs = other.given_key.replace("-", " ")
-  for i, name in ours.words().list() {
-    other_name = theirs.words().get(i) else break
+  other_names = other.given_key.words().list()
+  for i, name in @given_key.words().list() {
+    other_name = other_names.get(i) else break
     if name != other_name and name != initial(other_name) and initial(name) != other_name {
       return false
     }

@@ -1,0 +1,129 @@
+// Tells the cited works apart, first by initials, then by further authors, and last by year
+// letters.
+import ./source { Author, Date, Source }
+import ./style { Detail, Style }
+
+pub data ShortForm {
+  text: Text,             // "J. Smith, 2019a"
+  details: List<Detail>,  // One for each author that had to be named.
+  letter: Text,           // What follows the year, which may be nothing.
+}
+
+// Returns a short form for each work. Letters are given in the order of `works`.
+pub fn assign(style: Style, works: [read Source]) -> List<ShortForm> {
+  details = choose_details(style, works)
+  stems = List.filled_by(works.size, at => style.cite(works[at], details[at]))
+  add_letters(stems, details)
+}
+
+// ## Names
+
+// What a reader sees of a work before anything is added.
+data Outline { surnames: List<Text>, has_more: Bool, date: Date }
+
+fn outline(style: Style, work: Source) -> Outline {
+  count = style.usual_count(work)
+  Outline {
+    surnames: work.authors[..count].map(author => author.surname_key),
+    has_more: count < work.authors.size,
+    date: work.date,
+  }
+}
+
+fn choose_details(style: Style, works: [read Source]) -> List<List<Detail>> {
+  var details = works.map(work => List.filled(style.usual_count(work), Detail.surname))
+  positions = List.filled_by(works.size, at => at)
+  if style.always_initials {
+    for _, namesakes in positions.group_by(at => works[at].authors[0].surname_key) {
+      show_author(edit details, works, namesakes, 0)
+    }
+  }
+
+  // Each group's works look alike, and have the same authors before position `depth`.
+  var groups = positions.group_by(at => outline(style, works[at])).values().map(group => (group, 0))
+  while groups.pop() is some((group, depth)) {
+    branches = group.group_by(at => works[at].authors.get(depth).map(author => author.person()))
+    if branches.size > 1 { show_author(edit details, works, group, depth) }
+    for person, branch in branches {
+      if person is not none and branch.size > 1 { groups.push((branch, depth + 1)) }
+    }
+  }
+
+  details
+}
+
+// Has each work in the group name its authors up to `position`, and show as much of that one's name
+// as sets them apart from the others there.
+fn show_author(
+  edit details: List<List<Detail>>,
+  works: [read Source],
+  group: [Int],
+  position: Int,
+) {
+  var census = Census {}
+  for at in group { census.add(works[at].authors.get(position) else continue) }
+
+  for at in group {
+    authors = works[at].authors
+    details[at].grow_to(min(position + 1, authors.size), :surname)
+    needed = census.detail_for(authors.get(position) else continue)
+    if Int(needed) > Int(details[at][position]) { details[at][position] = needed }
+  }
+}
+
+// Counts the different people who have each surname, and each surname with the same initials.
+type Census {
+  people: Set<(Text, Text)> = Set(),
+  by_surname: Map<Text, Int> = Map(),
+  by_initials: Map<(Text, Text), Int> = Map(),
+}
+
+fn Census.add(edit self, author: Author) {
+  if not @people.add(author.person()) { return }
+  @by_surname.increment(author.surname_key)
+  @by_initials.increment(with_initials(author))
+}
+
+fn Census.detail_for(self, author: Author) -> Detail {
+  if @by_surname.get(author.surname_key) == 1 { return :surname }
+  if @by_initials.get(with_initials(author)) == 1 { :initials } else { :full_name }
+}
+
+fn with_initials(author: Author) -> (Text, Text) {
+  (author.surname_key, source.comparable(author.initials()))
+}
+
+// ## Letters
+
+// This goes by the text and not by the authors, so it also separates an organization called
+// "Smith & Lee" from the two people.
+fn add_letters(stems: [Text], details: [List<Detail>]) -> List<ShortForm> {
+  keys = stems.map(stem => source.comparable(stem))
+  var totals = Map<Text, Int>(), used = Map<Text, Int>()
+  for key in keys { totals.increment(key) }
+
+  var forms = List<ShortForm>(), taken = Set<Text>()
+  for at, stem in stems {
+    edit number = used.get_or_insert(keys[at], if totals.get(keys[at]) == 1 { 0 } else { 1 })
+    while taken.has(stem + suffix(stem, number)) { number += 1 }
+
+    letter = suffix(stem, number)
+    number += 1
+    taken.add(stem + letter)
+    forms.push(ShortForm { text: stem + letter, details: details[at], letter })
+  }
+
+  forms
+}
+
+// 0 has no letter, 1 is "a", 26 is "z" and 27 is "aa". A date in words takes a hyphen: "n.d.-a".
+fn suffix(stem: Str, number: Int) -> Text {
+  var letters = "", rest = number
+  while rest > 0 {
+    letters.insert(0, "{Char(u8(Int('a') + (rest - 1) % 26))}")
+    rest = (rest - 1) / 26
+  }
+
+  ends_in_year = stem.bytes.last()?.is_digit() == true
+  if letters.is_empty() or ends_in_year { letters } else { "-{letters}" }
+}
