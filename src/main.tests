@@ -1,4 +1,5 @@
 // These tests run the real main on a simulated network and clock.
+import tasks
 import server/scenarios { checkpoint, send_sigterm, wait, write_bytes }
 
 with scenarios
@@ -48,6 +49,32 @@ test "a chapter's text is never run as commands, even if the chapter is refused"
       == "ERR bad the marker on line 1 isn't closed\n"
     latin_1 = concat(["CHAPTER 4\ncaf", [0xe9], "\nQUIT\n.\n"])
     expect write_bytes("ann", latin_1, 1s).bytes() == "ERR bad a request has to be UTF-8\n"
+  })
+}
+
+test "a chapter comes back byte for byte, however it was split on the way" {
+  with_server(() => {
+    expect send("ann", kelp) == "OK 0 open\n"
+    expect send("ann", "CHAPTER 1 <<END\n\u{feff}é \r\n.\n..\n END\n\u{0}[@smi") == ""
+    expect send("ann", "th]\r\r\nEND\n") == "OK 0 open\n"
+    expect send("ann", "FINISH\n").starts_with(
+      "CHAPTER 1 5\n\u{feff}é \r\n.\n..\n END\n\u{0}(Smith, 2019)\r\r\nBIBLIOGRAPHY 1\n"
+    )
+  })
+}
+
+test "writers who work at once see only their own theses" {
+  with_server(() => {
+    replies = simulate(only: [], () => tasks.map_index(3, i => {
+      _ = send("writer-{i}", "SOURCE k | Smith | 200{i} | Kelp\n")
+      _ = send("writer-{i}", "CHAPTER 1\n[@smith]\n.\n")
+      send("writer-{i}", "FINISH\n")
+    }))
+
+    for i, reply in replies {
+      expect reply
+        == "CHAPTER 1 1\n(Smith, 200{i})\nBIBLIOGRAPHY 1\nSmith. (200{i}). Kelp.\nOK 0 open\n"
+    }
   })
 }
 

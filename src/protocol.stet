@@ -2,12 +2,15 @@
 import ./chapter { Chapter, ChapterNumber, Place }
 import ./refusal { Refusal }
 import ./source { Source, SourceKey }
+import ./style { Style }
 
 pub type Request =
+  | set_style(Style)
   | add_source(Source)
   | put_chapter(number: ChapterNumber, chapter: Chapter)
   | questions(ChapterNumber?)
   | answer(place: Place, key: SourceKey)
+  | finish
   | quit
 
 // If text follows this command, returns the line that will end it. That goes for a malformed
@@ -23,6 +26,7 @@ pub fn end_of_text(line: [u8]) -> List<u8>? {
 pub fn parse(line: [u8], text: [u8]) -> Request {
   (command, rest) = split_command(utf8(line))
   match (command.upper_ascii()[..], rest) {
+    ("STYLE", _) => :set_style(parse_style(rest))
     ("SOURCE", _) => :add_source(source.parse(rest))
     ("CHAPTER", _) => {
       (number, _) = rest.cut_text("<<")
@@ -34,8 +38,12 @@ pub fn parse(line: [u8], text: [u8]) -> Request {
       [place, key] = rest.words().list()[..] else fail Refusal(:bad, "an answer is: ANSWER 3.1 key")
       :answer(parse_place(place), source.parse_key(key))
     }
+    ("FINISH", "") => :finish
     ("QUIT", "") => :quit
-    else => fail Refusal(:unknown, "the commands are SOURCE, CHAPTER, QUESTIONS, ANSWER and QUIT")
+    else => fail Refusal(
+      :unknown,
+      "the commands are STYLE, SOURCE, CHAPTER, QUESTIONS, ANSWER, FINISH and QUIT",
+    )
   }
 }
 
@@ -46,6 +54,11 @@ fn split_command(line: Str) -> (Str, Str) {
 
 fn utf8(bytes: [u8]) -> Str {
   bytes.utf8() else fail Refusal(:bad, "a request has to be UTF-8")
+}
+
+fn parse_style(name: Str) -> Style {
+  Style.from_name(name.lower_ascii())
+    else fail Refusal(:bad, "the styles are {Style.all.map(style => style.name).join(", ")}")
 }
 
 fn parse_chapter_number(text: Str) -> ChapterNumber {

@@ -6,6 +6,7 @@ pub type Code =
   | missing    // There's no such source or citation.
   | exists     // Another source has that key.
   | duplicate  // That work is already in the reference list, under another key.
+  | open       // A question has to be answered first.
   | limit      // The request or the thesis would be too large.
 
 pub data Refusal { code: Code, reason: Text }

@@ -1,6 +1,7 @@
 // One writer's dialogue. Nothing here waits, so its tests need no network.
 import ./chapter { ChapterNumber }
 import ./draft { Draft }
+import ./finish
 import ./protocol { Request }
 import ./questions
 import ./thesis { Thesis }
@@ -12,6 +13,10 @@ pub fn Session.new() -> Session { Session { thesis: Thesis(), draft: Draft(Thesi
 // Returns the reply, whose last line begins with OK.
 pub fn Session.respond(edit self, take request: Request) -> Text {
   match take request {
+    :set_style(style) => {
+      @thesis.style = style
+      @redraft()
+    }
     :add_source(source) => {
       _ = @thesis.references.add(source)
       @redraft()
@@ -28,6 +33,7 @@ pub fn Session.respond(edit self, take request: Request) -> Text {
       places = @draft.open_questions().filter(place => number is none or place.chapter == number)
       questions.ask(@thesis, places) + @status()
     }
+    :finish => finish.write(@thesis, @draft) + @status()
     :quit => "OK bye\n"
   }
 }

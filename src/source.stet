@@ -1,6 +1,7 @@
 // One work in the reference list, and the line that describes it.
 import unicode
 import ./refusal { Refusal }
+import ./words
 
 // The writer's own name for a source.
 pub type SourceKey = Text where is_key(it)
@@ -12,6 +13,8 @@ fn is_key(text: Str) -> Bool {
 
 // A source's position in the reference list, which never changes.
 pub type SourceId = Size
+
+const max_year = 9999
 
 pub type Date = undated | year(Int) | in_press
 
@@ -64,13 +67,40 @@ pub data Source {
   title: Text,
   title_key: Text,
   details: Text,  // The publisher or the journal, which may be empty.
+  order: Order,
 }
+
+// Where a work goes in the bibliography. No two sources tie, so it doesn't matter which came first.
+pub data Order { authors: List<(Text, Text, Text)>, year: Int, title: Text, key: Text }
+
+pub Order is Ordered
+
+fn Order.new(key: Str, authors: [Author], date: Date, title: Str) -> Order {
+  var title_words = words.split(title)
+  if title_words.size > 1 and title_words[0] is "a" | "an" | "the" { _ = title_words.remove(0) }
+
+  Order {
+    // The last part keeps Müller's works from being mixed with Muller's.
+    authors: authors.map(
+      author => (letters(author.surname), letters(author.given), author.surname_key)
+    ),
+    year: match date {
+      :undated => 0
+      :year(year) => year
+      :in_press => max_year + 1
+    },
+    title: title_words.join(" "),
+    key,
+  }
+}
+
+fn letters(name: Str) -> Text { words.split(name).join(" ") }
 
 // Reads "key | Surname, Given; Surname, Given | year | title | details".
 pub fn parse(line: Str) -> Source {
   var fields = line.split('|').map(field => tidy(field))
   if fields.size == 4 { fields.push("") }
-  [key, authors, date, title, details] = fields[..]
+  [name, names, year, title, details] = fields[..]
     else fail Refusal(:bad, "a source is: key | authors | year | title | optional details")
   if fields.any(field => field.char_list().any(c => c.is_unsafe_to_print())) {
     fail Refusal(:bad, "a source can't hold control characters")
@@ -78,14 +108,11 @@ pub fn parse(line: Str) -> Source {
 
   if title.is_empty() { fail Refusal(:bad, "a source needs a title") }
 
-  Source {
-    key: parse_key(key),
-    authors: authors.split(';').map(name => parse_author(name)),
-    date: parse_date(date),
-    title,
-    title_key: comparable(title),
-    details,
-  }
+  key = parse_key(name)
+  authors = names.split(';').map(author => parse_author(author))
+  date = parse_date(year)
+  order = Order(key, authors, date, title)
+  Source { key, authors, date, title, title_key: comparable(title), details, order }
 }
 
 pub fn parse_key(text: Str) -> SourceKey {
@@ -124,8 +151,8 @@ fn parse_author(name: Str) -> Author {
 fn parse_date(text: Str) -> Date {
   if text == "n.d." { return :undated }
   if text == "in press" { return :in_press }
-  if text.parse_digits(10) is some(year) and 1 <= year <= 9999 { return :year(year) }
-  fail Refusal(:bad, "a year is 1 to 9999, n.d. or in press")
+  if text.parse_digits(10) is some(year) and 1 <= year <= max_year { return :year(year) }
+  fail Refusal(:bad, "a year is 1 to {max_year}, n.d. or in press")
 }
 
 // Details don't count, since one work's publisher is often spelled in two ways.

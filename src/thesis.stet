@@ -2,6 +2,7 @@
 import ./chapter { Chapter, chapter_count, ChapterNumber, Citation, max_citations, Place }
 import ./references { References }
 import ./refusal { Refusal }
+import ./style { Style }
 
 const max_thesis_size = 16 << 20
 
@@ -9,6 +10,7 @@ const max_thesis_size = 16 << 20
 pub type Chapters = List<Chapter?> where it.size == chapter_count
 
 pub type Thesis {
+  pub style: Style = :apa,
   pub references: References = References(),
   pub readonly chapters: Chapters = List.filled(chapter_count, none),
 }

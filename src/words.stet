@@ -6,10 +6,19 @@ pub fn split(text: Str) -> List<Text> {
   var plain = ""
   for c in unicode.fold_full(unicode.nfkd(text)).chars {
     if c is '\u{300}'..='\u{36f}' | '\'' | '’' or unicode.is_default_ignorable(c) { continue }
-    plain.push_char(if is_in_word(c) { c } else { ' ' })
+    plain.push_char(if is_in_word(c) { without_stroke(c) } else { ' ' })
   }
 
   plain.words().map(word => copy word)
+}
+
+// Unicode doesn't take these apart into a letter and an accent.
+table without_stroke(c: Char) -> Char {
+  'ø'  => 'o'
+  'ł'  => 'l'
+  'đ'  => 'd'
+  'ı'  => 'i'
+  else => c
 }
 
 // Many scripts write their vowels as marks.
