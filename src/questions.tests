@@ -32,7 +32,7 @@ test "an answer settles only the citation that it names" {
 test "a new source can settle a question or raise one, but doesn't undo an answer" {
   var session = session_with([])
   expect send(edit session, "CHAPTER 1\n[@smith] [@smith]\n").ends_with("OK 2 open\n")
-  expect send(edit session, "SOURCE {kelp}") == "OK 0 open\n"
+  expect send(edit session, "SOURCE {kelp}") == "AFFECTED kelp | 1\nOK 0 open\n"
   expect send(edit session, "ANSWER 1.1 kelp") == "OK 0 open\n"
   reply = send(edit session, "SOURCE {tides}")
   expect reply.contains("ASK 1.2 ") and reply.ends_with("OK 1 open\n")

@@ -1,9 +1,9 @@
 // One writer's dialogue. Nothing here waits, so its tests need no network.
-import ./chapter { ChapterNumber }
 import ./draft { Draft }
 import ./finish
 import ./protocol { Request }
 import ./questions
+import ./revisions { Change }
 import ./thesis { Thesis }
 
 pub type Session { thesis: Thesis, draft: Draft }
@@ -15,19 +15,19 @@ pub fn Session.respond(edit self, take request: Request) -> Text {
   match take request {
     :set_style(style) => {
       @thesis.style = style
-      @redraft()
+      @redraft(:style)
     }
     :add_source(source) => {
-      _ = @thesis.references.add(source)
-      @redraft()
+      id = @thesis.references.add(source)
+      @redraft(:source(id))
     }
     :put_chapter(number, chapter) => {
       @thesis.put_chapter(number, chapter)
-      @redraft(sent: number)
+      @redraft(:chapter(number))
     }
     :answer(place, key) => {
       @thesis.answer(place, key)
-      @redraft()
+      @redraft(:answer)
     }
     :questions(number) => {
       places = @draft.open_questions().filter(place => number is none or place.chapter == number)
@@ -38,12 +38,14 @@ pub fn Session.respond(edit self, take request: Request) -> Text {
   }
 }
 
-// Brings the draft up to date, and says what changed. `sent` is the chapter that just arrived.
-fn Session.redraft(edit self, sent: ChapterNumber? = none) -> Text {
+// Brings the draft up to date, and says what changed.
+fn Session.redraft(edit self, change: Change) -> Text {
   before = replace(edit @draft, Draft(@thesis))
   new_questions = @draft.open_questions()
-    .filter(place => place.chapter == sent or before.work_at(place) is not none)
-  questions.ask(@thesis, new_questions) + @status()
+    .filter(place => change == :chapter(place.chapter) or before.work_at(place) is not none)
+  revisions.report(@thesis, before, @draft, change)
+    + questions.ask(@thesis, new_questions)
+    + @status()
 }
 
 fn Session.status(self) -> Text { "OK {@draft.open_questions().size} open\n" }

@@ -19,15 +19,22 @@ pub fn assign(style: Style, works: [read Source]) -> List<ShortForm> {
 // ## Names
 
 // What a reader sees of a work before anything is added.
-data Outline { surnames: List<Text>, has_more: Bool, date: Date }
+pub data Outline { surnames: List<Text>, has_more: Bool, date: Date }
 
-fn outline(style: Style, work: Source) -> Outline {
+pub fn outline(style: Style, work: Source) -> Outline {
   count = style.usual_count(work)
   Outline {
     surnames: work.authors[..count].map(author => author.surname_key),
     has_more: count < work.authors.size,
     date: work.date,
   }
+}
+
+// Whether these works' first authors make each other need initials, even in different years.
+pub fn are_namesakes(style: Style, a: Source, b: Source) -> Bool {
+  style.always_initials
+    and a.authors[0].surname_key == b.authors[0].surname_key
+    and a.authors[0].given_key != b.authors[0].given_key
 }
 
 fn choose_details(style: Style, works: [read Source]) -> List<List<Detail>> {

@@ -1,0 +1,92 @@
+// Tells the writer what a change did to the chapters that she had already sent.
+import ./chapter { chapter_count, ChapterNumber }
+import ./draft { Draft }
+import ./short_forms
+import ./source { SourceId }
+import ./thesis { Thesis }
+
+// What a request changed in the thesis.
+pub type Change = style | source(SourceId) | chapter(ChapterNumber) | answer
+
+// A short form that changed, and the earlier chapters that had it.
+data Revision { work: SourceId, from: Text, to: Text, chapters: List<Int> }
+
+// Returns a REVISED line for each short form that changed, and an AFFECTED line for each source
+// that changed earlier chapters.
+pub fn report(thesis: Thesis, before: Draft, after: Draft, change: Change) -> Text {
+  sources = thesis.references.sources
+  revisions = find_revisions(before, after, change)
+  var text = ""
+  for Revision { work, from, to, chapters } in revisions {
+    text.add("REVISED {sources[work].key} | {from} | {to} | {list(chapters)}\n")
+  }
+
+  effects: List<(SourceId, List<Int>)> = match change {
+    :style => []
+    :source(id) => [(id, changed_chapters(before, after, revisions))]
+    :chapter(_) | :answer => effects_of_newly_cited(thesis, before, after, revisions)
+  }
+
+  for (id, chapters) in effects {
+    if not chapters.is_empty() { text.add("AFFECTED {sources[id].key} | {list(chapters)}\n") }
+  }
+
+  text
+}
+
+fn list(chapters: [Int]) -> Text { chapters.map(number => "{number}").join(" ") }
+
+fn find_revisions(before: Draft, after: Draft, change: Change) -> List<Revision> {
+  var chapters_by_work = Map<SourceId, List<Int>>()
+  for number, works in after.works {
+    if change is :chapter(sent) and number == sent { continue }
+    for at, work in works {
+      if work is some(id) and before.works[number][at] == id {
+        edit chapters = chapters_by_work.get_or_insert(id, [])
+        if chapters.last() != number { chapters.push(number) }
+      }
+    }
+  }
+
+  after.cited.filter_map((work, form) => {
+    earlier = try before.cited.get(work)
+    if earlier.text == form.text { return none }
+    Revision { work, from: earlier.text, to: form.text, chapters: try chapters_by_work.get(work) }
+  })
+}
+
+// The chapters with a revised short form, or with a question that was raised or settled.
+fn changed_chapters(before: Draft, after: Draft, revisions: [Revision]) -> List<Int> {
+  chapters_where(
+    number => before.works[number] != after.works[number]
+      or revisions.any(revision => revision.chapters.has(number))
+  )
+}
+
+// One chapter may cite several works for the first time. Each is blamed for the revisions of the
+// works that it clashes with.
+fn effects_of_newly_cited(
+  thesis: Thesis,
+  before: Draft,
+  after: Draft,
+  revisions: [Revision],
+) -> List<(SourceId, List<Int>)> {
+  sources = thesis.references.sources
+  revised = revisions.map(revision => short_forms.outline(thesis.style, sources[revision.work]))
+  after.cited.keys().filter(id => not before.cited.has(id)).map(id => {
+    newcomer = short_forms.outline(thesis.style, sources[id])
+    var is_affected = List.filled(chapter_count, false)
+    for at, revision in revisions {
+      if newcomer == revised[at]
+          or short_forms.are_namesakes(thesis.style, sources[id], sources[revision.work]) {
+        for number in revision.chapters { is_affected[number] = true }
+      }
+    }
+
+    (id, chapters_where(number => is_affected[number]))
+  })
+}
+
+fn chapters_where(is_wanted: fn(Int) -> Bool) -> List<Int> {
+  List.filled_by(chapter_count, number => number).filter(number => is_wanted(number))
+}
