@@ -19,7 +19,7 @@ test "a key or a work can be listed only once" {
   with_server(() => {
     expect send("ann", kelp) == "OK 0 open\n"
     expect send("ann", "SOURCE kelp | Lee | 2001 | Sand\n")
-      == "ERR exists another source has the key kelp\n"
+      == "ERR exists another source has the key kelp, and CORRECT would replace it\n"
     expect send("ann", "source again | Smith, J. | 2019 | Kelp\r\n")
       == "ERR duplicate that work is already listed as kelp\n"
     expect send("bea", kelp) == "OK 0 open\n"

@@ -7,6 +7,7 @@ import ./style { Style }
 pub type Request =
   | set_style(Style)
   | add_source(Source)
+  | correct_source(Source)
   | put_chapter(number: ChapterNumber, chapter: Chapter)
   | questions(ChapterNumber?)
   | answer(place: Place, key: SourceKey)
@@ -28,6 +29,7 @@ pub fn parse(line: [u8], text: [u8]) -> Request {
   match (command.upper_ascii()[..], rest) {
     ("STYLE", _) => :set_style(parse_style(rest))
     ("SOURCE", _) => :add_source(source.parse(rest))
+    ("CORRECT", _) => :correct_source(source.parse(rest))
     ("CHAPTER", _) => {
       (number, _) = rest.cut_text("<<")
       :put_chapter(parse_chapter_number(number.trim()), chapter.parse(utf8(text)))
@@ -42,7 +44,7 @@ pub fn parse(line: [u8], text: [u8]) -> Request {
     ("QUIT", "") => :quit
     else => fail Refusal(
       :unknown,
-      "the commands are STYLE, SOURCE, CHAPTER, QUESTIONS, ANSWER, FINISH and QUIT",
+      "the commands are STYLE, SOURCE, CORRECT, CHAPTER, QUESTIONS, ANSWER, FINISH and QUIT",
     )
   }
 }

@@ -5,6 +5,7 @@ import ./word_index { WordIndex }
 import ./words
 
 const max_sources = 3_000
+const max_list_size = 1 << 20
 
 pub type References { pub readonly sources: List<Source> = [], index: WordIndex = WordIndex() }
 
@@ -12,18 +13,43 @@ pub fn References.new() -> References { References {} }
 
 pub fn References.add(edit self, take source: Source) -> SourceId {
   if @sources.any(other => other.key == source.key) {
-    fail Refusal(:exists, "another source has the key {source.key}")
-  }
-
-  if @sources.first_where(other => other.is_same_work(source)) is some(twin) {
-    fail Refusal(:duplicate, "that work is already listed as {twin.key}")
+    fail Refusal(:exists, "another source has the key {source.key}, and CORRECT would replace it")
   }
 
   if @sources.size >= max_sources { fail Refusal(:limit, "at most {max_sources} sources") }
+  @check_fits(source)
 
   @index.add(@sources.size, source)
   @sources.push(source)
   @sources.size - 1
+}
+
+// Replaces the source that has the same key.
+pub fn References.correct(edit self, take source: Source) -> SourceId {
+  id = @id_of(source.key)
+  @check_fits(source)
+
+  @index.remove(id, @sources[id])
+  @index.add(id, source)
+  @sources[id] = source
+  id
+}
+
+// Checks a source against all those that have other keys.
+fn References.check_fits(self, source: Source) {
+  var size = source.size
+  for other in @sources {
+    if other.key == source.key { continue }
+    if other.is_same_work(source) {
+      fail Refusal(:duplicate, "that work is already listed as {other.key}")
+    }
+
+    size += other.size
+  }
+
+  if size > max_list_size {
+    fail Refusal(:limit, "at most {max_list_size} bytes of sources")
+  }
 }
 
 pub fn References.id_of(self, key: Str) -> SourceId {

@@ -49,3 +49,20 @@ test "a short form goes back when its rival is no longer cited, and follows the 
   expect send(edit session, "STYLE chicago")
     == "REVISED kelp | Smith, 2019 | Smith 2019 | 1\nOK 0 open\n"
 }
+
+test "a corrected source keeps its answers, and is matched by its new words" {
+  var session = session_with([kelp, tides])
+  _ = send(edit session, "CHAPTER 1\n[@smith]\n")
+  _ = send(edit session, "ANSWER 1.1 kelp")
+  _ = send(edit session, "CHAPTER 2\n[@smith 2019]\n")
+  expect send(edit session, "CORRECT kelp | Smith, John | 2018 | Kelp") == """
+    REVISED kelp | Smith, 2019 | Smith, 2018 | 1
+    AFFECTED kelp | 1 2
+    OK 0 open
+
+    """
+  expect send(edit session, "CHAPTER 3\n[@smith 2018]\n") == "OK 0 open\n"
+  expect send(edit session, "CORRECT {sand}") == "ERR missing no source has the key sand\n"
+  expect send(edit session, "CORRECT kelp | Smith, J. | 2019 | Tides").starts_with("ERR duplicate")
+  expect send(edit session, "FINISH").contains("CHAPTER 2 1\n(Smith, 2019)\n")
+}

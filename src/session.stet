@@ -21,6 +21,10 @@ pub fn Session.respond(edit self, take request: Request) -> Text {
       id = @thesis.references.add(source)
       @redraft(:source(id))
     }
+    :correct_source(source) => {
+      id = @thesis.references.correct(source)
+      @redraft(:source(id))
+    }
     :put_chapter(number, chapter) => {
       @thesis.put_chapter(number, chapter)
       @redraft(:chapter(number))

@@ -68,6 +68,7 @@ pub data Source {
   title_key: Text,
   details: Text,  // The publisher or the journal, which may be empty.
   order: Order,
+  size: Size,  // Of the line that it was read from.
 }
 
 // Where a work goes in the bibliography. No two sources tie, so it doesn't matter which came first.
@@ -112,7 +113,16 @@ pub fn parse(line: Str) -> Source {
   authors = names.split(';').map(author => parse_author(author))
   date = parse_date(year)
   order = Order(key, authors, date, title)
-  Source { key, authors, date, title, title_key: comparable(title), details, order }
+  Source {
+    key,
+    authors,
+    date,
+    title,
+    title_key: comparable(title),
+    details,
+    order,
+    size: line.size,
+  }
 }
 
 pub fn parse_key(text: Str) -> SourceKey {

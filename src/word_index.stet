@@ -10,6 +10,14 @@ pub fn WordIndex.add(edit self, id: SourceId, source: Source) {
   for word in words_of(source) { @holders.get_or_insert(word, Set()).add(id) }
 }
 
+pub fn WordIndex.remove(edit self, id: SourceId, source: Source) {
+  for word in Set.of(words_of(source)) {
+    edit ids = @holders.get(word) else panic("the source was added")
+    ids.swap_remove(id)
+    if ids.is_empty() { _ = @holders.swap_remove(word) }
+  }
+}
+
 // The words that a writer might cite this source by.
 fn words_of(source: Source) -> List<Text> {
   var text = "{source.key} {source.date.text()} {source.title}"
