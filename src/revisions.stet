@@ -1,7 +1,7 @@
 // Tells the writer what a change did to the chapters that she had already sent.
 import ./chapter { chapter_count, ChapterNumber }
 import ./draft { Draft }
-import ./short_forms
+import ./short_forms { ShortForm }
 import ./source { SourceId }
 import ./thesis { Thesis }
 
@@ -9,7 +9,7 @@ import ./thesis { Thesis }
 pub type Change = style | source(SourceId) | chapter(ChapterNumber) | answer
 
 // A short form that changed, and the earlier chapters that had it.
-data Revision { work: SourceId, from: Text, to: Text, chapters: List<Int> }
+data Revision { work: SourceId, from: ShortForm, to: ShortForm, chapters: List<Int> }
 
 // Returns a REVISED line for each short form that changed, and an AFFECTED line for each source
 // that changed earlier chapters.
@@ -18,7 +18,7 @@ pub fn report(thesis: Thesis, before: Draft, after: Draft, change: Change) -> Te
   revisions = find_revisions(before, after, change)
   var text = ""
   for Revision { work, from, to, chapters } in revisions {
-    text.add("REVISED {sources[work].key} | {from} | {to} | {list(chapters)}\n")
+    text.add("REVISED {sources[work].key} | {from.text} | {to.text} | {list(chapters)}\n")
   }
 
   effects: List<(SourceId, List<Int>)> = match change {
@@ -51,7 +51,7 @@ fn find_revisions(before: Draft, after: Draft, change: Change) -> List<Revision>
   after.cited.filter_map((work, form) => {
     earlier = try before.cited.get(work)
     if earlier.text == form.text { return none }
-    Revision { work, from: earlier.text, to: form.text, chapters: try chapters_by_work.get(work) }
+    Revision { work, from: earlier, to: form, chapters: try chapters_by_work.get(work) }
   })
 }
 
@@ -63,28 +63,42 @@ fn changed_chapters(before: Draft, after: Draft, revisions: [Revision]) -> List<
   )
 }
 
-// One chapter may cite several works for the first time. Each is blamed for the revisions of the
-// works that it clashes with.
+// One chapter may cite several works for the first time. Each affects the works that it clashes
+// with, and any others that share their year letters.
 fn effects_of_newly_cited(
   thesis: Thesis,
   before: Draft,
   after: Draft,
   revisions: [Revision],
 ) -> List<(SourceId, List<Int>)> {
+  if revisions.is_empty() { return [] }
+
   sources = thesis.references.sources
-  revised = revisions.map(revision => short_forms.outline(thesis.style, sources[revision.work]))
-  after.cited.keys().filter(id => not before.cited.has(id)).map(id => {
-    newcomer = short_forms.outline(thesis.style, sources[id])
-    var is_affected = List.filled(chapter_count, false)
-    for at, revision in revisions {
-      if newcomer == revised[at]
-          or short_forms.are_namesakes(thesis.style, sources[id], sources[revision.work]) {
+  ids = after.cited.keys()
+  outlines = ids.map(id => short_forms.outline(thesis.style, sources[id]))
+  var effects = List<(SourceId, List<Int>)>()
+  for position, newcomer in ids {
+    if before.cited.has(newcomer) { continue }
+
+    var stems = Set<Text>(), is_affected = List.filled(chapter_count, false)
+    for at, id in ids {
+      if outlines[at] == outlines[position]
+          or short_forms.are_namesakes(thesis.style, sources[id], sources[newcomer]) {
+        if before.cited.get(id) is some(form) { stems.add(form.stem_key) }
+        if after.cited.get(id) is some(form) { stems.add(form.stem_key) }
+      }
+    }
+
+    for revision in revisions {
+      if stems.has(revision.from.stem_key) or stems.has(revision.to.stem_key) {
         for number in revision.chapters { is_affected[number] = true }
       }
     }
 
-    (id, chapters_where(number => is_affected[number]))
-  })
+    effects.push((newcomer, chapters_where(number => is_affected[number])))
+  }
+
+  effects
 }
 
 fn chapters_where(is_wanted: fn(Int) -> Bool) -> List<Int> {

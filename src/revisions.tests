@@ -66,3 +66,14 @@ test "a corrected source keeps its answers, and is matched by its new words" {
   expect send(edit session, "CORRECT kelp | Smith, J. | 2019 | Tides").starts_with("ERR duplicate")
   expect send(edit session, "FINISH").contains("CHAPTER 2 1\n(Smith, 2019)\n")
 }
+
+test "a new source also affects a work that only shared its rival's letters" {
+  var session = session_with([
+    "team | Smith, John; Lee; Wu | 2019 | Ice",
+    "body | Smith et al. | 2019 | Fog",
+    sand,
+  ])
+  _ = send(edit session, "CHAPTER 1\n[@body]\n")
+  _ = send(edit session, "CHAPTER 2\n[@team]\n")
+  expect send(edit session, "CHAPTER 3\n[@sand]\n").ends_with("AFFECTED sand | 1 2\nOK 0 open\n")
+}

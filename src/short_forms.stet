@@ -7,6 +7,7 @@ pub data ShortForm {
   text: Text,             // "J. Smith, 2019a"
   details: List<Detail>,  // One for each author that had to be named.
   letter: Text,           // What follows the year, which may be nothing.
+  stem_key: Text,         // Works that have the same one share a run of letters.
 }
 
 // Returns a short form for each work. Letters are given in the order of `works`.
@@ -117,7 +118,7 @@ fn add_letters(stems: [Text], details: [List<Detail>]) -> List<ShortForm> {
     letter = suffix(stem, number)
     number += 1
     taken.add(stem + letter)
-    forms.push(ShortForm { text: stem + letter, details: details[at], letter })
+    forms.push(ShortForm { text: stem + letter, details: details[at], letter, stem_key: keys[at] })
   }
 
   forms
