@@ -1,11 +1,12 @@
 // Helpers for the tests that hold a dialogue without a network.
 import ./protocol
+import ./refusal { Refusal }
 import ./session { Session }
 
 // A CHAPTER's text is all the lines after its first.
 pub fn send(edit session: Session, request: Str) -> Text {
   (line, text) = request.cut('\n')
-  session.respond(protocol.parse(line, text else "")) catch refusal { refusal.reply() }
+  session.respond(protocol.parse(line, text else "")) catch Refusal(refusal) { refusal.reply() }
 }
 
 pub fn session_with(sources: [Str]) -> Session {

@@ -1,5 +1,7 @@
 // Handles one connection, which owns its thesis: it reads each request and sends the reply.
+import cores
 import net
+import tasks
 import server/listener
 import ./chapter { max_chapter_size }
 import ./protocol
@@ -13,6 +15,8 @@ pub const options: listener.Options = listener.Options {
   read_timeout: 5m,
   shutdown_timeout: 4s,
   files_per_connection: 0,
+  memory_per_connection: 8 << 20,  // For a thesis of the usual size.
+  limits: tasks.Limits { cpu: :per_slice(10s), memory: 512 << 20 },
 }
 
 pub fn handle_connection(edit connection: listener.Connection) {
@@ -30,7 +34,7 @@ pub fn handle_connection(edit connection: listener.Connection) {
 
     has_begun = true
     is_last = request is :quit
-    connection.send(session.respond(request) catch refusal { refusal.reply() })
+    connection.send(session.respond(request) catch Refusal(refusal) { refusal.reply() })
     if is_last { return }
   }
 }
@@ -38,7 +42,8 @@ pub fn handle_connection(edit connection: listener.Connection) {
 fn read_request(edit connection: listener.Connection) -> protocol.Request {
   line = read_command(edit connection)
   end = protocol.end_of_text(line) else return protocol.parse(line, "")
-  protocol.parse(line, read_text(edit connection, end))
+  text = read_text(edit connection, end)
+  cores.compute(() => protocol.parse(line, text)) else fail listener.EndReason.aborted
 }
 
 fn read_command(edit connection: listener.Connection) -> List<u8> {

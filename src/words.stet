@@ -40,22 +40,26 @@ pub fn is_near(typed: Str, word: Str) -> Bool {
   // Chinese and Japanese titles have no spaces, so any part of one counts.
   if not typed.is_ascii() and word.contains(typed) { return true }
 
-  // A typo adds or drops at most one character, which is at most 4 bytes.
-  (typed.size - word.size).abs() <= 4
-    and word.size >= 3
-    and is_one_typo_apart(typed.char_list(), word.char_list())
+  word.size >= 3 and is_one_typo_apart(typed, word)
 }
 
-// A typo adds, drops or changes a character, or swaps two neighbors.
-fn is_one_typo_apart(a: [Char], b: [Char]) -> Bool {
-  var at = 0
-  while at < a.size and at < b.size and a[at] == b[at] { at += 1 }
+// A typo adds, drops or changes a character, or swaps two neighbors. This runs on every word in the
+// reference list, so it doesn't allocate.
+fn is_one_typo_apart(a: Str, b: Str) -> Bool {
+  var x = a, y = b
+  loop {
+    x_first = x.next_char() else return y.char_count() <= 1
+    y_first = y.next_char() else return x.is_empty()
+    if x_first == y_first { continue }
+    if x == y { return true }
 
-  x = a[at..]
-  y = b[at..]
-  if x.is_empty() or y.is_empty() { return x.size + y.size <= 1 }
-  if x[1..] == y or x == y[1..] or x[1..] == y[1..] { return true }
-  x.size >= 2 and y.size >= 2 and x[0] == y[1] and x[1] == y[0] and x[2..] == y[2..]
+    var x_tail = x, y_tail = y
+    has_extra_in_a = x_tail.next_char() == y_first
+    has_extra_in_b = y_tail.next_char() == x_first
+    return (has_extra_in_a and x_tail == y)
+      or (has_extra_in_b and x == y_tail)
+      or (has_extra_in_a and has_extra_in_b and x_tail == y_tail)
+  }
 }
 
 expect is_near(each("smith", "smi", "smyth", "smth", "smiith", "smiths", "smtih"), "smith")

@@ -1,0 +1,115 @@
+#!/usr/bin/env python3
+"""Sends the built server the largest thesis that it allows, and some requests that are too large."""
+import os
+import socket
+import subprocess
+import time
+
+PORT = int(os.environ["PORT"])
+SOURCES, CHAPTERS, CITATIONS = 3_000, 100, 20_000
+
+
+class Client:
+    def __init__(self):
+        self.stream = socket.create_connection(("127.0.0.1", PORT), timeout=120).makefile("rwb")
+
+    def send(self, request):
+        """Returns the reply's lines. No text in these tests begins as a last line does."""
+        self.stream.write(request.encode() + b"\n")
+        self.stream.flush()
+        lines = []
+        while not lines or not lines[-1].startswith(("OK ", "ERR ")):
+            line = self.stream.readline().decode()
+            assert line, "the connection was closed"
+            lines.append(line.rstrip("\n"))
+        return lines
+
+    def expect(self, request, last_line):
+        lines = self.send(request)
+        assert lines[-1].startswith(last_line), (request[:60], lines[-1])
+        return lines
+
+
+def chapter(number, text):
+    return f"CHAPTER {number}\n{text}\n."
+
+
+def largest_thesis():
+    """Every work is by a Smith in 2019, so each new one may revise all the others."""
+    client = Client()
+    for n in range(SOURCES):
+        authors = f"Smith, Name{n % 50}; Lee; Other{n % 7}; Wu; Diaz"
+        client.expect(f"SOURCE k{n} | {authors} | 2019 | Topic{n} | {'p' * 275}", "OK")
+    client.expect("SOURCE extra | Lee | 2001 | Extra", "ERR limit")
+
+    each, prose = CITATIONS // CHAPTERS, "word " * 163
+    for number in range(CHAPTERS):
+        works = [(number * 30 + i * 7) % SOURCES for i in range(each)]
+        text = "\n".join(f"{n} {prose}[@smith topic{n}]" for n in works)
+        client.expect(chapter(number, text), "OK 0 open")
+    client.expect(chapter(0, "[@k0]" * (each + 1)), "ERR limit at most 20000 citations")
+    client.expect(chapter(0, "x" * (1 << 20)), "ERR limit at most 16777216 bytes in a thesis")
+
+    lines = client.expect("FINISH", "OK 0 open")
+    cited = [line.split(f" {prose}") for line in lines if prose in line]
+    assert len(cited) == CITATIONS
+    assert len({tuple(pair) for pair in cited}) == len({form for _, form in cited}) == SOURCES
+    assert lines[-SOURCES - 2] == f"BIBLIOGRAPHY {SOURCES}"
+    assert len(set(lines[-SOURCES - 1 : -1])) == SOURCES
+
+
+def many_new_sources_at_once():
+    client = Client()
+    for n in range(SOURCES):
+        client.expect(f"SOURCE k{n} | Smith | 2019 | Topic {n:04}", "OK")
+    client.expect(chapter(1, "".join(f"[@k{n}]" for n in range(1, SOURCES, 2))), "OK 0 open")
+    lines = client.expect(chapter(2, "".join(f"[@k{n}]" for n in range(0, SOURCES, 2))), "OK 0")
+    assert sum(line.startswith("AFFECTED") for line in lines) == SOURCES // 2
+
+
+def many_questions_about_many_words():
+    client = Client()
+    for n in range(130):
+        title = " ".join(f"{n * 1_300 + i:05x}" for i in range(1_300))
+        client.expect(f"SOURCE k{n} | Smith | 2019 | {title}", "OK")
+    marker = "[@" + " ".join(f"zz{i:03}" for i in range(40)) + "]"
+    client.expect(chapter(1, marker * (CITATIONS - 3_000)), "OK 17000 open")
+    client.expect(chapter(2, "[@smith]" * 3_000), "OK 20000 open")
+
+
+def longest_author_lists():
+    client = Client()
+    for n in range(130):
+        client.expect(f"SOURCE k{n} | {'a;' * 4_000}b{n} | 2019 | T{n}", "OK")
+    client.expect(chapter(1, "".join(f"[@k{n % 130}]" for n in range(CITATIONS))), "OK 0 open")
+    client.expect("FINISH", "ERR limit")
+
+
+def largest_chapter():
+    client = Client()
+    client.expect(chapter(1, "\n" * ((4 << 20) - 1)), "OK")
+    client.expect(chapter(1, "x" * ((4 << 20) - 1)), "OK")
+    client.expect(chapter(1, "x" * (4 << 20)), "ERR limit")
+    client.expect(chapter(1, "x" * (9 << 20) + "\nQUIT"), "ERR limit")
+    client.expect(chapter(1, "[@a]" * ((1 << 20) - 1)), "ERR limit")
+    assert len(client.expect("FINISH", "OK")[1]) == (4 << 20) - 1
+
+
+server = subprocess.Popen(
+    [os.environ["PROGRAM"], "--listen", f"127.0.0.1:{PORT}"], stdout=subprocess.PIPE
+)
+try:
+    assert server.stdout.readline().startswith(b"listening")
+    for case in [
+        largest_thesis,
+        many_new_sources_at_once,
+        many_questions_about_many_words,
+        longest_author_lists,
+        largest_chapter,
+    ]:
+        start = time.monotonic()
+        case()
+        print(f"{case.__name__}: {time.monotonic() - start:.1f} s")
+finally:
+    server.terminate()
+    server.wait()
