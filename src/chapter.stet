@@ -36,6 +36,10 @@ pub type Chapter {
 pub fn Chapter.answer(edit self, index: Size, work: SourceId) { @citations[index].answer = work }
 
 pub fn parse(text: Str) -> Chapter {
+  claim if succeeds {
+    result.layout.with_fillings(result.layout.markers) == text.bytes
+  }
+
   layout = markers.split(text)
   var citations = List<Citation>(), line = 1
   for at, marker in layout.markers {

@@ -44,6 +44,12 @@ fn short_form(draft: Draft, work: SourceId?) -> Str {
 }
 
 fn finished_text(chapter: Chapter, works: [SourceId?], draft: Draft) -> Text {
+  // The writer's text is all there, and differs only where its markers were.
+  claim any fillings: List<Text> {
+    fillings.size == chapter.layout.markers.size
+      and result.bytes == chapter.layout.with_fillings(fillings)
+  }
+
   var parts = List.filled(chapter.layout.markers.size, List<Text>())
   for at, citation in chapter.citations {
     form = short_form(draft, works[at])

@@ -6,18 +6,69 @@ import ./refusal { Refusal }
 pub type Layout { pub readonly gaps: List<Text>, pub readonly markers: List<Text> }
   where gaps.size == markers.size + 1
 
+// The first `count` gaps, each followed by its filling.
+pub spec fn woven(gaps: [Text], fillings: [Text], count: Int) -> [u8] {
+  if count <= 0 or count > gaps.size or count > fillings.size { return [] }
+  woven(gaps, fillings, count - 1) + gaps[count - 1].bytes + fillings[count - 1].bytes
+}
+
+pub spec fn Layout.with_fillings(self, fillings: [Text]) -> [u8] {
+  woven(@gaps, fillings, @markers.size) + @gaps[@markers.size].bytes
+}
+
+spec fn is_marker(text: [u8]) -> Bool {
+  text.size >= 3
+    and text[0] == '['
+    and text[1] == '@'
+    and text[text.size - 1] == ']'
+    and every at in 2..text.size - 1 { text[at] != '[' and text[at] != ']' }
+}
+
+proof fn later_pieces_are_ignored(
+  gaps: [Text],
+  fillings: [Text],
+  more_gaps: [Text],
+  more_fillings: [Text],
+  count: Int,
+) {
+  require 0 <= count <= gaps.size, count <= fillings.size
+  claim woven(gaps + more_gaps, fillings + more_fillings, count) == woven(gaps, fillings, count)
+
+  if count > 0 {
+    later_pieces_are_ignored(gaps, fillings, more_gaps, more_fillings, count - 1)
+  }
+}
+
 // A marker runs from "[@" to the next "]". After a backslash, "[@" is ordinary text.
 pub fn split(text: Str) -> Layout {
+  // Nothing is lost, and no ordinary text is taken for a marker.
+  claim if succeeds { result.with_fillings(result.markers) == text.bytes }
+  claim if succeeds {
+    every marker in result.markers { is_marker(marker.bytes) }
+  }
+
   var gaps = List<Text>(), markers = List<Text>(), done = 0
   while find_opening(text, done) is some(start) {
+    invariant 0 <= done <= text.size and gaps.size == markers.size
+    invariant woven(gaps, markers, markers.size) == text.bytes[..done]
+    invariant every marker in markers { is_marker(marker.bytes) }
+
     end = find_closing(text, start)
       else fail Refusal(:bad, "the marker on line {text[..start].count("\n") + 1} isn't closed")
 
+    proof later_pieces_are_ignored(
+      gaps,
+      markers,
+      [text[done..start]],
+      [text[start..end]],
+      markers.size,
+    )
     gaps.push(text[done..start])
     markers.push(text[start..end])
     done = end
   }
 
+  proof later_pieces_are_ignored(gaps, markers, [text[done..]], [], markers.size)
   gaps.push(text[done..])
   Layout { gaps, markers }
 }
@@ -51,9 +102,12 @@ fn find_closing(text: Str, start: Size) -> Size? {
 // Returns the text with each marker replaced by its filling.
 pub fn Layout.fill(self, fillings: [Text]) -> Text {
   require fillings.size == @markers.size
+  claim result.bytes == @with_fillings(fillings)
 
   var text = ""
   for at, filling in fillings {
+    invariant text.bytes == woven(@gaps, fillings, at)
+
     text.add(@gaps[at])
     text.add(filling)
   }
