@@ -12,21 +12,59 @@ pub type Draft {
   // The cited works, in the bibliography's order.
   pub readonly cited: Map<SourceId, ShortForm>,
 }
+  // Two different works never share a short form.
+  claim are_distinct(@cited)
+  // The bibliography has each cited work, and no other. Being a Map, it has none twice.
+  claim every id: SourceId { @cited.has(id) == cites(@works, id) }
+
+pub spec fn are_distinct(forms: Map<SourceId, ShortForm>) -> Bool {
+  every a, form_a in forms {
+    every b, form_b in forms { a == b or form_a.text != form_b.text }
+  }
+}
+
+pub spec fn cites(works: [List<SourceId?>], id: SourceId) -> Bool {
+  any chapter in works {
+    any work in chapter { work == id }
+  }
+}
 
 pub fn Draft.new(thesis: Thesis) -> Draft {
   works = thesis.chapters.map(chapter => resolve(chapter, thesis.references))
   ids = cited_ids(works, thesis.references)
   var sources = List<read Source>(), cited = Map<SourceId, ShortForm>()
   for id in ids { sources.push(thesis.references.sources[id]) }
-  for at, form in short_forms.assign(thesis.style, sources) { cited[ids[at]] = form }
+
+  forms = short_forms.assign(thesis.style, sources)
+  for at, form in forms {
+    invariant every id: SourceId { cited.has(id) == ids[..at].has(id) }
+    invariant every _, earlier in cited {
+      every later in at..forms.size { earlier.text != forms[later].text }
+    }
+
+    invariant are_distinct(cited)
+
+    cited[ids[at]] = form
+  }
 
   Draft { works, cited }
 }
 
 fn cited_ids(works: [List<SourceId?>], references: References) -> List<SourceId> {
+  claim every id: SourceId { result.has(id) == cites(works, id) }
+
   var cited = Set<SourceId>()
-  for chapter in works {
-    for work in chapter { cited.add(work else continue) }
+  for number, chapter in works {
+    invariant every id: SourceId { cited.has(id) == cites(works[..number], id) }
+
+    for at, work in chapter {
+      invariant every id: SourceId {
+        cited.has(id)
+          == (cites(works[..number], id) or any earlier in chapter[..at] { earlier == id })
+      }
+
+      if work is some(id) { cited.add(id) }
+    }
   }
 
   var ids = cited.keys()

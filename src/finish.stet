@@ -10,6 +10,13 @@ const max_total_citation_size = 16 << 20
 
 // Returns the reply to FINISH, apart from its last line.
 pub fn write(thesis: Thesis, draft: Draft) -> Text {
+  // A thesis is never finished with a question open.
+  claim if succeeds {
+    every chapter in draft.works {
+      every work in chapter { work is not none }
+    }
+  }
+
   if draft.open_questions().first() is some(place) {
     fail Refusal(:open, "citation {place.text()} needs an answer, and QUESTIONS lists the rest")
   }
@@ -62,6 +69,8 @@ fn finished_text(chapter: Chapter, works: [SourceId?], draft: Draft) -> Text {
 }
 
 fn bibliography(thesis: Thesis, draft: Draft) -> List<Text> {
+  claim result.size == draft.cited.size
+
   draft.cited.map(
     (id, form) => thesis.style.entry(thesis.references.sources[id], form.details, form.letter)
   )

@@ -12,6 +12,8 @@ pub data ShortForm {
 
 // Returns a short form for each work. Letters are given in the order of `works`.
 pub fn assign(style: Style, works: [read Source]) -> List<ShortForm> {
+  claim result.size == works.size and result.all_distinct(form => form.text)
+
   details = choose_details(style, works)
   stems = List.filled_by(works.size, at => style.cite(works[at], details[at]))
   add_letters(stems, details)
@@ -106,19 +108,31 @@ fn with_initials(author: Author) -> (Text, Text) {
 // This goes by the text and not by the authors, so it also separates an organization called
 // "Smith & Lee" from the two people.
 fn add_letters(stems: [Text], details: [List<Detail>]) -> List<ShortForm> {
+  claim result.size == stems.size and result.all_distinct(form => form.text)
+
   keys = stems.map(stem => source.comparable(stem))
   var totals = Map<Text, Int>(), used = Map<Text, Int>()
   for key in keys { totals.increment(key) }
 
   var forms = List<ShortForm>(), taken = Set<Text>()
   for at, stem in stems {
-    edit number = used.get_or_insert(keys[at], if totals.get(keys[at]) == 1 { 0 } else { 1 })
-    while taken.has(stem + suffix(stem, number)) { number += 1 }
+    invariant forms.size == at and forms.all_distinct(form => form.text)
+    invariant every form in forms { taken.has(form.text) }
 
-    letter = suffix(stem, number)
+    edit number = used.get_or_insert(keys[at], if totals.get(keys[at]) == 1 { 0 } else { 1 })
+    var letter = suffix(stem, number), text = stem + letter
+
+    // The first letter should always be free. Passing over any that isn't keeps the short forms
+    // distinct however a style writes its stems.
+    while taken.has(text) {
+      number += 1
+      letter = suffix(stem, number)
+      text = stem + letter
+    }
+
     number += 1
-    taken.add(stem + letter)
-    forms.push(ShortForm { text: stem + letter, details: details[at], letter, stem_key: keys[at] })
+    taken.add(text)
+    forms.push(ShortForm { text, details: details[at], letter, stem_key: keys[at] })
   }
 
   forms
