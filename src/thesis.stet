@@ -25,6 +25,26 @@ pub fn Thesis.put_chapter(edit self, number: ChapterNumber, take chapter: Chapte
   @chapters[number] = if chapter.size == 0 { none } else { chapter }
 }
 
+// This is here for its claim. If two chapters are accepted in both orders, they leave the same
+// thesis. Any order can be reached from any other by such swaps.
+pub fn uploads_commute(
+  thesis: Thesis,
+  m: ChapterNumber,
+  a: Chapter,
+  n: ChapterNumber,
+  b: Chapter,
+) -> ProofOnly<Bool> {
+  require m != n
+  claim if succeeds { result }
+
+  var one_way = copy thesis, other_way = copy thesis
+  one_way.put_chapter(m, a)
+  one_way.put_chapter(n, b)
+  other_way.put_chapter(n, b)
+  other_way.put_chapter(m, a)
+  proof_only(identical(one_way, other_way))
+}
+
 fn Thesis.check_room(self, number: ChapterNumber, chapter: Chapter) {
   var size = chapter.size, citations = chapter.citations.size
   for other_number, place in @chapters {
