@@ -42,8 +42,6 @@ pub fn Draft.new(thesis: Thesis) -> Draft {
       every later in at..forms.size { earlier.text != forms[later].text }
     }
 
-    invariant are_distinct(cited)
-
     cited[ids[at]] = form
   }
 

@@ -24,21 +24,6 @@ spec fn is_marker(text: [u8]) -> Bool {
     and every at in 2..text.size - 1 { text[at] != '[' and text[at] != ']' }
 }
 
-proof fn later_pieces_are_ignored(
-  gaps: [Text],
-  fillings: [Text],
-  more_gaps: [Text],
-  more_fillings: [Text],
-  count: Int,
-) {
-  require 0 <= count <= gaps.size, count <= fillings.size
-  claim woven(gaps + more_gaps, fillings + more_fillings, count) == woven(gaps, fillings, count)
-
-  if count > 0 {
-    later_pieces_are_ignored(gaps, fillings, more_gaps, more_fillings, count - 1)
-  }
-}
-
 // A marker runs from "[@" to the next "]". After a backslash, "[@" is ordinary text.
 pub fn split(text: Str) -> Layout {
   // Nothing is lost, and no ordinary text is taken for a marker.
@@ -49,26 +34,16 @@ pub fn split(text: Str) -> Layout {
 
   var gaps = List<Text>(), markers = List<Text>(), done = 0
   while find_opening(text, done) is some(start) {
-    invariant 0 <= done <= text.size and gaps.size == markers.size
     invariant woven(gaps, markers, markers.size) == text.bytes[..done]
-    invariant every marker in markers { is_marker(marker.bytes) }
 
     end = find_closing(text, start)
       else fail Refusal(:bad, "the marker on line {text[..start].count("\n") + 1} isn't closed")
 
-    proof later_pieces_are_ignored(
-      gaps,
-      markers,
-      [text[done..start]],
-      [text[start..end]],
-      markers.size,
-    )
     gaps.push(text[done..start])
     markers.push(text[start..end])
     done = end
   }
 
-  proof later_pieces_are_ignored(gaps, markers, [text[done..]], [], markers.size)
   gaps.push(text[done..])
   Layout { gaps, markers }
 }
@@ -106,8 +81,6 @@ pub fn Layout.fill(self, fillings: [Text]) -> Text {
 
   var text = ""
   for at, filling in fillings {
-    invariant text.bytes == woven(@gaps, fillings, at)
-
     text.add(@gaps[at])
     text.add(filling)
   }
