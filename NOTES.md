@@ -15,3 +15,25 @@
 4. I get the same thesis whatever order I uploaded the chapters in.
 5. The server never guesses which work I meant. It asks, and won't finish until I've answered.
 6. If a new source changes a citation in a chapter that I've already sent, I'm told which chapter.
+
+## Other rules
+- An answer is for one citation, since the same rough words may mean another work elsewhere.
+- An answer outlasts new and corrected sources. A chapter that's sent again keeps its answers only
+  if its text is unchanged.
+- A source is refused as a duplicate if another has the same year, title and authors, where
+  "J. Smith" may be "John Smith". Details don't count, so a volume or an edition goes in the title.
+- In short forms, "Smith, J." and "Smith, John" are two people. Case, dots and hyphens don't make a
+  name different, but accents do.
+- An author has at most one comma, so a suffix goes with the surname: "King Jr., Martin Luther".
+- APA uses "et al." from three authors, and Harvard and Chicago from four. It never stands for one.
+- APA and Chicago give initials to all first authors who share a surname. Harvard does so only when
+  their citations would otherwise be the same. Given names are spelled out if the initials match.
+- The bibliography is ordered by authors, year and title, ignoring case, accents and a leading "A",
+  "An" or "The". "n.d." comes first and "in press" last. Year letters follow that order.
+- Every citation is in parentheses, with its works in the order that the marker gave them.
+- When a chapter cites several new sources at once, each is reported with the chapters whose revised
+  short forms it clashes with, even if another of them would have been enough to revise those.
+- A chapter is whole lines, so its text ends with a line break. It's refused if a marker isn't
+  closed before the next "[", or has a citation with no words.
+- A source can't be removed. One that isn't cited stays out of the bibliography.
+- If a session's first line isn't a command, the connection is closed. A later one only gets ERR.

@@ -1,2 +1,83 @@
 # Thesis Citation Session
-A TCP server that turns a thesis's rough citation markers into finished citations.
+A TCP server that turns a thesis's rough citations, such as `[@smith kelp]`, into finished ones, such as `(J. Smith, 2019a)`. It asks when a match is uncertain, tells works apart by initials, further authors and year letters, and says which earlier chapters each new source affects.
+
+    stet build
+    tmp/main --listen 127.0.0.1:7000
+
+Each connection has a thesis of its own, which is gone when the connection ends. Nothing is saved, and there's no sign-in or encryption.
+
+## An example
+Connect with any line-based client, such as `nc 127.0.0.1 7000`. The lines after `>` are yours.
+
+    > STYLE apa
+    OK 0 open
+    > SOURCE kelp | Smith, John | 2019 | Kelp forests | Tide Press
+    OK 0 open
+    > CHAPTER 1
+    > Kelp grows fast [@smith kelp | p. 12].
+    > .
+    OK 0 open
+    > SOURCE tides | Smith, John | 2019 | Tides
+    OK 0 open
+    > SOURCE sand | Smith, Kate | 2019 | Sand
+    OK 0 open
+    > CHAPTER 2
+    > The shore moves [@smith sand; john smith].
+    > .
+    REVISED kelp | Smith, 2019 | J. Smith, 2019 | 1
+    AFFECTED sand | 1
+    ASK 2.2 | line 1 | john smith | 2 sources fit
+    OPTION kelp | Smith, John | 2019 | Kelp forests
+    OPTION tides | Smith, John | 2019 | Tides
+    OK 1 open
+    > ANSWER 2.2 tides
+    REVISED kelp | J. Smith, 2019 | J. Smith, 2019a | 1
+    AFFECTED tides | 1
+    OK 0 open
+    > FINISH
+    CHAPTER 1 1
+    Kelp grows fast (J. Smith, 2019a, p. 12).
+    CHAPTER 2 1
+    The shore moves (K. Smith, 2019; J. Smith, 2019b).
+    BIBLIOGRAPHY 3
+    Smith, J. (2019a). Kelp forests. Tide Press.
+    Smith, J. (2019b). Tides.
+    Smith, K. (2019). Sand.
+    OK 0 open
+    > QUIT
+    OK bye
+
+## The protocol
+Everything is UTF-8, in lines that end in LF or CR LF. Commands can come in any order.
+
+- `STYLE apa`, `harvard` or `chicago` selects the style, which is `apa` at first.
+- `SOURCE key | Surname, Given; Surname, Given | year | title | details` adds a reference. The key is your own name for it. The year may be `n.d.` or `in press`, and the details are optional.
+- `CORRECT`, with the same fields, replaces the source that has that key.
+- `CHAPTER 3` is followed by the text, and then by a line with just `.`. If the text has such a line, choose another ending, as in `CHAPTER 3 <<END`. Nothing is escaped. Sending a number again replaces that chapter, and sending no text removes it.
+- `QUESTIONS`, or `QUESTIONS 3` for one chapter, lists the first 20 open questions.
+- `ANSWER 3.2 key` says which work the second citation in chapter 3 means. It can name any source, and can overrule a match.
+- `FINISH` returns each chapter and the bibliography, once no question is open. `CHAPTER 3 40` and `BIBLIOGRAPHY 40` say how many lines follow. You can go on working afterward.
+- `QUIT` ends the session.
+
+A reply ends with `OK n open`, which counts the open questions, or is one line of `ERR code reason`. The codes are `unknown`, `bad`, `missing`, `exists`, `duplicate`, `open` and `limit`, and a refused request changes nothing. These may come before `OK`:
+
+- `REVISED key | old | new | chapters`: a short form has changed in these earlier chapters.
+- `AFFECTED key | chapters`: this source, which was just added, corrected or first cited, affects these chapters.
+- `ASK 3.2 | line | words | why`, and up to 10 `OPTION` lines: a new question. A reply has at most 20.
+
+### Markers
+A marker is `[@words]`. Its words may be authors' names or initials, the year, words of the title, or the key, in any order and with any case or accents. `;` separates works, and `|` begins a page or another locator. `\[@` isn't a marker, and keeps its backslash.
+
+A match is certain when exactly one source has all the words, and they name its first author or are its key. Otherwise the server asks.
+
+### Limits
+A thesis has chapters 0 to 99, of 4 MiB each and 16 MiB in all. It may have 3,000 sources in 1 MiB, and 20,000 citations that come to 16 MiB when finished. A command has up to 8,192 bytes, and a rough citation 500 bytes and 40 words. The server says `BYE` and closes after two hours of silence, or five minutes partway through a request.
+
+## What's proved
+- Two different sources never get the same short form. Refusing one work that's submitted under two keys is only tested, as is writing the right short form into each marker.
+- The list of works that the bibliography is written from has each cited source once, and no other, and the bibliography has as many entries. Their wording and order are only tested.
+- Cutting a chapter at its markers loses nothing and takes only `[@…]` for a marker, and the finished chapter is the same text with just those markers replaced. Finding every marker, and carrying the text from the socket and back, are only tested.
+- Two different chapters that are accepted in both orders leave the same stored thesis. That the final reply is the same, with sources and answers in between, is only tested.
+- A thesis is never finished while a question is open.
+
+The rest is only tested. That includes working the citations out again after each change, matching and the choice of when to ask, the choice among initials, authors and letters, the styles, the reports, the limits and the handling of connections.
