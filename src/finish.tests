@@ -1,4 +1,6 @@
+import ./books { Book, Finished, Person }
 import ./dialogue { kelp, sand, send, session_with, tides }
+import ./style { Style }
 
 test "the chapters come back in order, with a bibliography of the cited works" {
   var session = session_with([tides, sand, "unused | Smith, John | 2019 | Algae", kelp])
@@ -59,4 +61,77 @@ test "the bibliography is alphabetical, whatever the accents, case or leading ar
     "Ørsted, & Lee. (999). Sand.",
     "Zhou. (2001). Sand.",
   ]
+}
+
+// ## A reader who looks each citation up in the bibliography
+
+data Name { surname: Text, given: Text }
+
+// The authors and the date that an entry begins with.
+data Heading { names: List<Name>, date: Text }
+
+fn read_heading(entry: Str) -> Heading {
+  at = entry.bytes.find_where(c => c.is_digit()) else panic("there's a year")
+  authors = entry[..at].replace(".", "").replace("(", "").replace(" & ", ",").replace(" and ", ",")
+  var names = List<Name>()
+  for part in authors.split(',') {
+    (word, rest) = part.trim().cut(' ')
+    if word.is_empty() { continue }
+    if word.size > 1 and not Person.all.any(person => person.given == word) {
+      names.push(Name { surname: part.trim(), given: "" })
+    } else if rest is some(surname) {
+      names.push(Name { surname, given: word })
+    } else {
+      names[names.size - 1].given = word
+    }
+  }
+
+  Heading { names, date: entry[at..].split_in(ascii_set(").")).first() else "" }
+}
+
+// Returns none if the citation can't mean this entry. Otherwise says whether it shows all that the
+// entry does of each name, and then whether it has all the names.
+fn fit(style: Style, citation: Str, entry: Heading) -> List<Bool>? {
+  (authors, date) = citation.cut_last(if style is :chicago { ' ' } else { ',' })
+  if date?.trim() != entry.date { return none }
+
+  plain = authors.replace(".", "").replace(" and ", " & ").replace(", & ", " & ")
+  var rest = plain[..], is_whole = List<Bool>()
+  for at, name in entry.names {
+    if at > 0 {
+      rest = try rest.strip_prefix(if at < entry.names.size - 1 { ", " } else { " & " })
+    }
+
+    (word, after) = rest.cut(' ')
+    has_given = name.given.starts_with(word)
+    is_whole.push(name.given == if has_given { word } else { "" })
+    rest = try (if has_given { try after } else { rest }).strip_prefix(name.surname)
+
+    is_long = entry.names.size > max(at + 2, if style is :apa { 2 } else { 3 })
+    if is_long and rest is " et al" | ", et al" { return is_whole + [false] }
+  }
+
+  if rest.is_empty() { is_whole + [true] } else { none }
+}
+
+test "a citation's names and year letter lead to its own entry" (style: Style, shelf: List<Book>) {
+  var by_key = Map<Text, Book>()
+  for at, book in shelf { by_key["k{at}"] = book }
+
+  Finished { forms, entries } = books.finish_with(style, by_key)
+  for key, form in forms {
+    heading = read_heading(entries[key])
+    expect heading.date.starts_with("{by_key[key].year()}")
+    expect heading.names.map(name => name.surname)
+      == by_key[key].authors().map(person => person.surname.replace(".", ""))
+    own = fit(style, form, heading) else panic("{form} doesn't fit {entries[key]}")
+
+    for other_key, entry in entries {
+      if other_key == key { continue }
+      other = fit(style, form, read_heading(entry)) else continue
+
+      // "J. Smith" could be "Smith, John", but not if there's also a "Smith, J.".
+      expect any at, is_whole in own { is_whole and other.get(at) == false }
+    }
+  }
 }
