@@ -17,6 +17,8 @@
 6. If a new source changes a citation in a chapter that I've already sent, I'm told which chapter.
 
 ## Other rules
+- A citation names a first author by the whole surname, or by a word of it that isn't "and", "et"
+  or "al", and isn't also in the title or a co-author's name.
 - An answer is for one citation, since the same rough words may mean another work elsewhere.
 - An answer outlasts new and corrected sources. A chapter that's sent again keeps its answers only
   if its text is unchanged.

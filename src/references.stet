@@ -62,8 +62,13 @@ pub fn References.id_of(self, key: Str) -> SourceId {
 pub fn References.certain_match(self, rough: [Text]) -> SourceId? {
   [id] = @index.with_all(rough, 2)[..] else return none
   source = @sources[id]
-  names_author = words.split(source.authors[0].surname).any(word => rough.has(word))
-  if names_author or words.split(source.key) == rough { id } else { none }
+  if names_first_author(rough, source) or words.split(source.key) == rough { id } else { none }
+}
+
+// "berg" names van der Berg, but the "of" in "origin of species" doesn't name the Museum of Kent.
+fn names_first_author(rough: [Text], source: Source) -> Bool {
+  has_surname = source.surname_words.size > 0 and source.surname_words.all(word => rough.has(word))
+  has_surname or rough.any(word => source.telling_words.has(word))
 }
 
 // The sources to offer for a citation. They have all of its words, or else come the closest.

@@ -47,6 +47,26 @@ test "any other citation is uncertain, and the closest sources are offered" {
   }
 }
 
+fn is_certain(rough: Str, line: Str) -> Bool {
+  var references = References()
+  _ = references.add(source.parse("k | {line}"))
+  references.certain_match(words.split(rough)) is not none
+}
+
+test "part of a surname doesn't name its author if the title or a co-author has that word too" {
+  expect not is_certain(
+    "darwin origin of species",
+    "Museum of Kent | 2009 | Darwin: Origin of Species",
+  )
+  expect not is_certain("smith and lee", "Food and Sea Office; Smith; Lee | 2019 | Kelp")
+  expect not is_certain("bank of kent", "Office of Tides; Bank of Kent | 2019 | Kelp")
+  expect not is_certain("kelp", "??? | 2019 | Kelp")
+
+  expect is_certain("berg kelp", "van der Berg, Eva | 2019 | Kelp")
+  expect is_certain("museum of kent", "Museum of Kent | 2009 | A museum of Kent")
+  expect is_certain("darwin", "Darwin, Charles; Darwin, Francis | 1887 | Life of Darwin")
+}
+
 test "the list's size is limited, and a correction replaces its source's share" {
   var references = References()
   line = "| Smith | 2019 | Volume"

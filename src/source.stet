@@ -68,6 +68,9 @@ pub data Source {
   title_key: Text,
   details: Text,  // The publisher or the journal, which may be empty.
   order: Order,
+  // The words of the first author's surname, and those of them that could mean nothing else here.
+  surname_words: Set<Text>,
+  telling_words: Set<Text>,
   size: Size,  // Of the line that it was read from.
 }
 
@@ -113,6 +116,8 @@ pub fn parse(line: Str) -> Source {
   authors = names.split(';').map(author => parse_author(author))
   date = parse_date(year)
   order = Order(key, authors, date, title)
+  surname_words = Set.of(words.split(authors[0].surname))
+  telling_words = surname_words.difference(other_words(title, authors[1..]))
   Source {
     key,
     authors,
@@ -121,8 +126,16 @@ pub fn parse(line: Str) -> Source {
     title_key: comparable(title),
     details,
     order,
+    surname_words,
+    telling_words,
     size: line.size,
   }
+}
+
+// The words that a citation may hold without meaning the first author.
+fn other_words(title: Str, co_authors: [Author]) -> Set<Text> {
+  names = co_authors.map(author => "{author.surname} {author.given}")
+  Set.of(words.split("{title} and et al {names.join(" ")}"))
 }
 
 pub fn parse_key(text: Str) -> SourceKey {
