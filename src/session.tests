@@ -1,6 +1,8 @@
 // The rules in NOTES.md, tried on generated dialogues. These tests judge only the replies.
 import random
+import ./books { Finished }
 import ./dialogue { send }
+import ./model { Model, Script }
 import ./style { Style }
 
 // Each title is one word, which no other work has.
@@ -146,6 +148,67 @@ test "a new source is reported with just the chapters that it changes" (
   } else {
     expect reply.ends_with("AFFECTED {work.name} | {changed.join(" ")}\nOK 0 open\n")
   }
+}
+
+fn open_places(plain: Model) -> List<(Int, Int)> {
+  plain.meanings().filter_map((place, key) => if key is none { place } else { none })
+}
+
+fn expect_asked(reply: Str, places: [(Int, Int)]) {
+  asked = reply.lines().filter_map(line => line.strip_prefix("ASK ")?.words().first())
+  expect asked.join(" ") == places.map(((number, position)) => "{number}.{position}").join(" ")
+}
+
+// The short forms and the entries are those of a new session, which has no history.
+fn expect_finished(reply: Str, plain: Model) {
+  Finished { forms, entries } = books.finish_with(plain.style, plain.cited_books())
+  var expected = ""
+  for number, chapter in plain.chapters {
+    text = model.write_chapter(chapter, "(", ")", ", ", at => {
+      forms[plain.meaning(chapter[at]) else panic("no question is open")]
+    })
+
+    if not text.is_empty() { expected += "CHAPTER {number} {text.lines().size}\n{text}" }
+  }
+
+  expected += "BIBLIOGRAPHY {entries.size}\n"
+  for _, entry in entries { expected += "{entry}\n" }
+  expect reply == expected + "OK 0 open\n"
+}
+
+test "the server asks just when the model does, and cites what was meant" (script: Script) {
+  var session = Session(), plain = Model { shelf: script.shelf }
+  for step in script.steps() {
+    was_open = open_places(plain)
+    turn = plain.take_step(step)
+    reply = send(edit session, turn.request)
+    open = open_places(plain)
+    if turn.refusal is some(code) {
+      expect reply.starts_with("ERR {code} ")
+    } else {
+      expect reply.ends_with("OK {open.size} open\n")
+      expect_asked(reply, open.filter(place => {
+        not was_open.has(place) or turn.request.starts_with("CHAPTER {place.0}")
+      }))
+    }
+
+    expect_asked(send(edit session, "QUESTIONS"), open)
+    finished = send(edit session, "FINISH")
+    if open.is_empty() {
+      expect_finished(finished, plain)
+    } else {
+      expect finished.starts_with("ERR open ")
+    }
+  }
+
+  // She answers what's left, so that every other citation is seen in a finished thesis too.
+  key = plain.listed.keys()[0]
+  for (number, position) in open_places(plain) {
+    _ = send_ok(edit session, "ANSWER {number}.{position} {key}")
+    plain.chapters[number][position - 1].answer = key
+  }
+
+  expect_finished(send(edit session, "FINISH"), plain)
 }
 
 table Token | text: Str {

@@ -1,0 +1,184 @@
+// A slow, plain model of a dialogue, written from README.md and NOTES.md. It says which requests
+// are refused and which work each citation means, and shares no code with the server.
+import ./books { Book, Person }
+import ./style { Style }
+
+// The writer has a few books on her shelf, which she may cite before she submits them.
+pub type Shelf = [Book; 6]
+type Slot = Int where 0 <= it < 6
+type Number = Int where 0 <= it < 4
+
+// The words that she cites a book by.
+type Habit = key | surname | surname_and_title | everything | part_of_surname | title | last_author
+
+data Mention { slot: Slot, habit: Habit, shares_marker: Bool, has_page: Bool }
+type Mentions = List<Mention> where it.size <= 5
+
+pub type Step =
+  | set_style(Style)
+  | add_source(Slot)
+  | correct_source(Slot, Book)
+  | put_chapter(Number, Mentions)
+  | resend_chapter(Number)
+  | answer(Number, Number, Slot)
+
+pub type Steps = List<Step> where it.size <= 16
+
+// A dialogue that begins with some of the sources and three chapters, so that its steps matter.
+pub data Script { shelf: Shelf, held_back: Number, chapters: [Mentions; 3], rest: Steps }
+
+pub fn Script.steps(self) -> List<Step> {
+  List.filled_by(@shelf.size - @held_back, slot => Step.add_source(slot))
+    + List.filled_by(3, number => Step.put_chapter(number, @chapters[number]))
+    + @rest
+}
+
+pub data Cited { rough: Text, locator: Text, shares_marker: Bool, answer: Text? = none }
+
+pub data Model {
+  shelf: Shelf,
+  style: Style = :apa,
+  listed: Map<Text, Book> = Map(),
+  chapters: [List<Cited>; 4] = [[], [], [], []],
+}
+
+// A request, and the code that it has to be refused with, if any.
+pub data Turn { request: Text, refusal: Text? = none }
+
+pub fn Model.take_step(edit self, step: Step) -> Turn {
+  match step {
+    :set_style(style) => {
+      @style = style
+      Turn { request: "STYLE {style.name}" }
+    }
+    :add_source(slot) => {
+      request = "SOURCE {@shelf[slot].line("k{slot}")}"
+      if @listed.has("k{slot}") { return Turn { request, refusal: "exists" } }
+      Turn { request, refusal: @list(slot, @shelf[slot]) }
+    }
+    :correct_source(slot, book) => {
+      request = "CORRECT {book.line("k{slot}")}"
+      if not @listed.has("k{slot}") { return Turn { request, refusal: "missing" } }
+      Turn { request, refusal: @list(slot, book) }
+    }
+    :put_chapter(number, mentions) => {
+      cited = mentions.map(mention => cite(mention, @shelf[mention.slot]))
+      if rough_text(cited) != rough_text(@chapters[number]) { @chapters[number] = cited }
+      @take_step(:resend_chapter(number))
+    }
+    :resend_chapter(number) => Turn { request: "CHAPTER {number}\n{rough_text(@chapters[number])}" }
+    :answer(number, index, slot) => {
+      request = "ANSWER {number}.{index + 1} k{slot}"
+      if not @listed.has("k{slot}") or index >= @chapters[number].size {
+        return Turn { request, refusal: "missing" }
+      }
+
+      @chapters[number][index].answer = "k{slot}"
+      Turn { request }
+    }
+  }
+}
+
+fn Model.list(edit self, slot: Slot, book: Book) -> Text? {
+  if @listed.any((key, other) => key != "k{slot}" and is_same(book, other)) { return "duplicate" }
+  @listed["k{slot}"] = book
+  @shelf[slot] = book
+  none
+}
+
+fn is_same(a: Book, b: Book) -> Bool {
+  a.title == b.title
+    and a.year() == b.year()
+    and a.others.size == b.others.size
+    and every at, person in a.authors() {
+      could_be(person, b.authors()[at]) or could_be(b.authors()[at], person)
+    }
+}
+
+fn could_be(vague: Person, exact: Person) -> Bool {
+  vague.surname == exact.surname and exact.given.starts_with(vague.given.trim_suffix("."))
+}
+
+fn cite(mention: Mention, book: Book) -> Cited {
+  rough: Text = match mention.habit {
+    :key => "k{mention.slot}"
+    :surname => book.first.surname
+    :surname_and_title => "{book.first.surname} {book.title.text}"
+    :everything => "{book.year()} {book.title.text} {book.first.given} {book.first.surname}"
+    :part_of_surname => "{words_in(book.first.surname).last() else ""} k{mention.slot}"
+    :title => book.title.text
+    :last_author => "{book.authors()[book.others.size].surname} {book.year()}"
+  }
+
+  Cited {
+    rough,
+    locator: if mention.has_page { "p. {mention.slot}" } else { "" },
+    shares_marker: mention.shares_marker,
+  }
+}
+
+fn rough_text(chapter: [Cited]) -> Text {
+  write_chapter(chapter, "[@", "]", " | ", at => chapter[at].rough)
+}
+
+pub fn write_chapter(
+  chapter: [Cited],
+  opening: Str,
+  closing: Str,
+  before_locator: Str,
+  name: fn(Int) -> Text,
+) -> Text {
+  var text = ""
+  for at, cited in chapter {
+    text += if at > 0 and cited.shares_marker { "; " } else { "See {opening}" }
+    text += name(at)
+    if not cited.locator.is_empty() { text += "{before_locator}{cited.locator}" }
+    if chapter.get(at + 1)?.shares_marker != true { text += "{closing}.\n" }
+  }
+
+  text
+}
+
+fn words_in(text: Str) -> List<Text> {
+  text.lower_ascii().replace(".", "").words().map(word => copy word)
+}
+
+fn names_of(people: [Person]) -> Text {
+  people.map(it => "{it.surname} {it.given} {it.given.first_bytes(1)}").join(" ")
+}
+
+// The key of the work that a citation means, or none if the server has to ask.
+pub fn Model.meaning(self, cited: Cited) -> Text? {
+  if cited.answer is some(key) { return key }
+
+  rough = words_in(cited.rough)
+  fitting = @listed.keys().filter(key => {
+    book = @listed[key]
+    joiners = ["", "and", "and et al"][min(book.others.size, 2)]
+    all = words_in("{key} {book.year()} {book.title.text} {names_of(book.authors())} {joiners}")
+    rough.all(word => all.has(word))
+  })
+
+  [key] = fitting[..] else return none
+  book = @listed[key]
+  surname = words_in(book.first.surname)
+  elsewhere = words_in("{book.title.text} {names_of(book.others)} and et al")
+  is_certain = rough == [key]
+    or surname.all(word => rough.has(word))
+    or surname.any(word => rough.has(word) and not elsewhere.has(word))
+  if is_certain { key } else { none }
+}
+
+// What each citation means, by its chapter's number and its position from 1.
+pub fn Model.meanings(self) -> Map<(Int, Int), Text?> {
+  var meanings = Map<(Int, Int), Text?>()
+  for number, chapter in @chapters {
+    for at, cited in chapter { meanings[(number, at + 1)] = @meaning(cited) }
+  }
+
+  meanings
+}
+
+pub fn Model.cited_books(self) -> Map<Text, Book> {
+  Map.of(@meanings().values().filter_map(key => key), key => (key, @listed[key]))
+}
