@@ -9,10 +9,17 @@ type Slot = Int where 0 <= it < 6
 type Number = Int where 0 <= it < 4
 
 // The words that she cites a book by.
-type Habit = key | surname | surname_and_title | everything | part_of_surname | title | last_author
+pub type Habit =
+  | key
+  | surname
+  | surname_and_title
+  | everything
+  | part_of_surname
+  | title
+  | last_author
 
-data Mention { slot: Slot, habit: Habit, shares_marker: Bool, has_page: Bool }
-type Mentions = List<Mention> where it.size <= 5
+pub data Mention { slot: Slot, habit: Habit, shares_marker: Bool = false, has_page: Bool = false }
+type Mentions = List<Mention> where it.size <= 6
 
 pub type Step =
   | set_style(Style)

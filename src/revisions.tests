@@ -1,4 +1,8 @@
+import ./books { Book }
 import ./dialogue { kelp, sand, send, session_with, tides }
+import ./model { Mention, Model, Script, Shelf, Step }
+import ./session { Session }
+import ./style { Style }
 
 test "each newly cited source is reported with the earlier chapters that it affects" {
   var session = session_with([
@@ -76,4 +80,148 @@ test "a new source also affects a work that only shared its rival's letters" {
   _ = send(edit session, "CHAPTER 1\n[@body]\n")
   _ = send(edit session, "CHAPTER 2\n[@team]\n")
   expect send(edit session, "CHAPTER 3\n[@sand]\n").ends_with("AFFECTED sand | 1 2\nOK 0 open\n")
+}
+
+// ## The reports in drawn dialogues
+
+// The short forms that these works get in a new session, which has nothing to report.
+fn forms_of(style: Style, cited: Map<Text, Book>) -> Map<Text, Text> {
+  books.finish_with(style, cited).forms
+}
+
+// The earlier chapters of each work whose short form changed, in the bibliography's order.
+fn revised_chapters(before: Model, after: Model, step: Step) -> Map<Text, List<Int>> {
+  old_forms = forms_of(before.style, before.cited_books())
+  now = books.finish_with(after.style, after.cited_books())
+  meant = before.meanings()
+  var revised = Map<Text, List<Int>>()
+  for key, _ in now.entries {
+    for place, meaning in after.meanings() {
+      if step is :put_chapter(sent, _) and sent == place.0 { continue }
+      if meaning == key and meant[place] == key and old_forms[key] != now.forms[key] {
+        revised.get_or_insert(key, []).push_unique(place.0)
+      }
+    }
+  }
+
+  revised
+}
+
+fn affected_chapters(reply: Str) -> Map<Text, List<Int>> {
+  var affected = Map<Text, List<Int>>()
+  for line in reply.lines() {
+    (key, numbers) = (line.strip_prefix("AFFECTED ") else continue).cut_text(" | ")
+    expect not affected.has(key)
+    affected[key] = (numbers else "").words().map(word => word.to_int() else panic("a number"))
+  }
+
+  affected
+}
+
+// A source that's added or corrected affects each chapter that would now come back differently.
+fn expect_source_reported(reply: Str, key: Str, before: Model, after: Model) {
+  old_forms = forms_of(before.style, before.cited_books())
+  new_forms = forms_of(after.style, after.cited_books())
+  meant = before.meanings()
+  var changed = Map<Text, List<Int>>()
+  for place, meaning in after.meanings() {
+    if meant[place] != meaning or (meaning is some(work) and old_forms[work] != new_forms[work]) {
+      changed.get_or_insert(key, []).push_unique(place.0)
+    }
+  }
+
+  expect affected_chapters(reply) == changed
+}
+
+fn expect_newly_cited_reported(
+  reply: Str,
+  revised: Map<Text, List<Int>>,
+  before: Model,
+  after: Model,
+) {
+  (style, was_cited, cited) = (after.style, before.cited_books(), after.cited_books())
+  affected = affected_chapters(reply)
+
+  // Only a new source is blamed, and only where a work that begins with the same name was revised.
+  for key, chapters in affected {
+    expect cited.has(key) and not was_cited.has(key)
+    name = cited[key].first.surname.cut(' ').0
+    for number in chapters {
+      expect revised.any(
+        (work, numbers) => numbers.has(number) and cited[work].first.surname.starts_with(name)
+      )
+    }
+  }
+
+  // It's blamed for a revised form that would differ without it, or that it would change if it were
+  // the only new one. A work that's no longer cited has no part in either.
+  var kept = copy cited
+  kept.retain((key, _) => was_cited.has(key))
+  (kept_forms, new_forms) = (forms_of(style, kept), forms_of(style, cited))
+  for key, book in cited {
+    if was_cited.has(key) { continue }
+    var alone = copy kept, without = copy cited
+    alone[key] = book
+    _ = without.swap_remove(key)
+    for work, numbers in revised {
+      if forms_of(style, alone)[work] != kept_forms[work]
+          or forms_of(style, without)[work] != new_forms[work] {
+        expect numbers.all(number => affected.get(key)?.has(number) == true)
+      }
+    }
+  }
+
+  // If no work was dropped, then the new ones explain every revision between them.
+  if kept.size == was_cited.size {
+    expect Set.of(affected.values().flat_map(it => it))
+      == Set.of(revised.values().flat_map(it => it))
+  }
+}
+
+fn expect_reports(shelf: Shelf, steps: [Step]) {
+  var session = Session(), plain = Model { shelf }
+  for step in steps {
+    before = copy plain
+    reply = send(edit session, plain.take_step(step).request)
+
+    old_forms = forms_of(before.style, before.cited_books())
+    new_forms = forms_of(plain.style, plain.cited_books())
+    revised = revised_chapters(before, plain, step)
+    expect reply.lines().filter(line => line.starts_with("REVISED ")).join("\n")
+      == revised
+        .map((key, numbers) => {
+          chapters = numbers.map(number => "{number}").join(" ")
+          "REVISED {key} | {old_forms[key]} | {new_forms[key]} | {chapters}"
+        })
+        .join("\n")
+
+    match step {
+      :set_style(_) | :resend_chapter(_) => expect not reply.contains("AFFECTED")
+      :add_source(slot) | :correct_source(slot, _) =>
+        expect_source_reported(reply, "k{slot}", before, plain)
+      :put_chapter(_, _) | :answer(_, _, _) =>
+        expect_newly_cited_reported(reply, revised, before, plain)
+    }
+  }
+}
+
+test "every request is reported with the earlier chapters that it changes" (script: Script) {
+  expect_reports(script.shelf, script.steps())
+}
+
+// Where a book is cited: in an earlier chapter, or in one of the two versions of chapter 3.
+type Role = added | in_first | in_second | dropped
+
+test "a replaced chapter that drops some works and cites several new ones is reported" (
+  style: Style,
+  shelf: Shelf,
+  roles: [Role; 6],
+) {
+  var steps = [Step.set_style(style)] + List.filled_by(6, slot => Step.add_source(slot))
+  for (number, role) in [(1, Role.in_first), (2, :in_second), (3, :dropped), (3, :added)] {
+    slots = List.filled_by(6, slot => slot).filter(slot => roles[slot] == role)
+    steps.push(:put_chapter(number, slots.map(slot => Mention { slot, habit: :key })))
+  }
+
+  expect_reports(shelf, steps)
 }
