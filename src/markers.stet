@@ -5,6 +5,11 @@ import ./refusal { Refusal }
 // A text cut at its markers: gaps[0], markers[0], gaps[1], and so on to the last gap.
 pub type Layout { pub readonly gaps: List<Text>, pub readonly markers: List<Text> }
   where gaps.size == markers.size + 1
+  // No ordinary text is taken for a marker, and no marker is left in the ordinary text.
+  claim every at, marker in @markers { is_marker(marker.bytes) and @gaps[at].bytes.last() != '\\' }
+  claim every gap in @gaps {
+    every at in 0..gap.size { not is_opening(gap.bytes, at) }
+  }
 
 // The first `count` gaps, each followed by its filling.
 pub spec fn woven(gaps: [Text], fillings: [Text], count: Int) -> [u8] {
@@ -24,12 +29,24 @@ spec fn is_marker(text: [u8]) -> Bool {
     and every at in 2..text.size - 1 { text[at] != '[' and text[at] != ']' }
 }
 
+spec fn is_opening(text: [u8], at: Int) -> Bool {
+  text.get(at) == '[' and text.get(at + 1) == '@' and text.get(at - 1) != '\\'
+}
+
+// Whether another "[", or the text's end, comes before any "]".
+spec fn is_unclosed(text: [u8], start: Int) -> Bool {
+  any end in start + 2..=text.size {
+    (end == text.size or text.get(end) == '[')
+      and every at in start + 2..end { text.get(at) != ']' }
+  }
+}
+
 // A marker runs from "[@" to the next "]". After a backslash, "[@" is ordinary text.
 pub fn split(text: Str) -> Layout {
-  // Nothing is lost, and no ordinary text is taken for a marker.
+  // Nothing is lost, and a text is refused only for a marker that isn't closed.
   claim if succeeds { result.with_fillings(result.markers) == text.bytes }
-  claim if succeeds {
-    every marker in result.markers { is_marker(marker.bytes) }
+  claim if fails {
+    any at in 0..text.size { is_opening(text.bytes, at) and is_unclosed(text.bytes, at) }
   }
 
   var gaps = List<Text>(), markers = List<Text>(), done = 0
