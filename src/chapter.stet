@@ -35,16 +35,58 @@ pub type Chapter {
 
 pub fn Chapter.answer(edit self, index: Size, work: SourceId) { @citations[index].answer = work }
 
+// One citation as the writer typed it, and its marker's position.
+spec data Part { marker: Int, text: [u8] }
+
+// What's between the brackets of the first `count` markers, cut at each ";".
+spec fn parts_of(typed: [Text], count: Int) -> [Part] {
+  if count <= 0 or count > typed.size { return [] }
+  parts_of(typed, count - 1)
+    + inside(typed[count - 1].bytes).map(text => Part { marker: count - 1, text })
+}
+
+spec fn inside(marker: [u8]) -> [[u8]] {
+  if marker.size < 3 { [] } else { marker[2..marker.size - 1].parts(';') }
+}
+
+spec fn is_read_from(citation: Citation, part: Part) -> Bool {
+  citation.marker == part.marker
+    and is_utf8(part.text)
+    and parse_citation(part.text, citation.marker, citation.line) returns read_again
+    and citation == read_again
+}
+
 pub fn parse(text: Str) -> Chapter {
   claim if succeeds {
-    result.layout.with_fillings(result.layout.markers) == text.bytes
+    result.layout.with_fillings(result.layout.markers) == text.bytes and result.size == text.size
+  }
+
+  // Each part of each marker becomes a citation of that marker, in order.
+  claim if succeeds {
+    parts = parts_of(result.layout.markers, result.layout.markers.size)
+    result.citations.size == parts.size
+      and every at, part in parts { is_read_from(result.citations[at], part) }
+  }
+
+  // Only the writer can give an answer.
+  claim if succeeds {
+    every citation in result.citations { citation.answer is none }
   }
 
   layout = markers.split(text)
   var citations = List<Citation>(), line = 1
   for at, marker in layout.markers {
+    invariant citations.size == parts_of(layout.markers, at).size
+    invariant every i, part in parts_of(layout.markers, at) { is_read_from(citations[i], part) }
+
     line += layout.gaps[at].count("\n")
+    spec parts = parts_of(layout.markers, at + 1)
+    spec first = citations.size
     for part in marker[2..marker.size - 1].split(';') {
+      invariant first <= citations.size <= parts.size
+      invariant _rest.remaining() == inside(marker.bytes)[citations.size - first..]
+      invariant every i, citation in citations { is_read_from(citation, parts[i]) }
+
       if citations.size >= max_citations {
         fail Refusal(:limit, "at most {max_citations} citations")
       }
@@ -59,6 +101,10 @@ pub fn parse(text: Str) -> Chapter {
 }
 
 fn parse_citation(text: Str, marker: Size, line: Int) -> Citation {
+  claim if succeeds {
+    result.marker == marker and result.line == line and result.answer is none
+  }
+
   if text.size > max_citation_size {
     fail Refusal(:limit, "a citation on line {line} is over {max_citation_size} bytes")
   }
