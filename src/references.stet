@@ -1,6 +1,6 @@
 // The reference list, which holds each work once, and the rules for matching a citation with it.
 import ./refusal { Refusal }
-import ./source { Source, SourceId }
+import ./source { same_work_is_mutual, Source, SourceId }
 import ./word_index { WordIndex }
 import ./words
 
@@ -8,10 +8,28 @@ const max_sources = 3_000
 const max_list_size = 1 << 20
 
 pub type References { pub readonly sources: List<Source> = [], index: WordIndex = WordIndex() }
+  // No key is listed twice, and nor is a work.
+  claim every i, a in @sources {
+    every j, b in @sources { i == j or (a.key != b.key and not a.is_same_work(b)) }
+  }
+  // The index is never stale.
+  claim every word: Text {
+    every id: SourceId {
+      @index.lists(word, id) == (@sources.get(id) is some(source) and has_word(source, word))
+    }
+  }
+
+spec fn has_word(source: Source, word: Text) -> Bool { word_index.words_of(source).has(word) }
 
 pub fn References.new() -> References { References {} }
 
 pub fn References.add(edit self, take source: Source) -> SourceId {
+  claim if fails {
+    identical(self, old self)
+  } else {
+    result == old @sources.size and identical(@sources, old @sources + [old source])
+  }
+
   if @sources.any(other => other.key == source.key) {
     fail Refusal(:exists, "another source has the key {source.key}, and CORRECT would replace it")
   }
@@ -26,6 +44,13 @@ pub fn References.add(edit self, take source: Source) -> SourceId {
 
 // Replaces the source that has the same key.
 pub fn References.correct(edit self, take source: Source) -> SourceId {
+  claim if fails {
+    identical(self, old self)
+  } else {
+    (old @sources).get(result)?.key == old source.key
+      and identical(@sources, (old @sources).with_item_at(result, old source))
+  }
+
   id = @id_of(source.key)
   @check_fits(source)
 
@@ -37,6 +62,12 @@ pub fn References.correct(edit self, take source: Source) -> SourceId {
 
 // Checks a source against all those that have other keys.
 fn References.check_fits(self, source: Source) {
+  claim if succeeds {
+    every other in @sources {
+      other.key == source.key or not (other.is_same_work(source) or source.is_same_work(other))
+    }
+  }
+
   var size = source.size
   for other in @sources {
     if other.key == source.key { continue }
@@ -44,6 +75,7 @@ fn References.check_fits(self, source: Source) {
       fail Refusal(:duplicate, "that work is already listed as {other.key}")
     }
 
+    proof same_work_is_mutual(other, source)
     size += other.size
   }
 
@@ -53,6 +85,9 @@ fn References.check_fits(self, source: Source) {
 }
 
 pub fn References.id_of(self, key: Str) -> SourceId {
+  claim succeeds == any source in @sources { source.key == key }
+  claim if succeeds { @sources.get(result)?.key == key }
+
   @sources.find_where(source => source.key == key)
     else fail Refusal(:missing, "no source has the key {key}")
 }
@@ -60,9 +95,26 @@ pub fn References.id_of(self, key: Str) -> SourceId {
 // A match is certain if just one source has all the words, and they name its first author or are
 // its key. Otherwise "smith" could silently cite someone else's book about Smith.
 pub fn References.certain_match(self, rough: [Text]) -> SourceId? {
+  claim every id: SourceId { (result == id) == is_certain(@sources, rough, id) }
+
   [id] = @index.with_all(rough, 2)[..] else return none
   source = @sources[id]
   if names_first_author(rough, source) or words.split(source.key) == rough { id } else { none }
+}
+
+pub spec fn is_certain(sources: [Source], rough: [Text], id: SourceId) -> Bool {
+  id < sources.size
+    and (every at, source in sources { fits(rough, source) == (at == id) })
+    and (has_first_author(rough, sources[id]) or words.split(sources[id].key) == rough)
+}
+
+spec fn fits(rough: [Text], source: Source) -> Bool {
+  rough.size > 0 and every word in rough { has_word(source, word) }
+}
+
+spec fn has_first_author(rough: [Text], source: Source) -> Bool {
+  (source.surname_words.size > 0 and every word in source.surname_words { rough.has(word) })
+    or any word in rough { source.telling_words.has(word) }
 }
 
 // "berg" names van der Berg, but the "of" in "origin of species" doesn't name the Museum of Kent.

@@ -186,6 +186,11 @@ pub fn Source.is_same_work(self, other: Source) -> Bool {
     and every i in 0..@authors.size { @authors[i].may_be(other.authors[i]) }
 }
 
+// It doesn't matter which of two sources was submitted first.
+pub proof fn same_work_is_mutual(a: Source, b: Source) {
+  claim a.is_same_work(b) == b.is_same_work(a)
+}
+
 // "J. Smith" may be "John R. Smith", but "Jane Smith" isn't.
 fn Author.may_be(self, other: Author) -> Bool {
   if @surname_key != other.surname_key { return false }

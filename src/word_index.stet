@@ -6,12 +6,52 @@ pub type WordIndex { holders: Map<Text, Set<SourceId>> = Map() }
 
 pub fn WordIndex.new() -> WordIndex { WordIndex {} }
 
+pub spec fn WordIndex.lists(self, word: Text, id: SourceId) -> Bool {
+  @holders.get(word) is some(ids) and ids.has(id)
+}
+
+pub spec fn WordIndex.lists_all(self, wanted: [Text], id: SourceId) -> Bool {
+  wanted.size > 0 and every word in wanted { @lists(word, id) }
+}
+
 pub fn WordIndex.add(edit self, id: SourceId, source: Source) {
-  for word in words_of(source) { @holders.get_or_insert(word, Set()).add(id) }
+  claim every word: Text {
+    every any_id: SourceId {
+      @lists(word, any_id)
+        == ((old self).lists(word, any_id) or (any_id == id and words_of(source).has(word)))
+    }
+  }
+
+  added = words_of(source)
+  for at, word in added {
+    invariant every any_word: Text {
+      every any_id: SourceId {
+        @lists(any_word, any_id)
+          == ((old self).lists(any_word, any_id) or (any_id == id and added[..at].has(any_word)))
+      }
+    }
+
+    @holders.get_or_insert(word, Set()).add(id)
+  }
 }
 
 pub fn WordIndex.remove(edit self, id: SourceId, source: Source) {
-  for word in Set.of(words_of(source)) {
+  claim every word: Text {
+    every any_id: SourceId {
+      @lists(word, any_id)
+        == ((old self).lists(word, any_id) and not (any_id == id and words_of(source).has(word)))
+    }
+  }
+
+  removed = Set.of(words_of(source))
+  for word in removed {
+    invariant every any_word: Text {
+      every any_id: SourceId {
+        is_done = any_id == id and removed.has(any_word) and not _rest.has(any_word)
+        @lists(any_word, any_id) == ((old self).lists(any_word, any_id) and not is_done)
+      }
+    }
+
     edit ids = @holders.get(word) else panic("the source was added")
     ids.swap_remove(id)
     if ids.is_empty() { _ = @holders.swap_remove(word) }
@@ -19,7 +59,7 @@ pub fn WordIndex.remove(edit self, id: SourceId, source: Source) {
 }
 
 // The words that a writer might cite this source by.
-fn words_of(source: Source) -> List<Text> {
+pub fn words_of(source: Source) -> List<Text> {
   var text = "{source.key} {source.date.text()} {source.title}"
   for author in source.authors {
     text.add(" {author.surname} {author.given} {author.initials()}")
@@ -32,12 +72,37 @@ fn words_of(source: Source) -> List<Text> {
 
 // Returns the sources that have every one of these words, or the first `limit` of them.
 pub fn WordIndex.with_all(self, wanted: [Text], limit: Int) -> List<SourceId> {
+  claim result.all_distinct(id => id)
+  claim every id in result { @lists_all(wanted, id) }
+  claim every id: SourceId {
+    if @lists_all(wanted, id) { result.has(id) or result.size == limit }
+  }
+
   var sets = List<read Set<SourceId>>(), found = List<SourceId>()
-  for word in wanted { sets.push(@holders.get(word) else return []) }
+  for at, word in wanted {
+    invariant sets.size == at
+    invariant every i, set in sets { @holders.get(wanted[i]) is some(ids) and identical(ids, set) }
+
+    sets.push(@holders.get(word) else return [])
+  }
+
+  prove every id: SourceId {
+    @lists_all(wanted, id) == (sets.size > 0 and every set in sets { set.has(id) })
+  }
 
   // The rarest words rule out the most sources.
   sets.sort_by_int(set => set.size)
-  for id in sets.first() else return [] {
+  prove every id: SourceId {
+    @lists_all(wanted, id) == (sets.size > 0 and every set in sets { set.has(id) })
+  }
+
+  rarest = sets.first() else return []
+  for id in rarest {
+    invariant found.all_distinct(it => it)
+    invariant every any_id: SourceId {
+      found.has(any_id) == (@lists_all(wanted, any_id) and not _rest.has(any_id))
+    }
+
     if found.size == limit { break }
     if sets.all(set => set.has(id)) { found.push(id) }
   }
