@@ -1,7 +1,7 @@
 // What a thesis's citations come to. It's worked out afresh from the thesis after each change, so
 // it can't depend on the order of the changes.
-import ./chapter { Chapter, ChapterNumber, Place }
-import ./references { References }
+import ./chapter { Chapter, ChapterNumber, Citation, Place }
+import ./references { is_certain, References }
 import ./short_forms { ShortForm }
 import ./source { Source, SourceId }
 import ./thesis { Thesis }
@@ -29,17 +29,57 @@ pub spec fn cites(works: [List<SourceId?>], id: SourceId) -> Bool {
   }
 }
 
+// A citation means what the writer answered, or else its certain match. It's never a guess.
+pub spec fn means(citation: Citation, sources: [Source], id: SourceId) -> Bool {
+  if citation.answer is some(answer) {
+    answer == id
+  } else {
+    is_certain(sources, citation.words, id)
+  }
+}
+
+spec fn are_meant(works: [SourceId?], place: Chapter?, sources: [Source]) -> Bool {
+  some(chapter) = place else return works.size == 0
+  works.size == chapter.citations.size and every at, citation in chapter.citations {
+    every id: SourceId { (works[at] == id) == means(citation, sources, id) }
+  }
+}
+
 pub fn Draft.new(thesis: Thesis) -> Draft {
+  claim result.works.size == thesis.chapters.size
+  claim every number, place in thesis.chapters {
+    are_meant(result.works[number], place, thesis.references.sources)
+  }
+
+  // Each short form is written from its own work's authors and date.
+  claim every id, form in result.cited {
+    thesis.references.sources.get(id) is some(source)
+      and form.text == thesis.style.cite(source, form.details) + form.letter
+  }
+
   works = thesis.chapters.map(chapter => resolve(chapter, thesis.references))
   ids = cited_ids(works, thesis.references)
   var sources = List<read Source>(), cited = Map<SourceId, ShortForm>()
-  for id in ids { sources.push(thesis.references.sources[id]) }
+  for at, id in ids {
+    invariant sources.size == at
+    invariant every i, source in sources {
+      ids[i] < thesis.references.sources.size
+        and identical(source, thesis.references.sources[ids[i]])
+    }
+
+    sources.push(thesis.references.sources[id])
+  }
 
   forms = short_forms.assign(thesis.style, sources)
   for at, form in forms {
     invariant every id: SourceId { cited.has(id) == ids[..at].has(id) }
     invariant every _, earlier in cited {
       every later in at..forms.size { earlier.text != forms[later].text }
+    }
+
+    invariant every id, earlier in cited {
+      thesis.references.sources.get(id) is some(source)
+        and earlier.text == thesis.style.cite(source, earlier.details) + earlier.letter
     }
 
     cited[ids[at]] = form
@@ -71,11 +111,20 @@ fn cited_ids(works: [List<SourceId?>], references: References) -> List<SourceId>
 }
 
 fn resolve(place: Chapter?, references: References) -> List<SourceId?> {
+  claim are_meant(result, place, references.sources)
+
   some(chapter) = place else return []
   chapter.citations.map(citation => citation.answer else references.certain_match(citation.words))
 }
 
 pub fn Draft.open_questions(self) -> List<Place> {
+  claim every place: Place {
+    result.has(place)
+      == (@works.get(place.chapter) is some(works)
+        and place.index < works.size
+        and works[place.index] is none)
+  }
+
   var places = List<Place>()
   for number, works in @works {
     for index, work in works {

@@ -13,6 +13,9 @@ pub data ShortForm {
 // Returns a short form for each work. Letters are given in the order of `works`.
 pub fn assign(style: Style, works: [read Source]) -> List<ShortForm> {
   claim result.size == works.size and result.all_distinct(form => form.text)
+  claim every at, form in result {
+    form.text == style.cite(works[at], form.details) + form.letter
+  }
 
   details = choose_details(style, works)
   stems = List.filled_by(works.size, at => style.cite(works[at], details[at]))
@@ -109,6 +112,9 @@ fn with_initials(author: Author) -> (Text, Text) {
 // "Smith & Lee" from the two people.
 fn add_letters(stems: [Text], details: [List<Detail>]) -> List<ShortForm> {
   claim result.size == stems.size and result.all_distinct(form => form.text)
+  claim every at, form in result {
+    form.text == stems[at] + form.letter and form.details == details[at]
+  }
 
   keys = stems.map(stem => source.comparable(stem))
   var totals = Map<Text, Int>(), used = Map<Text, Int>()

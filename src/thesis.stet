@@ -20,6 +20,23 @@ pub fn Thesis.new() -> Thesis { Thesis {} }
 // Adds a chapter or replaces it. An empty one is removed. Answers are lost if the text has changed,
 // since they might now belong to other citations.
 pub fn Thesis.put_chapter(edit self, number: ChapterNumber, take chapter: Chapter) {
+  claim if fails { identical(self, old self) }
+  claim identical(self, Thesis { ..old self, chapters: @chapters })
+  claim every other in 0..chapter_count {
+    other == number or @chapters[other] == old @chapters[other]
+  }
+
+  // The chapter is stored as it came, unless the same text is already there.
+  claim if succeeds {
+    if old @chapters[number] is some(earlier) and earlier.layout == old chapter.layout {
+      @chapters[number] == earlier
+    } else if old chapter.size > 0 {
+      @chapters[number] == old chapter
+    } else {
+      @chapters[number] is none
+    }
+  }
+
   if @chapters[number] is some(earlier) and earlier.layout == chapter.layout { return }
   @check_room(number, chapter)
   @chapters[number] = if chapter.size == 0 { none } else { chapter }
@@ -67,6 +84,19 @@ pub fn Thesis.citation_at(self, place: Place) -> read Citation? {
 }
 
 pub fn Thesis.answer(edit self, place: Place, key: Str) {
+  // An answer is taken if its citation and its source exist, and is for that citation alone.
+  claim succeeds
+    == ((old self).citation_at(place) is not none
+      and @references.sources.any(source => source.key == key))
+  claim if fails { identical(self, old self) }
+  claim if succeeds {
+    @citation_at(place)?.answer is some(id) and @references.sources.get(id)?.key == key
+  }
+
+  claim every other: Place {
+    other == place or @citation_at(other) == (old self).citation_at(other)
+  }
+
   work = @references.id_of(key)
   if edit @chapters[place.chapter] is some(chapter) and place.index < chapter.citations.size {
     return chapter.answer(place.index, work)
