@@ -1,5 +1,5 @@
 // Writes out the finished chapters and the bibliography.
-import ./chapter { Chapter }
+import ./chapter { Chapter, Citation }
 import ./draft { Draft }
 import ./refusal { Refusal }
 import ./source { SourceId }
@@ -8,6 +8,51 @@ import ./thesis { Thesis }
 // A short marker can stand for a very long list of authors.
 const max_total_citation_size = 16 << 20
 
+// ## What the writer should get
+
+// A citation is its own work's short form, and then any locator.
+spec fn right_citation(citation: Citation, work: SourceId?, draft: Draft) -> [u8] {
+  form = if work is some(id) and draft.cited.get(id) is some(found) { found.text.bytes } else { [] }
+  if citation.locator.size == 0 { form } else { form + ", ".bytes + citation.locator.bytes }
+}
+
+// Those of a chapter's first `count` citations that are in this marker.
+spec fn right_citations(
+  chapter: Chapter,
+  works: [SourceId?],
+  draft: Draft,
+  marker: Int,
+  count: Int,
+) -> [[u8]] {
+  if count <= 0 or count > chapter.citations.size or count > works.size { return [] }
+  earlier = right_citations(chapter, works, draft, marker, count - 1)
+  last = chapter.citations[count - 1]
+  if last.marker == marker {
+    earlier + [right_citation(last, works[count - 1], draft)]
+  } else {
+    earlier
+  }
+}
+
+spec fn right_text(chapter: Chapter, works: [SourceId?], draft: Draft) -> [u8] {
+  chapter.layout.with_fillings(range_list(0, chapter.layout.markers.size).map(marker => {
+    citations = right_citations(chapter, works, draft, marker, chapter.citations.size)
+    "(".bytes + citations.join("; ".bytes) + ")".bytes
+  }))
+}
+
+// The chapters that are numbered below `count`, each after its heading.
+spec fn right_chapters(thesis: Thesis, draft: Draft, count: Int) -> [u8] {
+  if count <= 0 or count > thesis.chapters.size { return [] }
+  number = count - 1
+  earlier = right_chapters(thesis, draft, number)
+  some(chapter) = thesis.chapters[number] else return earlier
+  text = right_text(chapter, draft.works.get(number) else [], draft)
+  earlier + "CHAPTER {number} {text.count_occurrences("\n")}\n".bytes + text
+}
+
+// ## Writing it
+
 // Returns the reply to FINISH, apart from its last line.
 pub fn write(thesis: Thesis, draft: Draft) -> Text {
   // A thesis is never finished with a question open.
@@ -15,6 +60,21 @@ pub fn write(thesis: Thesis, draft: Draft) -> Text {
     every chapter in draft.works {
       every work in chapter { work is not none }
     }
+  }
+
+  // The reply is every chapter with the right citations, and then the bibliography.
+  claim if succeeds {
+    entries = bibliography(thesis, draft)
+    result.bytes
+      == right_chapters(thesis, draft, thesis.chapters.size)
+        + "BIBLIOGRAPHY {entries.size}\n".bytes
+        + entries.flat_map(entry => entry.bytes + "\n".bytes)
+  }
+
+  // Nothing else is a reason to refuse.
+  claim if fails {
+    draft.works.any(works => works.has(none))
+      or total_citation_size(draft) > max_total_citation_size
   }
 
   if draft.open_questions().first() is some(place) {
@@ -27,6 +87,8 @@ pub fn write(thesis: Thesis, draft: Draft) -> Text {
 
   var reply = ""
   for number, place in thesis.chapters {
+    invariant reply.bytes == right_chapters(thesis, draft, number)
+
     some(chapter) = place else continue
     text = finished_text(chapter, draft.works[number], draft)
     reply.add("CHAPTER {number} {text.count("\n")}\n")
@@ -51,14 +113,15 @@ fn short_form(draft: Draft, work: SourceId?) -> Str {
 }
 
 fn finished_text(chapter: Chapter, works: [SourceId?], draft: Draft) -> Text {
-  // The writer's text is all there, and differs only where its markers were.
-  claim any fillings: List<Text> {
-    fillings.size == chapter.layout.markers.size
-      and result.bytes == chapter.layout.with_fillings(fillings)
-  }
+  claim result.bytes == right_text(chapter, works, draft)
 
   var parts = List.filled(chapter.layout.markers.size, List<Text>())
   for at, citation in chapter.citations {
+    invariant parts.size == chapter.layout.markers.size and at <= works.size
+    invariant every marker, citations in parts {
+      citations == right_citations(chapter, works, draft, marker, at)
+    }
+
     form = short_form(draft, works[at])
     parts[citation.marker].push(
       if citation.locator.is_empty() { form } else { "{form}, {citation.locator}" }
@@ -69,7 +132,12 @@ fn finished_text(chapter: Chapter, works: [SourceId?], draft: Draft) -> Text {
 }
 
 fn bibliography(thesis: Thesis, draft: Draft) -> List<Text> {
+  // Each cited work has its own entry, with the names and the letter of its short form.
   claim result.size == draft.cited.size
+  claim every at, cited in draft.cited.entry_list() {
+    thesis.references.sources.get(cited.key) is some(source)
+      and result[at] == thesis.style.entry(source, cited.value.details, cited.value.letter)
+  }
 
   draft.cited.map(
     (id, form) => thesis.style.entry(thesis.references.sources[id], form.details, form.letter)

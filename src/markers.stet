@@ -12,12 +12,12 @@ pub type Layout { pub readonly gaps: List<Text>, pub readonly markers: List<Text
   }
 
 // The first `count` gaps, each followed by its filling.
-pub spec fn woven(gaps: [Text], fillings: [Text], count: Int) -> [u8] {
+pub spec fn woven(gaps: [Text], fillings: [[u8]], count: Int) -> [u8] {
   if count <= 0 or count > gaps.size or count > fillings.size { return [] }
-  woven(gaps, fillings, count - 1) + gaps[count - 1].bytes + fillings[count - 1].bytes
+  woven(gaps, fillings, count - 1) + gaps[count - 1].bytes + fillings[count - 1]
 }
 
-pub spec fn Layout.with_fillings(self, fillings: [Text]) -> [u8] {
+pub spec fn Layout.with_fillings(self, fillings: [[u8]]) -> [u8] {
   woven(@gaps, fillings, @markers.size) + @gaps[@markers.size].bytes
 }
 
