@@ -1,6 +1,7 @@
 // One writer's dialogue. Nothing here uses the network.
 import cores
 import server/listener
+import ./chapter { Chapter, ChapterNumber, Place }
 import ./draft { Draft }
 import ./finish
 import ./protocol { Request }
@@ -11,10 +12,44 @@ import ./thesis { Thesis }
 
 pub type Session { thesis: Thesis, draft: Draft }
 
-pub fn Session.new() -> Session { Session { thesis: Thesis(), draft: Draft(Thesis()) } }
+// This isn't a claim on the type, since a request that's aborted leaves the draft behind. The
+// connection then ends.
+pub spec fn Session.is_current(self) -> Bool { identical(@draft, Draft(@thesis)) }
+
+pub fn Session.new() -> Session {
+  claim result.is_current()
+
+  Session { thesis: Thesis(), draft: Draft(Thesis()) }
+}
 
 // Returns the reply, whose last line begins with OK.
 pub fn Session.respond(edit self, take request: Request) -> Text {
+  // The draft is that of the thesis after every request, and a refused one changes nothing.
+  proved require @is_current()
+  claim if succeeds { @is_current() }
+  claim if fails Refusal(_) { identical(self, old self) }
+
+  claim if succeeds and old request is :put_chapter(number, chapter) {
+    @thesis.is_after_upload(old @thesis, number, chapter)
+  }
+
+  claim if succeeds and old request is :finish {
+    identical(self, old self) and result == finish.write(@thesis, @draft) + @status()
+  }
+
+  // An answer is obeyed, and only another answer or a new text of its chapter can undo it.
+  claim if succeeds and old request is :answer(place, key) {
+    @draft.work_at(place) is some(id) and @thesis.references.sources.get(id)?.key == key
+  }
+
+  claim every place: Place {
+    match old request {
+      :answer(answered, _) if answered == place => true
+      :put_chapter(number, _) if number == place.chapter => true
+      else => @thesis.citation_at(place) == (old @thesis).citation_at(place)
+    }
+  }
+
   match take request {
     :set_style(style) => {
       @thesis.style = style
@@ -43,6 +78,27 @@ pub fn Session.respond(edit self, take request: Request) -> Text {
     :finish => off_core(() => finish.write(@thesis, @draft)) + @status()
     :quit => "OK bye\n"
   }
+}
+
+// This is here for its claim. If two chapters are accepted in both orders, FINISH gives the same
+// reply.
+pub fn uploads_finish_alike(
+  session: Session,
+  m: ChapterNumber,
+  a: Chapter,
+  n: ChapterNumber,
+  b: Chapter,
+) -> ProofOnly<Bool> {
+  proved require session.is_current() and m != n
+  claim if succeeds { result }
+
+  var one_way = copy session, other_way = copy session
+  _ = one_way.respond(:put_chapter(m, a))
+  _ = one_way.respond(:put_chapter(n, b))
+  _ = other_way.respond(:put_chapter(n, b))
+  _ = other_way.respond(:put_chapter(m, a))
+  replies = (one_way.respond(:finish), other_way.respond(:finish))
+  proof_only(replies.0 == replies.1)
 }
 
 // Brings the draft up to date, and says what changed.

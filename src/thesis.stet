@@ -17,24 +17,25 @@ pub type Thesis {
 
 pub fn Thesis.new() -> Thesis { Thesis {} }
 
+// The chapter is stored as it came, unless the same text was there. Nothing else is changed.
+pub spec fn Thesis.is_after_upload(
+  self,
+  before: Thesis,
+  number: ChapterNumber,
+  chapter: Chapter,
+) -> Bool {
+  if before.chapters[number]?.layout == chapter.layout { return identical(self, before) }
+  stored: Chapter? = if chapter.size > 0 { chapter } else { none }
+  identical(self, Thesis { ..before, chapters: before.chapters.with_item_at(number, stored) })
+}
+
 // Adds a chapter or replaces it. An empty one is removed. Answers are lost if the text has changed,
 // since they might now belong to other citations.
 pub fn Thesis.put_chapter(edit self, number: ChapterNumber, take chapter: Chapter) {
-  claim if fails { identical(self, old self) }
-  claim identical(self, Thesis { ..old self, chapters: @chapters })
-  claim every other in 0..chapter_count {
-    other == number or @chapters[other] == old @chapters[other]
-  }
-
-  // The chapter is stored as it came, unless the same text is already there.
   claim if succeeds {
-    if old @chapters[number] is some(earlier) and earlier.layout == old chapter.layout {
-      @chapters[number] == earlier
-    } else if old chapter.size > 0 {
-      @chapters[number] == old chapter
-    } else {
-      @chapters[number] is none
-    }
+    @is_after_upload(old self, number, old chapter)
+  } else {
+    identical(self, old self)
   }
 
   if @chapters[number] is some(earlier) and earlier.layout == chapter.layout { return }
