@@ -14,12 +14,19 @@ data Revision { work: SourceId, from: ShortForm, to: ShortForm, chapters: List<I
 // Returns a REVISED line for each short form that changed, and an AFFECTED line for each source
 // that changed earlier chapters.
 pub fn report(thesis: Thesis, before: Draft, after: Draft, change: Change) -> Text {
-  sources = thesis.references.sources
+  // Each revision is written out, and so is each chapter that an added or corrected source changes.
+  claim every revision in find_revisions(before, after, change) {
+    result.contains(revised_line(thesis, revision))
+  }
+
+  claim if change is :source(id) {
+    chapters = changed_chapters(before, after, find_revisions(before, after, change))
+    chapters.is_empty() or result.ends_with(affected_line(thesis, id, chapters))
+  }
+
   revisions = find_revisions(before, after, change)
   var text = ""
-  for Revision { work, from, to, chapters } in revisions {
-    text.add("REVISED {sources[work].key} | {from.text} | {to.text} | {list(chapters)}\n")
-  }
+  for revision in revisions { text.add(revised_line(thesis, revision)) }
 
   effects: List<(SourceId, List<Int>)> = match change {
     :style => []
@@ -28,19 +35,82 @@ pub fn report(thesis: Thesis, before: Draft, after: Draft, change: Change) -> Te
   }
 
   for (id, chapters) in effects {
-    if not chapters.is_empty() { text.add("AFFECTED {sources[id].key} | {list(chapters)}\n") }
+    if not chapters.is_empty() { text.add(affected_line(thesis, id, chapters)) }
   }
 
   text
 }
 
+fn revised_line(thesis: Thesis, revision: Revision) -> Text {
+  Revision { work, from, to, chapters } = revision
+  "REVISED {thesis.references.sources[work].key} | {from.text} | {to.text} | {list(chapters)}\n"
+}
+
+fn affected_line(thesis: Thesis, id: SourceId, chapters: [Int]) -> Text {
+  "AFFECTED {thesis.references.sources[id].key} | {list(chapters)}\n"
+}
+
 fn list(chapters: [Int]) -> Text { chapters.map(number => "{number}").join(" ") }
 
+// The chapter wasn't just sent, and a citation in it means this work both before and after. Only
+// the citations before position `end` count.
+spec fn still_cites(
+  before: Draft,
+  after: Draft,
+  change: Change,
+  number: Int,
+  id: SourceId,
+  end: Int,
+) -> Bool {
+  not (change is :chapter(sent) and number == sent)
+    and before.works.get(number) is some(meant)
+    and after.works.get(number) is some(works)
+    and any at in 0..min(end, min(meant.size, works.size)) { meant[at] == id and works[at] == id }
+}
+
+// A citation of this work in an earlier chapter now reads differently.
+spec fn is_revised(before: Draft, after: Draft, change: Change, number: Int, id: SourceId) -> Bool {
+  still_cites(before, after, change, number, id, Int.max_value())
+    and before.cited.get(id)?.text != after.cited.get(id)?.text
+}
+
 fn find_revisions(before: Draft, after: Draft, change: Change) -> List<Revision> {
+  // Each revision has the right forms and chapters, and none is missed.
+  claim every revision in result {
+    before.cited.get(revision.work) == revision.from
+      and after.cited.get(revision.work) == revision.to
+      and every number in revision.chapters {
+        is_revised(before, after, change, number, revision.work)
+      }
+  }
+
+  claim every number in 0..after.works.size {
+    every id: SourceId {
+      if is_revised(before, after, change, number, id) {
+        any revision in result { revision.work == id and revision.chapters.has(number) }
+      }
+    }
+  }
+
   var chapters_by_work = Map<SourceId, List<Int>>()
   for number, works in after.works {
+    invariant every id: SourceId {
+      every n: Int {
+        (chapters_by_work.get(id)?.has(n) == true)
+          == (n < number and still_cites(before, after, change, n, id, Int.max_value()))
+      }
+    }
+
     if change is :chapter(sent) and number == sent { continue }
     for at, work in works {
+      invariant every id: SourceId {
+        every n: Int {
+          end = if n == number { at } else { Int.max_value() }
+          (chapters_by_work.get(id)?.has(n) == true)
+            == (n <= number and still_cites(before, after, change, n, id, end))
+        }
+      }
+
       if work is some(id) and before.works[number][at] == id {
         edit chapters = chapters_by_work.get_or_insert(id, [])
         if chapters.last() != number { chapters.push(number) }
@@ -57,6 +127,12 @@ fn find_revisions(before: Draft, after: Draft, change: Change) -> List<Revision>
 
 // The chapters with a revised short form, or with a question that was raised or settled.
 fn changed_chapters(before: Draft, after: Draft, revisions: [Revision]) -> List<Int> {
+  claim every number in 0..chapter_count {
+    result.has(number)
+      == (before.works.get(number) != after.works.get(number)
+        or any revision in revisions { revision.chapters.has(number) })
+  }
+
   chapters_where(
     number => before.works[number] != after.works[number]
       or revisions.any(revision => revision.chapters.has(number))

@@ -22,6 +22,17 @@ pub fn Session.new() -> Session {
   Session { thesis: Thesis(), draft: Draft(Thesis()) }
 }
 
+spec fn change_by(request: Request, after: Thesis) -> Change? {
+  match request {
+    :set_style(_) => :style
+    :add_source(source) | :correct_source(source) =>
+      :source(try after.references.sources.find_where(it => it.key == source.key))
+    :put_chapter(number, _) => :chapter(number)
+    :answer(_, _) => :answer
+    :questions(_) | :finish | :quit => none
+  }
+}
+
 // Returns the reply, whose last line begins with OK.
 pub fn Session.respond(edit self, take request: Request) -> Text {
   // The draft is that of the thesis after every request, and a refused one changes nothing.
@@ -35,6 +46,11 @@ pub fn Session.respond(edit self, take request: Request) -> Text {
 
   claim if succeeds and old request is :finish {
     identical(self, old self) and result == finish.write(@thesis, @draft) + @status()
+  }
+
+  // The reply to a change begins with the report on the drafts before and after it.
+  claim if succeeds and change_by(old request, @thesis) is some(change) {
+    result.starts_with(revisions.report(@thesis, old @draft, @draft, change))
   }
 
   // An answer is obeyed, and only another answer or a new text of its chapter can undo it.
