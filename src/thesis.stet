@@ -38,6 +38,11 @@ pub fn Thesis.put_chapter(edit self, number: ChapterNumber, take chapter: Chapte
     identical(self, old self)
   }
 
+  // Only the limits can keep it out.
+  claim succeeds
+    == (old @chapters[number]?.layout == old chapter.layout
+      or are_within_limits((old @chapters).with_item_at(number, old chapter)))
+
   if @chapters[number] is some(earlier) and earlier.layout == chapter.layout { return }
   @check_room(number, chapter)
   @chapters[number] = if chapter.size == 0 { none } else { chapter }
@@ -63,9 +68,42 @@ pub fn uploads_commute(
   proof_only(identical(one_way, other_way))
 }
 
+// This is here for its claim too. The limits take two new chapters in both orders, or in neither.
+pub fn uploads_fit_alike(
+  thesis: Thesis,
+  m: ChapterNumber,
+  a: Chapter,
+  n: ChapterNumber,
+  b: Chapter,
+) -> Bool {
+  require m != n, thesis.chapters[m] is none, thesis.chapters[n] is none, a.size > 0, b.size > 0
+  claim result
+
+  var one_way = copy thesis, other_way = copy thesis
+  fits_one_way = is_accepted(edit one_way, m, a) and is_accepted(edit one_way, n, b)
+  fits_one_way == (is_accepted(edit other_way, n, b) and is_accepted(edit other_way, m, a))
+}
+
+fn is_accepted(edit thesis: Thesis, number: ChapterNumber, chapter: Chapter) -> Bool {
+  thesis.put_chapter(number, chapter) catch _ { return false }
+  true
+}
+
+spec fn are_within_limits(chapters: [Chapter?]) -> Bool {
+  chapters.sum(place => place?.size else 0) <= max_thesis_size
+    and chapters.sum(place => place?.citations.size else 0) <= max_citations
+}
+
 fn Thesis.check_room(self, number: ChapterNumber, chapter: Chapter) {
+  claim succeeds == are_within_limits(@chapters.with_item_at(number, chapter))
+
   var size = chapter.size, citations = chapter.citations.size
   for other_number, place in @chapters {
+    spec done = @chapters.with_item_at(number, none)[..other_number]
+
+    invariant size == chapter.size + done.sum(it => it?.size else 0)
+    invariant citations == chapter.citations.size + done.sum(it => it?.citations.size else 0)
+
     if other_number != number and place is some(other) {
       size += other.size
       citations += other.citations.size
