@@ -63,6 +63,33 @@ test "a chapter comes back byte for byte, however it was split on the way" {
   })
 }
 
+// What the writer types, and what she should get back for it.
+table Piece | typed: Str   | finished: Str {
+  marker    | "x[@smith]"  | "x(Smith, 2019)"
+  broken    | "x[@\nkelp]" | "x(Smith, 2019)"
+  escaped   | "\\[@smith]" | "\\[@smith]"
+  brackets  | "][1"        | "][1"
+  line_feed | "\n"         | "\n"
+  carriage  | "\r"         | "\r"
+  dot       | "."          | "."
+  blank     | " \t"        | " \t"
+  near_end  | "END "       | "END "
+  command   | "QUIT"       | "QUIT"
+  accented  | "e\u{301}é"  | "e\u{301}é"
+}
+
+test "any text comes back byte for byte, wherever it's split" (pieces: List<Piece>, cut: u8) {
+  request = "CHAPTER 1 <<END\n{pieces.map(piece => piece.typed).join("")}\nEND\n"
+  text = pieces.map(piece => piece.finished).join("") + "\n"
+  at = cut % request.size
+  with_server(() => {
+    expect send("ann", kelp) == "OK 0 open\n"
+    expect write_bytes("ann", request.bytes[..at], 1s).bytes().is_empty()
+    expect write_bytes("ann", request.bytes[at..], 1s).bytes() == "OK 0 open\n"
+    expect send("ann", "FINISH\n").starts_with("CHAPTER 1 {text.count("\n")}\n{text}BIBLIOGRAPHY ")
+  })
+}
+
 test "writers who work at once see only their own theses" {
   with_server(() => {
     replies = simulate(only: [], () => tasks.map_index(3, i => {

@@ -44,6 +44,12 @@ pub fn Session.respond(edit self, take request: Request) -> Text {
     @thesis.is_after_upload(old @thesis, number, chapter)
   }
 
+  // No other request touches a chapter's text.
+  claim every number, chapter in @thesis.chapters {
+    (old request is :put_chapter(sent, _) and sent == number)
+      or chapter?.layout == old @thesis.chapters[number]?.layout
+  }
+
   claim if succeeds and old request is :finish {
     identical(self, old self) and result == finish.write(@thesis, @draft) + @status()
   }

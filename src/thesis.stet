@@ -136,6 +136,8 @@ pub fn Thesis.answer(edit self, place: Place, key: Str) {
     other == place or @citation_at(other) == (old self).citation_at(other)
   }
 
+  claim every number, chapter in @chapters { chapter?.layout == old @chapters[number]?.layout }
+
   work = @references.id_of(key)
   if edit @chapters[place.chapter] is some(chapter) and place.index < chapter.citations.size {
     return chapter.answer(place.index, work)
