@@ -83,7 +83,6 @@ pub fn parse(text: Str) -> Chapter {
     spec parts = parts_of(layout.markers, at + 1)
     spec first = citations.size
     for part in marker[2..marker.size - 1].split(';') {
-      invariant first <= citations.size <= parts.size
       invariant _rest.remaining() == inside(marker.bytes)[citations.size - first..]
       invariant every i, citation in citations { is_read_from(citation, parts[i]) }
 

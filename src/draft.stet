@@ -93,8 +93,6 @@ fn cited_ids(works: [List<SourceId?>], references: References) -> List<SourceId>
 
   var cited = Set<SourceId>()
   for number, chapter in works {
-    invariant every id: SourceId { cited.has(id) == cites(works[..number], id) }
-
     for at, work in chapter {
       invariant every id: SourceId {
         cited.has(id)

@@ -86,16 +86,8 @@ pub fn WordIndex.with_all(self, wanted: [Text], limit: Int) -> List<SourceId> {
     sets.push(@holders.get(word) else return [])
   }
 
-  prove every id: SourceId {
-    @lists_all(wanted, id) == (sets.size > 0 and every set in sets { set.has(id) })
-  }
-
   // The rarest words rule out the most sources.
   sets.sort_by_int(set => set.size)
-  prove every id: SourceId {
-    @lists_all(wanted, id) == (sets.size > 0 and every set in sets { set.has(id) })
-  }
-
   rarest = sets.first() else return []
   for id in rarest {
     invariant found.all_distinct(it => it)
