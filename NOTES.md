@@ -35,6 +35,8 @@
 - Every citation is in parentheses, with its works in the order that the marker gave them.
 - When a chapter cites several new sources at once, each is reported with the chapters whose revised
   short forms it clashes with, even if another of them would have been enough to revise those.
+  A form that shares its year letters with one that it clashes with counts too. Any other revised
+  form, such as one whose rival is no longer cited, gets only a REVISED line.
 - A chapter is whole lines, so its text ends with a line break. It's refused if a marker isn't
   closed before the next "[", or has a citation with no words.
 - A source can't be removed. One that isn't cited stays out of the bibliography.

@@ -82,6 +82,35 @@ test "a new source also affects a work that only shared its rival's letters" {
   expect send(edit session, "CHAPTER 3\n[@sand]\n").ends_with("AFFECTED sand | 1 2\nOK 0 open\n")
 }
 
+test "a new source isn't blamed for a form that it neither was nor is like" {
+  var session = session_with([
+    "team | Smith, John; Lee; Wu | 2019 | Ice",
+    "again | Smith, John; Lee; Wu | 2019 | Snow",
+    "body | Smith et al. | 2019 | Fog",
+    sand,
+  ])
+  _ = send(edit session, "CHAPTER 1\n[@team; sand]\n")
+  expect send(edit session, "CHAPTER 2\n[@again; body]\n") == """
+    REVISED team | J. Smith et al., 2019 | J. Smith et al., 2019a | 1
+    AFFECTED again | 1
+    OK 0 open
+
+    """
+}
+
+test "a new source isn't blamed for keeping another new one from a clash" {
+  var session = session_with([
+    "team | Smith, John; Lee; Wu | 2019 | Ice",
+    "again | Smith, John; Lee; Wu | 2019 | Snow",
+    "body | Smith et al. | 2019 | Fog",
+    sand,
+  ])
+  _ = send(edit session, "CHAPTER 1\n[@body]\n")
+  _ = send(edit session, "CHAPTER 2\n[@team]\n")
+  expect send(edit session, "CHAPTER 2\n[@again; sand]\n")
+    == "REVISED body | Smith et al., 2019b | Smith et al., 2019 | 1\nOK 0 open\n"
+}
+
 // ## The reports in drawn dialogues
 
 // The short forms that these works get in a new session, which has nothing to report.
@@ -133,6 +162,19 @@ fn expect_source_reported(reply: Str, key: Str, before: Model, after: Model) {
   expect affected_chapters(reply) == changed
 }
 
+// Whether these works' first authors share a surname, and citing the later revises the earlier.
+fn clash(style: Style, earlier: Book, later: Book) -> Bool {
+  alone = forms_of(style, Map.of_pairs([("k0", earlier)]))
+  both = forms_of(style, Map.of_pairs([("k0", earlier), ("k1", later)]))
+  earlier.first.surname == later.first.surname and alone["k0"] != both["k0"]
+}
+
+const letters = ascii_set_where(c => c is 'a'..='z')
+
+fn share_letters(forms: Map<Text, Text>, a: Str, b: Str) -> Bool {
+  forms.get(a)?.trim_chars(letters) == forms[b].trim_chars(letters)
+}
+
 fn expect_newly_cited_reported(
   reply: Str,
   revised: Map<Text, List<Int>>,
@@ -153,26 +195,29 @@ fn expect_newly_cited_reported(
     }
   }
 
-  // It's blamed for a revised form that would differ without it, or that it would change if it were
-  // the only new one. A work that's no longer cited has no part in either.
-  var kept = copy cited
-  kept.retain((key, _) => was_cited.has(key))
-  (kept_forms, new_forms) = (forms_of(style, kept), forms_of(style, cited))
+  // It's blamed for a revised form by an author of its name that would differ without it. It's also
+  // blamed for one that shares its letters, before or after, with it or a work that it clashes
+  // with.
+  (old_forms, new_forms) = (forms_of(style, was_cited), forms_of(style, cited))
   for key, book in cited {
     if was_cited.has(key) { continue }
-    var alone = copy kept, without = copy cited
-    alone[key] = book
+    var without = copy cited
     _ = without.swap_remove(key)
+    rivals = cited.keys().filter(other => other == key or clash(style, cited[other], book))
     for work, numbers in revised {
-      if forms_of(style, alone)[work] != kept_forms[work]
-          or forms_of(style, without)[work] != new_forms[work] {
+      is_needed = cited[work].first.surname == book.first.surname
+        and forms_of(style, without)[work] != new_forms[work]
+      if is_needed
+          or rivals.any(
+            it => share_letters(old_forms, it, work) or share_letters(new_forms, it, work)
+          ) {
         expect numbers.all(number => affected.get(key)?.has(number) == true)
       }
     }
   }
 
   // If no work was dropped, then the new ones explain every revision between them.
-  if kept.size == was_cited.size {
+  if was_cited.all((key, _) => cited.has(key)) {
     expect Set.of(affected.values().flat_map(it => it))
       == Set.of(revised.values().flat_map(it => it))
   }
