@@ -52,6 +52,15 @@ test "a chapter's text is never run as commands, even if the chapter is refused"
   })
 }
 
+test "a CHAPTER line that's too long doesn't let its text replace another chapter" {
+  with_server(() => {
+    expect send("ann", "CHAPTER 2\nMy work.\n.\n") == "OK 0 open\n"
+    expect send("ann", "CHAPTER 1 {"word ".repeat(2_000)}\nChapter 2\nis next.\n.\n")
+      == "ERR limit at most 8192 bytes in a command\n"
+    expect send("ann", "FINISH\n") == "CHAPTER 2 1\nMy work.\nBIBLIOGRAPHY 0\nOK 0 open\n"
+  })
+}
+
 test "a chapter comes back byte for byte, however it was split on the way" {
   with_server(() => {
     expect send("ann", kelp) == "OK 0 open\n"
