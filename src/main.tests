@@ -61,6 +61,41 @@ test "a CHAPTER line that's too long doesn't let its text replace another chapte
   })
 }
 
+// How far one part of a CHAPTER line is drawn out.
+table Stretch | size: Int {
+  not_at_all  | 0
+  almost_over | 8_170
+  over        | 9_000
+}
+
+data Heading { indent: Stretch, gap: Stretch, has_bad_number: Bool, ending: Stretch? }
+
+test "a CHAPTER and its text get one reply, whatever is wrong with its line" (heading: Heading) {
+  Heading { indent, gap, has_bad_number, ending } = heading
+  number = if has_bad_number { "one" } else { "1" }
+  var line = "{" ".repeat(indent.size)}chapter {" ".repeat(gap.size)}{number}", end = "."
+  var text = "STYLE chicago\nCHAPTER 2\nQUIT\n"
+  if ending is some(stretch) {
+    end = "END{"D".repeat(stretch.size)}"
+    line += " <<{end}"
+    text = ".\n{text}"
+  }
+
+  expected: Text = if line.size > 8_192 {
+    "ERR limit at most 8192 bytes in a command\n"
+  } else if has_bad_number {
+    "ERR bad a chapter's number is 0 to 99\n"
+  } else {
+    "OK 0 open\n"
+  }
+
+  with_server(() => {
+    expect send("ann", "{line}\n{text}") == ""
+    expect send("ann", "{end}\n") == expected
+    expect send("ann", kelp) == "OK 0 open\n"
+  })
+}
+
 test "a chapter comes back byte for byte, however it was split on the way" {
   with_server(() => {
     expect send("ann", kelp) == "OK 0 open\n"
