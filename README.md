@@ -71,7 +71,7 @@ A marker is `[@words]`. Its words may be authors' names or initials, the year, w
 A match is certain when exactly one source has all the words, and they name its first author or are its key. Otherwise the server asks.
 
 ### Limits
-A thesis has chapters 0 to 99, of 4 MiB each and 16 MiB in all. It may have 3,000 sources in 1 MiB, and 20,000 citations that come to 16 MiB when finished. A command has up to 8,192 bytes, and a rough citation 500 bytes and 40 words. The server says `BYE` and closes after two hours of silence, or five minutes partway through a request.
+A thesis has chapters 0 to 99, of 4 MiB each and 16 MiB in all. It may have 3,000 sources in 1 MiB, and 20,000 citations that come to 16 MiB when finished. A command has up to 8,192 bytes, and a rough citation 500 bytes and 40 words. The server says `BYE` and closes after two hours of silence, five minutes partway through a request, or a command of over 4 MiB.
 
 ## What's proved
 Each rule in NOTES.md is proved from the parsed request to the reply's text, as far as this says. The proofs cover the requests that get a reply, and not a panic or a request that runs past its time or memory, which ends that connection.

@@ -39,20 +39,22 @@ pub fn handle_connection(edit connection: listener.Connection) {
   }
 }
 
+// All of a request is read before it's refused, so that no text is left to be run as commands.
 fn read_request(edit connection: listener.Connection) -> protocol.Request {
   line = read_command(edit connection)
-  end = protocol.end_of_text(line) else return protocol.parse(line, "")
-  text = read_text(edit connection, end)
+  text = if protocol.end_of_text(line) is some(end) { read_text(edit connection, end) } else { [] }
+  if line.size > max_line_size {
+    fail Refusal(:limit, "at most {max_line_size} bytes in a command")
+  }
+
   cores.compute(() => protocol.parse(line, text)) else fail listener.EndReason.aborted
 }
 
+// Even a line that's too long for a command may say where some text ends. If it's too long to read
+// at all, there's no telling where the next request begins, so the session ends.
 fn read_command(edit connection: listener.Connection) -> List<u8> {
   loop {
-    line = connection.read_line(max_line_size) catch :too_long {
-      connection.skip_line()
-      fail Refusal(:limit, "at most {max_line_size} bytes in a command")
-    }
-
+    line = connection.read_line(max_chapter_size)
     if not line.trim().is_empty() { return line }
     connection.mark_idle()
   }
@@ -89,6 +91,7 @@ pub fn send_goodbye(socket: net.Conn, reason: listener.EndReason) {
     :full => _ = Net.write(socket, "BYE the server is full\n")
     :idle => _ = Net.write(socket, "BYE silent for too long\n")
     :draining => _ = Net.write(socket, "BYE the server is stopping\n")
-    :too_long | :stopped(_) | :closed | :aborted => {}
+    :too_long => _ = Net.write(socket, "BYE that line is far too long\n")
+    :stopped(_) | :closed | :aborted => {}
   }
 }

@@ -95,6 +95,14 @@ def largest_chapter():
     assert len(client.expect("FINISH", "OK")[1]) == (4 << 20) - 1
 
 
+def longest_command():
+    client = Client()
+    client.expect(chapter("1".ljust((4 << 20) - len("CHAPTER ")), "QUIT"), "ERR limit")
+    client.stream.write(chapter("1".ljust(4 << 20), "QUIT").encode() + b"\n")
+    client.stream.flush()
+    assert client.stream.read() == b"BYE that line is far too long\n"
+
+
 server = subprocess.Popen(
     [os.environ["PROGRAM"], "--listen", f"127.0.0.1:{PORT}"], stdout=subprocess.PIPE
 )
@@ -106,6 +114,7 @@ try:
         many_questions_about_many_words,
         longest_author_lists,
         largest_chapter,
+        longest_command,
     ]:
         start = time.monotonic()
         case()
