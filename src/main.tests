@@ -40,6 +40,15 @@ test "only a first line that isn't a command closes the connection" {
   })
 }
 
+test "a stranger's first line closes the connection even if it's too long or isn't UTF-8" {
+  line = each(concat([[0xff, 0xfd, 0x18]]), concat(["x".repeat(9_000)]))
+  with_server(() => {
+    reply = write_bytes("stranger", concat([line, "\n{kelp}"]), 1s)
+    expect reply.bytes().starts_with("ERR ") and not reply.bytes().contains("OK")
+    expect reply.is_closed()
+  })
+}
+
 test "a chapter's text is never run as commands, even if the chapter is refused" {
   with_server(() => {
     expect send("ann", "CHAPTER 1\nQUIT\n.\n") == "OK 0 open\n"
