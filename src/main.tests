@@ -49,6 +49,27 @@ test "a stranger's first line closes the connection even if it's too long or isn
   })
 }
 
+table FirstWord | text: Str | is_command: Bool {
+  style         | "STYLE"   | true
+  source        | " source" | true
+  answer        | "Answer"  | true
+  greeting      | "EHLO"    | false
+  longer        | "STYLES"  | false
+}
+
+test "a first line's first word decides whether the connection stays open" (
+  word: FirstWord,
+  rest: List<u8>,
+  is_long: Bool,
+) {
+  padding = "x".repeat(if is_long { 9_000 } else { 0 })
+  line = concat(["{word.text} {padding}", rest.filter(byte => byte != '\n'), "\n"])
+  with_server(() => {
+    reply = write_bytes("ann", line, 1s)
+    expect reply.bytes().starts_with("ERR ") and reply.is_closed() == not word.is_command
+  })
+}
+
 test "a chapter's text is never run as commands, even if the chapter is refused" {
   with_server(() => {
     expect send("ann", "CHAPTER 1\nQUIT\n.\n") == "OK 0 open\n"
