@@ -40,4 +40,5 @@
 - A chapter is whole lines, so its text ends with a line break. It's refused if a marker isn't
   closed before the next "[", or has a citation with no words.
 - A source can't be removed. One that isn't cited stays out of the bibliography.
-- If a session's first line isn't a command, the connection is closed. A later one only gets ERR.
+- If a session's first line doesn't begin with a command, the connection is closed. A later one only
+  gets ERR.

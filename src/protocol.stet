@@ -14,6 +14,16 @@ pub type Request =
   | finish
   | quit
 
+const commands: List<Text> = [
+  "STYLE", "SOURCE", "CORRECT", "CHAPTER", "QUESTIONS", "ANSWER", "FINISH", "QUIT",
+]
+
+// The rest of the line may be anything, and needn't be UTF-8.
+pub fn begins_with_command(line: [u8]) -> Bool {
+  first = line.words().first() else return false
+  commands.any(command => first.equals_no_case_ascii(command))
+}
+
 // If text follows this command, returns the line that will end it. That goes for a malformed
 // CHAPTER too, so that its text is never run as commands.
 pub fn end_of_text(line: [u8]) -> List<u8>? {
@@ -42,10 +52,7 @@ pub fn parse(line: [u8], text: [u8]) -> Request {
     }
     ("FINISH", "") => :finish
     ("QUIT", "") => :quit
-    else => fail Refusal(
-      :unknown,
-      "the commands are STYLE, SOURCE, CORRECT, CHAPTER, QUESTIONS, ANSWER, FINISH and QUIT",
-    )
+    else => fail Refusal(:unknown, "the commands are {commands.join(", ")}")
   }
 }
 

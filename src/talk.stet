@@ -23,11 +23,12 @@ pub fn handle_connection(edit connection: listener.Connection) {
   var session = Session(), has_begun = false
   loop {
     connection.mark_idle()  // A shutdown doesn't wait for a connection that is between requests.
-    request = read_request(edit connection) catch Refusal(refusal) {
+    line = read_command(edit connection)
+    request = read_request(edit connection, line) catch Refusal(refusal) {
       connection.send(refusal.reply())
 
       // A stranger may be speaking another protocol. But a later typo mustn't cost a thesis.
-      if not has_begun and refusal.code is :unknown { return }
+      if not has_begun and not protocol.begins_with_command(line) { return }
       has_begun = true
       continue
     }
@@ -40,8 +41,7 @@ pub fn handle_connection(edit connection: listener.Connection) {
 }
 
 // All of a request is read before it's refused, so that no text is left to be run as commands.
-fn read_request(edit connection: listener.Connection) -> protocol.Request {
-  line = read_command(edit connection)
+fn read_request(edit connection: listener.Connection, line: [u8]) -> protocol.Request {
   text = if protocol.end_of_text(line) is some(end) { read_text(edit connection, end) } else { [] }
   if line.size > max_line_size {
     fail Refusal(:limit, "at most {max_line_size} bytes in a command")
