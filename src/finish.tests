@@ -63,6 +63,25 @@ test "the bibliography is alphabetical, whatever the accents, case or leading ar
   ]
 }
 
+test "one author's works get letters, though her name is punctuated in two ways" {
+  (one, other) = each(
+    ("Acme Inc.", "Acme Inc"),
+    ("U.S. Navy", "US Navy"),
+    ("O’Dea, Jo", "OʼDea, Jo"),
+    ("Smith, Jean-Paul", "Smith, Jean\u{2010}Paul"),
+  )
+  var session = session_with(["a1 | {one} | 2019 | Kelp", "a2 | {other} | 2019 | Tides", sand])
+  _ = send(edit session, "CHAPTER 1\n[@a1]\n[@a2]\n[@sand]\n")
+  lines = send(edit session, "FINISH").lines()
+  expect lines[1].ends_with("2019a)") and lines[2].ends_with("2019b)")
+}
+
+test "a work isn't listed twice for the shape of its title's quotes" {
+  var session = session_with(["a1 | Smith | 2019 | The \"kelp\" wars"])
+  expect send(edit session, "SOURCE a2 | Smith | 2019 | The “kelp” wars")
+    == "ERR duplicate that work is already listed as a1\n"
+}
+
 // ## A reader who looks each citation up in the bibliography
 
 data Name { surname: Text, given: Text }
