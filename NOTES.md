@@ -24,8 +24,9 @@
   if its text is unchanged.
 - A source is refused as a duplicate if another has the same year, title and authors, where
   "J. Smith" may be "John Smith". Details don't count, so a volume or an edition goes in the title.
-- In short forms, "Smith, J." and "Smith, John" are two people. Case, dots and hyphens don't make a
-  name different, but accents do.
+- In short forms, "Smith, J." and "Smith, John" are two people.
+- Case, dots, and the shape of a dash, an apostrophe or a quote don't make a name or a title
+  different, but accents do. A hyphen counts as a space. "U.S." is "US", except in a given name.
 - An author has at most one comma, so a suffix goes with the surname: "King Jr., Martin Luther".
 - APA uses "et al." from three authors, and Harvard and Chicago from four. It never stands for one.
 - APA and Chicago give initials to all first authors who share a surname. Harvard does so only when

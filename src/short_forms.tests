@@ -56,6 +56,11 @@ test "names that only look the same, or only look different, get letters" {
     == ["O'Dea, 2019a", "O’DEA, 2019b", "O'D\u{ad}ea, 2019c"]
 }
 
+test "an initial doesn't run into a surname, and a short name isn't taken for initials" {
+  expect forms_of(:apa, ["Hu, Zed | 2019", "Hu, Al | 2019", "Hu, A. L. | 2019", "Zhu | 2019"])
+    == ["Z. Hu, 2019", "A. Hu, 2019", "A. L. Hu, 2019", "Zhu, 2019"]
+}
+
 test "letters follow a date in words, and go on past z" {
   expect forms_of(:apa, ["A | n.d.", "A | n.d.", "A | in press", "A | in press"])
     == ["A, n.d.-a", "A, n.d.-b", "A, in press-a", "A, in press-b"]

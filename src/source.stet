@@ -30,9 +30,8 @@ pub fn Date.text(self) -> Text {
 pub data Author {
   surname: Text,
   given: Text,
-  // These two come from `comparable`.
-  surname_key: Text,
-  given_key: Text,
+  surname_key: Text,  // From `comparable`.
+  given_key: Text,    // From `simplified`.
 }
 
 // Authors are cited as one person if this is the same.
@@ -40,8 +39,9 @@ pub fn Author.person(self) -> (Text, Text) { (@surname_key, @given_key) }
 
 // "John Ronald" gives "J. R.", and "Jean-Paul" gives "J.-P.".
 pub fn Author.initials(self) -> Text {
-  names = @given.replace(".", " ").replace(" -", "-")
-  names.words().map(name => name.split('-').map(part => dotted_initial(part)).join("-")).join(" ")
+  names = unicode.nfkc(words.with_plain_marks(@given)).replace(".", " ")
+  parts = names.split('-').filter(part => not part.is_blank())
+  parts.map(part => part.words().map(name => dotted_initial(name)).join(" ")).join("-")
 }
 
 // A nickname's brackets or quotes aren't its initial.
@@ -86,7 +86,7 @@ fn Order.new(key: Str, authors: [Author], date: Date, title: Str) -> Order {
   Order {
     // The last part keeps Müller's works from being mixed with Muller's.
     authors: authors.map(
-      author => (letters(author.surname), letters(author.given), author.surname_key)
+      author => (letters(author.surname_key), letters(author.given_key), author.surname_key)
     ),
     year: match date {
       :undated => 0
@@ -146,18 +146,38 @@ pub fn parse_key(text: Str) -> SourceKey {
 pub fn tidy(text: Str) -> Text { unicode.nfc(unicode.words(text).join(" ")) }
 
 // Drops the differences that a reader wouldn't notice or couldn't rely on: case, dots, hyphens, the
-// shape of an apostrophe, and invisible characters. Accents still count.
-pub fn comparable(text: Str) -> Text {
+// shapes of quotes, and invisible characters. Accents still count.
+fn simplified(text: Str) -> Text {
   var plain = ""
-  for c in unicode.name_key(unicode.nfkc(text)).chars {
-    if c is '.' or unicode.category(c) is :dash_punctuation {
+  for c in unicode.name_key(unicode.nfkc(words.with_plain_marks(text))).chars {
+    if c is '.' | '-' {
       plain.push(' ')
     } else if not unicode.is_default_ignorable(c) {
-      plain.push_char(if c is '’' { '\'' } else { c })
+      plain.push_char(if c is '"' { '\'' } else { c })
     }
   }
 
   tidy(plain)
+}
+
+// As well as being simplified, "Inc., 2019" is "Inc, 2019" and "U.S." is "US". That wouldn't do for
+// a given name, since "A. L." isn't "Al".
+pub fn comparable(text: Str) -> Text {
+  var spaced = ""
+  for c in simplified(text).chars {
+    is_mark = c != '\'' and unicode.is_punctuation_or_symbol(c)
+    if is_mark { spaced.add(" {c} ") } else { spaced.push_char(c) }
+  }
+
+  var key = "", was_letter = false
+  for word in spaced.words() {
+    is_letter = word.char_count() == 1 and word.chars.all(c => unicode.is_letter(c))
+    if not key.is_empty() and not (was_letter and is_letter) { key.push(' ') }
+    key.add(word)
+    was_letter = is_letter
+  }
+
+  key
 }
 
 fn parse_author(name: Str) -> Author {
@@ -168,7 +188,7 @@ fn parse_author(name: Str) -> Author {
     fail Refusal(:bad, "authors are: Surname, Given; Surname, Given")
   }
 
-  Author { surname, given, surname_key: comparable(surname), given_key: comparable(given) }
+  Author { surname, given, surname_key: comparable(surname), given_key: simplified(given) }
 }
 
 fn parse_date(text: Str) -> Date {

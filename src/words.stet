@@ -4,12 +4,27 @@ import unicode
 // Splits text at anything that isn't part of a word, ignoring case, accents and apostrophes.
 pub fn split(text: Str) -> List<Text> {
   var plain = ""
-  for c in unicode.fold_full(unicode.nfkd(text)).chars {
-    if c is '\u{300}'..='\u{36f}' | '\'' | '’' or unicode.is_default_ignorable(c) { continue }
+  for c in unicode.fold_full(unicode.nfkd(with_plain_marks(text))).chars {
+    if c is '\u{300}'..='\u{36f}' | '\'' or unicode.is_default_ignorable(c) { continue }
     plain.push_char(if is_in_word(c) { without_stroke(c) } else { ' ' })
   }
 
   plain.words().map(word => copy word)
+}
+
+// Writes each kind of dash, apostrophe and double quote as the one on a keyboard.
+pub fn with_plain_marks(text: Str) -> Text {
+  var plain = ""
+  for c in text.chars {
+    plain.push_char(match c {
+      '‘' | '’' | '‚' | '‛' | 'ʻ' | 'ʼ' | 'ʹ' | '′' | '´' | '`' => '\''
+      '“' | '”' | '„' | '\u{201f}' => '"'
+      '\u{2212}' => '-'
+      else => if unicode.category(c) is :dash_punctuation { '-' } else { c }
+    })
+  }
+
+  plain
 }
 
 // Unicode doesn't take these apart into a letter and an accent.
