@@ -49,6 +49,16 @@ test "a stranger's first line closes the connection even if it's too long or isn
   })
 }
 
+test "a first command isn't taken for HTTP, but a browser's request is still shut out" {
+  with_server(() => {
+    expect send("ann", "SOURCE rfc|Fielding|1999|On HTTP/1.1\n") == "OK 0 open\n"
+    expect send("bea", "Answer  HTTP/\n").starts_with("ERR bad")
+
+    reply = write_bytes("browser", "POST / HTTP/1.1\r\nHost: here\r\n\r\n{kelp}", 1s)
+    expect reply.is_closed() and not reply.bytes().contains("OK")
+  })
+}
+
 table FirstWord | text: Str | is_command: Bool {
   style         | "STYLE"   | true
   source        | " source" | true
