@@ -14,6 +14,8 @@ pub const options: listener.Options = listener.Options {
   idle_timeout: 2h,  // The writer may have to look a book up before she answers.
   read_timeout: 5m,
   shutdown_timeout: 4s,
+  // A title may end in "HTTP/1.1". A browser is shut out by its first word, as any stranger is.
+  http: true,
   files_per_connection: 0,
   memory_per_connection: 8 << 20,  // For a thesis of the usual size.
   limits: tasks.Limits { cpu: :per_slice(10s), memory: 512 << 20 },
