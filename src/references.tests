@@ -67,6 +67,16 @@ test "part of a surname doesn't name its author if the title or a co-author has 
   expect is_certain("darwin", "Darwin, Charles; Darwin, Francis | 1887 | Life of Darwin")
 }
 
+test "another person's initial or name, or another year, isn't found elsewhere in a source" {
+  expect not is_certain(
+    each("K. Smith 2019", "Kate Smith", "A. Smith 2019"),
+    "Smith, John; Lee, Kate | 2019 | A history of kelp",
+  )
+  expect not is_certain("K. Smith", "Smith, John; Smith, Kate | 2019 | Kelp")
+  expect not is_certain("D. Smith", "Smith, John | n.d. | Kelp")
+  expect not is_certain("Smith 2019", "Smith, John | 2021 | The 2019 floods")
+}
+
 test "the list's size is limited, and a correction replaces its source's share" {
   var references = References()
   line = "| Smith | 2019 | Volume"
