@@ -77,6 +77,63 @@ test "another person's initial or name, or another year, isn't found elsewhere i
   expect not is_certain("Smith 2019", "Smith, John | 2021 | The 2019 floods")
 }
 
+table Writer | surname: Str | given: Str {
+  john       | "Smith"      | "John"
+  kate       | "Smith"      | "Kate Ruth"
+  ann        | "Smith"      | "Ann"
+  dan        | "Smith"      | "Dan"
+  sam        | "Smith"      | "Sam"
+  lee        | "Lee"        | "Kate"
+  berg       | "van Berg"   | "Ann Ruth"
+}
+
+table Topic | title: Str {
+  kelp      | "Kelp"
+  history   | "A history of kelp"
+  floods    | "The 2019 floods"
+  vitamin   | "Vitamin K"
+  policy    | "U.S. policy in 2020"
+}
+
+table When | text: Str {
+  earlier  | "2019"
+  later    | "2020"
+  undated  | "n.d."
+}
+
+type CoAuthors = List<Writer> where it.size <= 4
+
+data Work { first: Writer, others: CoAuthors, when: When, topic: Topic }
+
+fn Work.line(self) -> Text {
+  names = ([@first] + @others).map(writer => "{writer.surname}, {writer.given}")
+  "{names.join("; ")} | {@when.text} | {@topic.title}"
+}
+
+test "a name and a year cite only a work whose first author and year they are" (work: Work) {
+  for writer in Writer.all {
+    for given in [writer.given, writer.given.first_bytes(1)] {
+      name = "{given} {writer.surname}"
+      expect is_certain(name, work.line()) == (writer == work.first)
+      for when in When.all {
+        expect is_certain("{name} {when.text}", work.line())
+          == (writer == work.first and when == work.when)
+      }
+    }
+  }
+}
+
+test "a citation may also give the title, and a co-author's name or initial" (work: Work) {
+  name = "{work.first.given} {work.first.surname}"
+  expect is_certain("{work.topic.title} {name} {work.when.text}", work.line())
+  for other in work.others {
+    if other.surname == work.first.surname { continue }
+    for given in [other.given, other.given.first_bytes(1)] {
+      expect is_certain("{name} and {given} {other.surname}", work.line())
+    }
+  }
+}
+
 test "the list's size is limited, and a correction replaces its source's share" {
   var references = References()
   line = "| Smith | 2019 | Volume"
