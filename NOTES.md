@@ -19,6 +19,9 @@
 ## Other rules
 - A citation names a first author by the whole surname, or by a word of it that isn't "and", "et"
   or "al", and isn't also in the title or a co-author's name.
+- A single letter, a four-digit number or a co-author's given name, unless it's the first author's
+  or the work's year, is a stray, and the server asks. It isn't one if the citation has it just once,
+  along with that co-author's surname or a word that's next to it in the title, key or "n.d.".
 - An answer is for one citation, since the same rough words may mean another work elsewhere.
 - An answer outlasts new and corrected sources. A chapter that's sent again keeps its answers only
   if its text is unchanged.

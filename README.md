@@ -68,7 +68,7 @@ A reply ends with `OK n open`, which counts the open questions, or is one line o
 ### Markers
 A marker is `[@words]`. Its words may be authors' names or initials, the year, words of the title, or the key, in any order and with any case or accents. `;` separates works, and `|` begins a page or another locator. `\[@` isn't a marker, and keeps its backslash.
 
-A match is certain when exactly one source has all the words, and they name its first author or are its key. Otherwise the server asks.
+A match is certain when exactly one source has all the words, and they name its first author or are its key. Otherwise the server asks. It also asks if an initial, a given name or a year might be another work's, as when `[@K. Smith]` fits only John Smith and Kate Lee.
 
 ### Limits
 A thesis has chapters 0 to 99, of 4 MiB each and 16 MiB in all. It may have 3,000 sources in 1 MiB, and 20,000 citations that come to 16 MiB when finished. A command has up to 8,192 bytes, and a rough citation 500 bytes and 40 words. The server says `BYE` and closes after two hours of silence, five minutes partway through a request, or a command of over 4 MiB.

@@ -170,10 +170,18 @@ pub fn Model.meaning(self, cited: Cited) -> Text? {
   book = @listed[key]
   surname = words_in(book.first.surname)
   elsewhere = words_in("{book.title.text} {names_of(book.others)} and et al")
-  is_certain = rough == [key]
-    or surname.all(word => rough.has(word))
+  is_named = surname.all(word => rough.has(word))
     or surname.any(word => rough.has(word) and not elsewhere.has(word))
-  if is_certain { key } else { none }
+
+  // No title here has an initial or a year, and no habit gives a co-author's surname and given
+  // name.
+  own = words_in(names_of([book.first]))
+  has_stray = book.others.any(other => {
+    given = words_in("{other.given} {other.given.first_bytes(1)}")
+    given.any(word => rough.has(word) and not own.has(word))
+  })
+
+  if rough == [key] or (is_named and not has_stray) { key } else { none }
 }
 
 // What each citation means, by its chapter's number and its position from 1.

@@ -1,5 +1,7 @@
 // Words the questions about uncertain citations.
 import ./chapter { Place }
+import ./references
+import ./source { Source }
 import ./thesis { Thesis }
 
 // A reply shows no more than this, and its last line counts all the open questions.
@@ -16,7 +18,7 @@ fn question(thesis: Thesis, place: Place) -> Text {
   doubt: Text = match (candidates.have_all_words, candidates.ids.size) {
     (_, 0) => "no source fits"
     (false, _) => "no source fits exactly"
-    (true, 1) => "the first author isn't named"
+    (true, 1) => why_not_certain(citation.words, thesis.references.sources[candidates.ids[0]])
     (true, count) => "{count} sources fit"
   }
 
@@ -28,4 +30,9 @@ fn question(thesis: Thesis, place: Place) -> Text {
   }
 
   text
+}
+
+fn why_not_certain(rough: [Text], source: Source) -> Text {
+  word = references.stray_word(rough, source) else return "the first author isn't named"
+  "\"{word}\" may mean another work"
 }

@@ -17,6 +17,16 @@ test "each uncertain citation gets a question that says why" {
       """
 }
 
+test "a question names the word that may mean another work" {
+  var session = session_with(["pair | Smith, John; Lee, Kate | 2019 | Kelp"])
+  expect send(edit session, "CHAPTER 1\n[@K. Smith] [@Smith and K. Lee]\n") == """
+    ASK 1.1 | line 1 | K. Smith | "k" may mean another work
+    OPTION pair | Smith, John; Lee, Kate | 2019 | Kelp
+    OK 1 open
+
+    """
+}
+
 test "an answer settles only the citation that it names" {
   var session = session_with([kelp, tides])
   expect send(edit session, "CHAPTER 1\n[@smith] [@smith]\n").ends_with("OK 2 open\n")

@@ -93,19 +93,22 @@ pub fn References.id_of(self, key: Str) -> SourceId {
 }
 
 // A match is certain if just one source has all the words, and they name its first author or are
-// its key. Otherwise "smith" could silently cite someone else's book about Smith.
+// its key. Otherwise "smith" could silently cite someone else's book about Smith. Nor may any of
+// them be a stray, or "k smith" could cite John Smith and Kate Lee.
 pub fn References.certain_match(self, rough: [Text]) -> SourceId? {
   claim every id: SourceId { (result == id) == is_certain(@sources, rough, id) }
 
   [id] = @index.with_all(rough, 2)[..] else return none
   source = @sources[id]
-  if names_first_author(rough, source) or words.split(source.key) == rough { id } else { none }
+  is_named = names_first_author(rough, source) and stray_word(rough, source) is none
+  if is_named or words.split(source.key) == rough { id } else { none }
 }
 
 pub spec fn is_certain(sources: [Source], rough: [Text], id: SourceId) -> Bool {
   id < sources.size
     and (every at, source in sources { fits(rough, source) == (at == id) })
-    and (has_first_author(rough, sources[id]) or words.split(sources[id].key) == rough)
+    and ((has_first_author(rough, sources[id]) and has_no_stray(rough, sources[id]))
+      or words.split(sources[id].key) == rough)
 }
 
 spec fn fits(rough: [Text], source: Source) -> Bool {
@@ -117,10 +120,27 @@ spec fn has_first_author(rough: [Text], source: Source) -> Bool {
     or any word in rough { source.telling_words.has(word) }
 }
 
+spec fn has_no_stray(rough: [Text], source: Source) -> Bool {
+  every word in rough {
+    if source.doubtful_words.get(word) is some(companions) {
+      rough.count(other => other == word) == 1 and any other in rough { companions.has(other) }
+    }
+  }
+}
+
 // "berg" names van der Berg, but the "of" in "origin of species" doesn't name the Museum of Kent.
 fn names_first_author(rough: [Text], source: Source) -> Bool {
   has_surname = source.surname_words.size > 0 and source.surname_words.all(word => rough.has(word))
   has_surname or rough.any(word => source.telling_words.has(word))
+}
+
+// Returns a word that may be another work's initial, given name or year. One that comes twice may
+// be both that and this work's, like the "d" in "d smith n d".
+pub fn stray_word(rough: [Text], source: Source) -> read Text? {
+  rough.first_where(word => {
+    companions = source.doubtful_words.get(word) else return false
+    rough.count(other => other == word) != 1 or not rough.any(other => companions.has(other))
+  })
 }
 
 // The sources to offer for a citation. They have all of its words, or else come the closest.

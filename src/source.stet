@@ -71,6 +71,9 @@ pub data Source {
   // The words of the first author's surname, and those of them that could mean nothing else here.
   surname_words: Set<Text>,
   telling_words: Set<Text>,
+  // Its words that could pass for another work's initial, given name or year. Each has the words
+  // that would show it to be this work's, as "lee" does for the "k" of Kate Lee.
+  doubtful_words: Map<Text, Set<Text>>,
   size: Size,  // Of the line that it was read from.
 }
 
@@ -128,6 +131,7 @@ pub fn parse(line: Str) -> Source {
     order,
     surname_words,
     telling_words,
+    doubtful_words: doubtful_words(key, authors, date, title),
     size: line.size,
   }
 }
@@ -137,6 +141,46 @@ fn other_words(title: Str, co_authors: [Author]) -> Set<Text> {
   names = co_authors.map(author => "{author.surname} {author.given}")
   Set.of(words.split("{title} and et al {names.join(" ")}"))
 }
+
+fn doubtful_words(key: Str, authors: Authors, date: Date, title: Str) -> Map<Text, Set<Text>> {
+  var own = Set.of(words.split(authors[0].surname) + given_words(authors[0]))
+  if date is :year(_) { own.add(date.text()) }
+
+  // A co-author's given name goes with her surname.
+  var doubtful = Map<Text, Set<Text>>()
+  phrases = [key, date.text(), title].map(text => words.split(text))
+    + authors[1..].map(author => words.split(author.surname))
+  for author in authors[1..] {
+    surname = words.split(author.surname).last_items(1).filter(word => not own.has(word))
+    for word in given_words(author) {
+      if not own.has(word) { doubtful.get_or_insert(word, Set()).extend(surname) }
+    }
+  }
+
+  // Any other word goes with its neighbors. The first author's names and the year show nothing, but
+  // the "d" of "n.d." counts even if it's his initial too.
+  for phrase in phrases {
+    for at, word in phrase {
+      if own.has(word) or not (doubtful.has(word) or is_initial(word) or is_year(word)) { continue }
+      edit companions = doubtful.get_or_insert(word, Set())
+      for neighbor in phrase[max(at - 1, 0)..min(at + 2, phrase.size)] {
+        if neighbor != word and (is_initial(neighbor) or not own.has(neighbor)) {
+          companions.add(neighbor)
+        }
+      }
+    }
+  }
+
+  doubtful
+}
+
+fn given_words(author: Author) -> List<Text> { words.split("{author.given} {author.initials()}") }
+
+fn is_initial(word: Str) -> Bool {
+  word.char_count() == 1 and word.chars.all(c => unicode.is_lower(c))
+}
+
+fn is_year(word: Str) -> Bool { word.size == 4 and word.bytes.all(c => c.is_digit()) }
 
 pub fn parse_key(text: Str) -> SourceKey {
   SourceKey.of(text) else fail Refusal(:bad, "a key is 1 to 64 ASCII letters, digits or -_:.")
