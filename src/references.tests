@@ -67,6 +67,14 @@ test "part of a surname doesn't name its author if the title or a co-author has 
   expect is_certain("darwin", "Darwin, Charles; Darwin, Francis | 1887 | Life of Darwin")
 }
 
+test "a small word doesn't name an organization, even if the title lacks it" {
+  expect not is_certain(
+    "darwin origin of species",
+    "Museum of Kent | 2009 | Darwin: origin, species",
+  )
+  expect not is_certain("darwin the beagle", "The Royal Society | 2009 | Darwin and his Beagle")
+}
+
 test "another person's initial or name, or another year, isn't found elsewhere in a source" {
   expect not is_certain(
     each("K. Smith 2019", "Kate Smith", "A. Smith 2019"),
