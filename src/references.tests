@@ -75,6 +75,28 @@ test "a small word doesn't name an organization, even if the title lacks it" {
   expect not is_certain("darwin the beagle", "The Royal Society | 2009 | Darwin and his Beagle")
 }
 
+table Body | surname: Str                      | known_as: Str {
+  museum   | "Museum of Kent"                  | "museum"
+  society  | "The Royal Society"               | "royal"
+  center   | "Center For Birds In The Wild"    | "birds"
+  panel    | "Panel on Access to Water at Sea" | "sea"
+  charity  | "A Home by an Oak"                | "oak"
+  friends  | "Friends with Boats from Kent"    | "boats"
+  news     | "BBC News"                        | "bbc"
+}
+
+type SmallWord = a | an | at | by | from | of | on | the | to | for_ | in_ | with_
+
+test "a title's words never cite a work without its author, whatever joins them" (
+  body: Body,
+  joiners: List<SmallWord>,
+) {
+  line = "{body.surname} | 2009 | Darwin: species"
+  joined = joiners.map(word => word.name.trim_suffix("_")).join(" ")
+  expect not is_certain("darwin {joined} species", line)
+  expect is_certain("{body.known_as} darwin", line)
+}
+
 test "another person's initial or name, or another year, isn't found elsewhere in a source" {
   expect not is_certain(
     each("K. Smith 2019", "Kate Smith", "A. Smith 2019"),
