@@ -17,8 +17,8 @@
 6. If a new source changes a citation in a chapter that I've already sent, I'm told which chapter.
 
 ## Other rules
-- A citation names a first author by the whole surname, or by a word of it that isn't "and", "et"
-  or "al", and isn't also in the title or a co-author's name.
+- A citation names a first author by the whole surname, or by a word of it that isn't "et", "al"
+  or a small English word such as "of" or "the", and isn't also in the title or a co-author's name.
 - A single letter, a four-digit number or a co-author's given name, unless it's the first author's
   or the work's year, is a stray, and the server asks. It isn't one if the citation has it just once,
   along with that co-author's surname or a word that's next to it in the title, key or "n.d.".

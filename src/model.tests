@@ -169,7 +169,7 @@ pub fn Model.meaning(self, cited: Cited) -> Text? {
   [key] = fitting[..] else return none
   book = @listed[key]
   surname = words_in(book.first.surname)
-  elsewhere = words_in("{book.title.text} {names_of(book.others)} and et al")
+  elsewhere = words_in("{book.title.text} {names_of(book.others)} and et al of")
   is_named = surname.all(word => rough.has(word))
     or surname.any(word => rough.has(word) and not elsewhere.has(word))
 

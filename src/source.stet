@@ -136,10 +136,12 @@ pub fn parse(line: Str) -> Source {
   }
 }
 
+const small_words = "a an and at by for from in of on the to with et al"
+
 // The words that a citation may hold without meaning the first author.
 fn other_words(title: Str, co_authors: [Author]) -> Set<Text> {
   names = co_authors.map(author => "{author.surname} {author.given}")
-  Set.of(words.split("{title} and et al {names.join(" ")}"))
+  Set.of(words.split("{title} {small_words} {names.join(" ")}"))
 }
 
 fn doubtful_words(key: Str, authors: Authors, date: Date, title: Str) -> Map<Text, Set<Text>> {
