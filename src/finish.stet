@@ -51,6 +51,11 @@ spec fn right_chapters(thesis: Thesis, draft: Draft, count: Int) -> [u8] {
   earlier + "CHAPTER {number} {text.count_occurrences("\n")}\n".bytes + text
 }
 
+// A question is open, or the citations are too large.
+pub spec fn may_refuse(draft: Draft) -> Bool {
+  draft.works.any(works => works.has(none)) or total_citation_size(draft) > max_total_citation_size
+}
+
 // ## Writing it
 
 // Returns the reply to FINISH, apart from its last line.
@@ -72,10 +77,7 @@ pub fn write(thesis: Thesis, draft: Draft) -> Text {
   }
 
   // Nothing else is a reason to refuse.
-  claim if fails {
-    draft.works.any(works => works.has(none))
-      or total_citation_size(draft) > max_total_citation_size
-  }
+  claim if fails { may_refuse(draft) }
 
   if draft.open_questions().first() is some(place) {
     fail Refusal(:open, "citation {place.text()} needs an answer, and QUESTIONS lists the rest")

@@ -54,6 +54,8 @@ pub fn Session.respond(edit self, take request: Request) -> Text {
     identical(self, old self) and result == finish.write(@thesis, @draft) + @status()
   }
 
+  claim if fails Refusal(_) and old request is :finish { finish.may_refuse(old @draft) }
+
   // The reply to a change begins with the report on the drafts before and after it.
   claim if succeeds and change_by(old request, @thesis) is some(change) {
     result.starts_with(revisions.report(@thesis, old @draft, @draft, change))
