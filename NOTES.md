@@ -7,6 +7,13 @@
   reported.
 - **Should a thesis outlive its connection?** Here it doesn't. The spec speaks of a session, and has
   no accounts, so nothing is saved and nobody can reach another writer's thesis.
+- **Will strangers reach this server?** It assumes not, and has no quota for a client. Within the
+  limits, 1 MiB of contrived sources holds 120 MB, and a contrived thesis takes 5 s of CPU for each
+  change. Once memory is full, a writer who adds more may lose her connection. A cap on each
+  source's authors would bound most of that memory, but would refuse some real papers.
+- **How alike is the same?** A Cyrillic "С" and a Latin "C" make two names, so two citations can
+  look the same. "Kelp: a history" and "Kelp. A history" are two works. Ignoring more would catch
+  those, but would merge some names and refuse some works that really differ.
 
 ## Rules that must always hold
 1. Two different works never share a finished short citation.
@@ -46,3 +53,5 @@
 - A source can't be removed. One that isn't cited stays out of the bibliography.
 - If a session's first line doesn't begin with a command, the connection is closed. A later one only
   gets ERR.
+- A misspelled CHAPTER isn't known to have text, so the lines after it are read as commands.
+- A source or a marker is refused if it holds a control character or a mark of text direction.

@@ -71,18 +71,18 @@ A marker is `[@words]`. Its words may be authors' names or initials, the year, w
 A match is certain when exactly one source has all the words, and they name its first author or are its key. Otherwise the server asks. It also asks if an initial, a given name or a year might be another work's, as when `[@K. Smith]` fits only John Smith and Kate Lee.
 
 ### Limits
-A thesis has chapters 0 to 99, of 4 MiB each and 16 MiB in all. It may have 3,000 sources in 1 MiB, and 20,000 citations that come to 16 MiB when finished. A command has up to 8,192 bytes, and a rough citation 500 bytes and 40 words. The server says `BYE` and closes after two hours of silence, five minutes partway through a request, or a command of over 4 MiB.
+A thesis has chapters 0 to 99, of 4 MiB each and 16 MiB in all. It may have 3,000 sources in 1 MiB, and 20,000 citations that come to 16 MiB when finished. A command has up to 8,192 bytes, and a rough citation 500 bytes and 40 words. The server says `BYE` and closes after two hours of silence, five minutes of it partway through a request, or a command of over 4 MiB. Read each reply as it comes, since a connection that has been too full to write to for a minute is reset.
 
 ## What's proved
 Each rule in NOTES.md is proved from the parsed request to the reply's text, as far as this says. The proofs cover the requests that get a reply, and not a panic or a request that runs past its time or memory, which ends that connection.
 
-1. **Short forms.** Two different sources never get the same short form, and each form is the style's wording of its own source, followed by any letter. `FINISH` fills each marker with just its own citations' forms and locators, in order. The wording, and the choice among initials, authors and letters, are only tested.
+1. **Short forms.** Two different sources never get the very same characters as their short form, and each form is the style's wording of its own source, followed by any letter. `FINISH` fills each marker with just its own citations' forms and locators, in order. The wording, the choice among initials, authors and letters, and that forms which differ only in case or punctuation get letters, are only tested.
 2. **The bibliography** has one entry for each cited source and no other, written from that source with its short form's letter. The reference list never has a key twice, or two sources that count as one work. What counts as one work, the entries' wording and order, and that a reader can get from a citation to its entry, are only tested.
 3. **Your text.** Every marker is found, nothing else is taken for one, and each of its parts becomes a citation. Only `CHAPTER` changes a chapter's text, and `FINISH` returns every chapter with just its markers replaced. Carrying the text from the socket and back is only tested.
 4. **Upload order.** After every request, accepted or refused, the citations are those that would be worked out afresh from the stored thesis. Two different chapters that are sent one after the other, and accepted in both orders, leave the same stored thesis and get the same finished one. If both are new, the limits take them in both orders or in neither. Orders with sources and answers in between are only tested.
-5. **No guessing.** A citation means the source that you answered, or else its certain match, and otherwise it's an open question. An answer stands until you answer again or change that chapter. `FINISH` is refused while a question is open, and otherwise only for its size. Which words a citation or a source has, which of them name the first author, and the `ASK` and `OPTION` lines, are only tested.
-6. **Reports.** If a citation outside the chapter that was just sent keeps its work and its short form changes, the reply has a `REVISED` line for that work, made from both forms and just those chapters. After `SOURCE` or `CORRECT`, `AFFECTED` is made from just the chapters where a short form or a match changed. Which newly cited source is named after `CHAPTER` or `ANSWER` is only tested, as is the wording of these lines.
+5. **No guessing.** A citation means the source that you answered, or else its certain match, and otherwise it's an open question. An answer stands until you answer again or change that chapter. `FINISH` is refused while a question is open, and otherwise only for its size. Which words a citation or a source has, which of them name the first author or might be another work's, and the `ASK` and `OPTION` lines, are only tested.
+6. **Reports.** If a citation outside the chapter that was just sent keeps its work and its short form changes, the reply has a `REVISED` line for that work, made from both forms and just those chapters. After `SOURCE` or `CORRECT`, `AFFECTED` is made from just the chapters where a short form or a match changed. Which newly cited source is named after `CHAPTER` or `ANSWER` is only tested, as are the wording of these lines and that the reply has no others.
 
 A refused request is proved to change nothing.
 
-The rest is only tested. That includes parsing, storing the style and the sources that were sent, accepting each valid request, the limits' values and the handling of connections. Drawn dialogues compare the refusals, questions, reports and finished theses with a plain model, which is in src/model.tests.
+The rest is only tested. That includes finding where a request ends, parsing it, storing the style and the sources that were sent, accepting each valid request, the limits' values and the handling of connections. Drawn dialogues compare the refusals, questions, reports and finished theses with a plain model, which is in src/model.tests.

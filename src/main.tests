@@ -199,6 +199,18 @@ test "a writer may think for an hour, but not for ever" {
   })
 }
 
+test "a writer may pause within a chapter, but not for five minutes" {
+  with_server(() => {
+    expect send("ann", "CHAPTER 1\nOne\n") == ""
+    wait(4m)
+    expect send("ann", "Two\n") == ""
+    wait(4m)
+    expect send("ann", "") == ""
+    wait(1m)
+    expect send("ann", "") == "BYE silent for too long\n"
+  })
+}
+
 test "a shutdown doesn't wait for an idle client" {
   with_server(() => {
     expect send("ann", kelp) == "OK 0 open\n"
