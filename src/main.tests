@@ -76,7 +76,13 @@ test "a first line's first word decides whether the connection stays open" (
   line = concat(["{word.text} {padding}", rest.filter(byte => byte != '\n'), "\n"])
   with_server(() => {
     reply = write_bytes("ann", line, 1s)
-    expect reply.bytes().starts_with("ERR ") and reply.is_closed() == not word.is_command
+    expect reply.is_closed() == not word.is_command
+
+    // The reply is the one that it would get later in a session, where it never closes.
+    expect send("bea", "STYLE apa\n") == "OK 0 open\n"
+    later = write_bytes("bea", line, 1s)
+    expect reply.bytes() == later.bytes() and not later.is_closed()
+    expect reply.bytes().starts_with("ERR ") or (word.is_command and reply.bytes() == "OK 0 open\n")
   })
 }
 

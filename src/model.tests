@@ -173,12 +173,12 @@ pub fn Model.meaning(self, cited: Cited) -> Text? {
   is_named = surname.all(word => rough.has(word))
     or surname.any(word => rough.has(word) and not elsewhere.has(word))
 
-  // No title here has an initial or a year, and no habit gives a co-author's surname and given
-  // name.
+  // A co-author's given name needs her surname. No title here has an initial or a year.
   own = words_in(names_of([book.first]))
-  has_stray = book.others.any(other => {
-    given = words_in("{other.given} {other.given.first_bytes(1)}")
-    given.any(word => rough.has(word) and not own.has(word))
+  has_stray = rough.any(word => {
+    bearers = book.others.filter(it => words_in("{it.given} {it.given.first_bytes(1)}").has(word))
+    surnames = words_in(bearers.map(it => it.surname).join(" ")).filter(it => not own.has(it))
+    not own.has(word) and not bearers.is_empty() and not surnames.any(it => rough.has(it))
   })
 
   if rough == [key] or (is_named and not has_stray) { key } else { none }
