@@ -1,19 +1,10 @@
 # Notes
 
 ## Open questions
-- **When is a source "new"?** Here it's when a chapter first cites it. Only cited works are told
-  apart, or a thesis could cite "2019b" with no "2019a" in its bibliography. So submitting a source
-  can put an earlier marker in doubt, and citing it can revise an earlier short form. Both are
-  reported.
-- **Should a thesis outlive its connection?** Here it doesn't. The spec speaks of a session, and has
-  no accounts, so nothing is saved and nobody can reach another writer's thesis.
-- **Will strangers reach this server?** It assumes not, and has no quota for a client. Within the
-  limits, 1 MiB of contrived sources holds 120 MB, and a contrived thesis takes 5 s of CPU for each
-  change. Once memory is full, a writer who adds more may lose her connection. A cap on each
-  source's authors would bound most of that memory, but would refuse some real papers.
-- **How alike is the same?** A Cyrillic "С" and a Latin "C" make two names, so two citations can
-  look the same. "Kelp: a history" and "Kelp. A history" are two works. Ignoring more would catch
-  those, but would merge some names and refuse some works that really differ.
+- **Should `OPEN` repeat `LOST` lines that may never have arrived?** They're only in the reply to
+  `CHAPTER`. If a crash or a dropped connection cuts that reply off after the chapter was saved, the
+  writer doesn't see them. `OPEN` asks about those citations again, unless the lost answer had
+  overruled a match, which then applies again. The ticket fixes `OPEN`'s reply, so nothing is added.
 
 ## Rules that must always hold
 1. Two different works never share a finished short citation.
@@ -22,6 +13,11 @@
 4. I get the same thesis whatever order I uploaded the chapters in.
 5. The server never guesses which work I meant. It asks, and won't finish until I've answered.
 6. If a new source changes a citation in a chapter that I've already sent, I'm told which chapter.
+7. Once a change to my saved thesis gets `OK`, I can come back, even after a crash, and everything
+   goes on as if I had never left.
+8. Nobody can read or change my thesis without its code.
+9. An answer never passes to a citation with another setting, and is never lost without my being
+   told.
 
 ## Other rules
 - A citation names a first author by the whole surname, or by a word of it that isn't "et", "al"
@@ -30,8 +26,8 @@
   or the work's year, is a stray, and the server asks. It isn't one if the citation has it just once,
   along with that co-author's surname or a word that's next to it in the title, key or "n.d.".
 - An answer is for one citation, since the same rough words may mean another work elsewhere.
-- An answer outlasts new and corrected sources. A chapter that's sent again keeps its answers only
-  if its text is unchanged.
+- An answer outlasts new and corrected sources, and follows its citation's setting through an edit.
+- In a setting, a marker ends a word even with no space beside it, and `\[@smith]` is ordinary text.
 - A source is refused as a duplicate if another has the same year, title and authors, where
   "J. Smith" may be "John Smith". Details don't count, so a volume or an edition goes in the title.
 - In short forms, "Smith, J." and "Smith, John" are two people.
@@ -55,3 +51,12 @@
   gets ERR.
 - A misspelled CHAPTER isn't known to have text, so the lines after it are read as commands.
 - A source or a marker is refused if it holds a control character or a mark of text direction.
+- A change that can't be saved gets `BYE`, and `OPEN` then finds it wholly done or not done.
+- A `SAVE`, `OPEN` or `FORGET` that the disk fails gets `ERR storage`, and the connection goes on.
+  After such a `FORGET` the file may be gone, until the next change or `SAVE` writes it again.
+- A damaged file gets `ERR storage` and is left alone. Damage to just its last change looks like a
+  crash while that was being saved, so the thesis opens without it.
+- A refused `OPEN` doesn't end the earlier connection. After an accepted one, even a malformed
+  request or `QUIT` gets `BYE opened elsewhere` there.
+- A lost code can't be recovered, since the folder holds only its hash.
+- Only one server can use a folder. A second waits five seconds for it, and then exits.

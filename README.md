@@ -73,6 +73,10 @@ A match is certain when exactly one source has all the words, and they name its 
 ### Limits
 A thesis has chapters 0 to 99, of 4 MiB each and 16 MiB in all. It may have 3,000 sources in 1 MiB, and 20,000 citations that come to 16 MiB when finished. A command has up to 8,192 bytes, and a rough citation 500 bytes and 40 words. The server says `BYE` and closes after two hours of silence, five minutes of it partway through a request, or a command of over 4 MiB. Read each reply as it comes, since a connection that has been too full to write to for a minute is reset.
 
+A source is new when it's first cited, since only cited works are told apart. Look-alike letters from different alphabets, such as a Cyrillic "С" and a Latin "C", make different names, so two citations can look the same. Titles that are punctuated differently, such as "Kelp: a history" and "Kelp. A history", are different works.
+
+The server is for trusted writers, and has no quotas. Within the limits, 1 MiB of contrived sources holds 120 MB, and a contrived thesis takes 5 s of CPU for each change. Once memory is full, a writer who adds more may lose her connection.
+
 ## What's proved
 Each rule in NOTES.md is proved from the parsed request to the reply's text, as far as this says. The proofs cover the requests that get a reply, and not a panic or a request that runs past its time or memory, which ends that connection.
 
