@@ -2,14 +2,17 @@
 import unicode
 
 // Splits text at anything that isn't part of a word, ignoring case, accents and apostrophes.
-pub fn split(text: Str) -> List<Text> {
+pub fn split(text: Str) -> List<Text> { spaced(text).words().map(word => copy word) }
+
+// The same words with spaces between them, for a text that has too many to list.
+pub fn spaced(text: Str) -> Text {
   var plain = ""
   for c in unicode.fold_full(unicode.nfkd(with_plain_marks(text))).chars {
     if c is '\u{300}'..='\u{36f}' | '\'' or unicode.is_default_ignorable(c) { continue }
     plain.push_char(if is_in_word(c) { without_stroke(c) } else { ' ' })
   }
 
-  plain.words().map(word => copy word)
+  plain
 }
 
 // Writes each kind of dash, apostrophe and double quote as the one on a keyboard.
