@@ -63,12 +63,18 @@ A reply ends with `OK n open`, which counts the open questions, or is one line o
 
 - `REVISED key | old | new | chapters`: a short form has changed in these earlier chapters.
 - `AFFECTED key | chapters`: this source, which was just added, corrected or first cited, affects these chapters.
+- `LOST 3.2 | words | key`: an answer wasn't carried over to the chapter's new text. This is its old place. All are listed, in their old order.
 - `ASK 3.2 | line | words | why`, and up to 10 `OPTION` lines: a new question. A reply has at most 20.
 
 ### Markers
 A marker is `[@words]`. Its words may be authors' names or initials, the year, words of the title, or the key, in any order and with any case or accents. `;` separates works, and `|` begins a page or another locator. `\[@` isn't a marker, and keeps its backslash.
 
 A match is certain when exactly one source has all the words, and they name its first author or are its key. Otherwise the server asks. It also asks if an initial, a given name or a year might be another work's, as when `[@K. Smith]` fits only John Smith and Kate Lee.
+
+### Editing
+A chapter that's sent again unchanged keeps all its answers. If it has changed, each answer follows its citation's *setting*: its own words, in order, with the five words of text before its marker and the five after it. Other markers, locators, case, accents, punctuation and line breaks don't count.
+
+An answer is carried over when exactly one citation in the old text has that setting, and exactly one in the new text. Otherwise it gets a `LOST` line, as it does when its chapter is removed, and any citation without an answer is matched or asked about afresh. Answers never pass between chapters.
 
 ### Limits
 A thesis has chapters 0 to 99, of 4 MiB each and 16 MiB in all. It may have 3,000 sources in 1 MiB, and 20,000 citations that come to 16 MiB when finished. A command has up to 8,192 bytes, and a rough citation 500 bytes and 40 words. The server says `BYE` and closes after two hours of silence, five minutes of it partway through a request, or a command of over 4 MiB. Read each reply as it comes, since a connection that has been too full to write to for a minute is reset.

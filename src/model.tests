@@ -49,8 +49,8 @@ pub data Model {
   chapters: [List<Cited>; 4] = [[], [], [], []],
 }
 
-// A request, and the code that it has to be refused with, if any.
-pub data Turn { request: Text, refusal: Text? = none }
+// A request, and the code that it has to be refused with, if any, or else its LOST lines.
+pub data Turn { request: Text, refusal: Text? = none, lost: List<Text> = [] }
 
 pub fn Model.take_step(edit self, step: Step) -> Turn {
   match step {
@@ -68,12 +68,9 @@ pub fn Model.take_step(edit self, step: Step) -> Turn {
       if not @listed.has("k{slot}") { return Turn { request, refusal: "missing" } }
       Turn { request, refusal: @list(slot, book) }
     }
-    :put_chapter(number, mentions) => {
-      cited = mentions.map(mention => cite(mention, @shelf[mention.slot]))
-      if rough_text(cited) != rough_text(@chapters[number]) { @chapters[number] = cited }
-      @take_step(:resend_chapter(number))
-    }
-    :resend_chapter(number) => Turn { request: "CHAPTER {number}\n{rough_text(@chapters[number])}" }
+    :put_chapter(number, mentions) =>
+      @put_chapter(number, mentions.map(mention => cite(mention, @shelf[mention.slot])))
+    :resend_chapter(number) => @put_chapter(number, copy @chapters[number])
     :answer(number, index, slot) => {
       request = "ANSWER {number}.{index + 1} k{slot}"
       if not @listed.has("k{slot}") or index >= @chapters[number].size {
@@ -84,6 +81,35 @@ pub fn Model.take_step(edit self, step: Step) -> Turn {
       Turn { request }
     }
   }
+}
+
+fn Model.put_chapter(edit self, number: Number, take cited: List<Cited>) -> Turn {
+  var turn = Turn { request: "CHAPTER {number}\n{rough_text(cited)}" }
+  if rough_text(cited) == rough_text(@chapters[number]) { return turn }
+
+  (old_settings, new_settings) = (settings_of(@chapters[number]), settings_of(cited))
+  for at, earlier in @chapters[number] {
+    key = earlier.answer else continue
+    setting = old_settings[at]
+    if old_settings.count(it => it == setting) == 1
+        and new_settings.count(it => it == setting) == 1 {
+      cited[new_settings.find(setting) else panic("it's there once")].answer = key
+    } else {
+      turn.lost.push("LOST {number}.{at + 1} | {earlier.rough.words().list().join(" ")} | {key}")
+    }
+  }
+
+  @chapters[number] = cited
+  turn
+}
+
+// The only word of text is the "See" before each marker, so it's enough to count them.
+fn settings_of(chapter: [Cited]) -> List<(Int, List<Text>, Int)> {
+  List.filled_by(chapter.size, at => {
+    before = 1 + chapter[1..at + 1].count(cited => not cited.shares_marker)
+    after = chapter[at + 1..].count(cited => not cited.shares_marker)
+    (min(before, 5), words_in(chapter[at].rough), min(after, 5))
+  })
 }
 
 fn Model.list(edit self, slot: Slot, book: Book) -> Text? {

@@ -48,7 +48,7 @@ test "a new source can settle a question or raise one, but doesn't undo an answe
   expect reply.contains("ASK 1.2 ") and reply.ends_with("OK 1 open\n")
 }
 
-test "a chapter that's sent again keeps its answers only if it's unchanged" {
+test "a chapter that's sent again is asked about again if its citation's setting has changed" {
   var session = session_with([kelp, tides])
   _ = send(edit session, "CHAPTER 1\n[@smith]\n")
   _ = send(edit session, "ANSWER 1.1 kelp")

@@ -3,6 +3,7 @@ import cores
 import server/listener
 import ./chapter { Chapter, ChapterNumber, Place }
 import ./draft { Draft }
+import ./edits
 import ./finish
 import ./protocol { Request }
 import ./questions
@@ -41,7 +42,8 @@ pub fn Session.respond(edit self, take request: Request) -> Text {
   claim if fails Refusal(_) { identical(self, old self) }
 
   claim if succeeds and old request is :put_chapter(number, chapter) {
-    @thesis.is_after_upload(old @thesis, number, chapter)
+    edited = edits.carry_answers(old @thesis.chapters[number], chapter)
+    @thesis.is_after_upload(old @thesis, number, edited.chapter)
   }
 
   // No other request touches a chapter's text.
@@ -88,8 +90,10 @@ pub fn Session.respond(edit self, take request: Request) -> Text {
       @redraft(:source(id))
     }
     :put_chapter(number, chapter) => {
-      @thesis.put_chapter(number, chapter)
-      @redraft(:chapter(number))
+      edited = off_core(() => edits.carry_answers(@thesis.chapters[number], chapter))
+      lost_lines = edits.report(@thesis.references.sources, number, edited.lost)
+      @thesis.put_chapter(number, take edited.chapter)
+      @redraft(:chapter(number), lost_lines)
     }
     :answer(place, key) => {
       @thesis.answer(place, key)
@@ -126,12 +130,14 @@ pub fn uploads_finish_alike(
 }
 
 // Brings the draft up to date, and says what changed.
-fn Session.redraft(edit self, change: Change) -> Text {
+fn Session.redraft(edit self, change: Change, lost_lines: Str = "") -> Text {
   before = replace(edit @draft, off_core(() => Draft(@thesis)))
   new_questions = @draft.open_questions()
     .filter(place => change == :chapter(place.chapter) or before.work_at(place) is not none)
   off_core(
-    () => revisions.report(@thesis, before, @draft, change) + questions.ask(@thesis, new_questions)
+    () => revisions.report(@thesis, before, @draft, change)
+      + lost_lines
+      + questions.ask(@thesis, new_questions)
   ) + @status()
 }
 

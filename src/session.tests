@@ -183,6 +183,8 @@ test "the server asks just when the model does, and cites what was meant" (scrip
     turn = plain.take_step(step)
     reply = send(edit session, turn.request)
     open = open_places(plain)
+    expect reply.lines().filter(line => line.starts_with("LOST ")).join("\n")
+      == turn.lost.join("\n")
     if turn.refusal is some(code) {
       expect reply.starts_with("ERR {code} ")
     } else {

@@ -29,8 +29,7 @@ pub spec fn Thesis.is_after_upload(
   identical(self, Thesis { ..before, chapters: before.chapters.with_item_at(number, stored) })
 }
 
-// Adds a chapter or replaces it. An empty one is removed. Answers are lost if the text has changed,
-// since they might now belong to other citations.
+// Adds a chapter or replaces it. An empty one is removed.
 pub fn Thesis.put_chapter(edit self, number: ChapterNumber, take chapter: Chapter) {
   claim if succeeds {
     @is_after_upload(old self, number, old chapter)
