@@ -1,4 +1,6 @@
 import ./dialogue { kelp, send, session_with, tides }
+import ./session { Session }
+import ./words
 
 const options =
   "OPTION kelp | Smith, John | 2019 | Kelp\nOPTION tides | Smith, John | 2019 | Tides\n"
@@ -108,4 +110,100 @@ test "a refused chapter loses nothing" {
   expect send(edit session, "CHAPTER 1\nRead {each("[@smith", "[@a]".repeat(20_000))}\n")
     .starts_with("ERR ")
   expect session == before
+}
+
+// ## Drawn edits
+
+// What the writer types, with the word of text or the rough citations that it comes to.
+table Piece | typed: Str             | word: Str | roughs: Str {
+  sea       | "sea"                  | "sea"     | ""
+  loud_sea  | "SÉA,"                 | "sea"     | ""
+  bed       | "bed"                  | "bed"     | ""
+  last_bed  | "bed.\n"               | "bed"     | ""
+  dash      | "—"                    | ""        | ""
+  vague     | "[@smith]"             | ""        | "smith"
+  with_page | "[@Smith | p. 4]"      | ""        | "Smith"
+  certain   | "[@kelp]"              | ""        | "kelp"
+  pair      | "[@john smith; smith]" | ""        | "john smith;smith"
+}
+
+type Pieces = [Piece; 20]
+type Spot = Int where 0 <= it < 20
+type Edit = insert(Spot, Piece) | replace(Spot, Piece) | rotate(Spot) | repeat(Spot)
+type Edits = List<Edit> where it.size <= 4
+
+fn edited_by(pieces: [Piece], change: Edit) -> List<Piece> {
+  match change {
+    :insert(at, piece) => pieces[..at] + [piece] + pieces[at..]
+    :replace(at, piece) => pieces[..at] + [piece] + pieces[at + 1..]
+    :rotate(at) => pieces[at..] + pieces[..at]
+    :repeat(at) => pieces + pieces[at..]
+  }
+}
+
+// Each citation's rough words, and its setting as the ticket words it.
+fn plain_citations(pieces: [Piece]) -> List<(Text, Text)> {
+  var citations = List<(Text, Text)>()
+  for at, piece in pieces {
+    before = pieces[..at].filter(it => it.word != "").last_items(5).map(it => it.word).join(" ")
+    after = pieces[at..].filter(it => it.word != "").first_items(5).map(it => it.word).join(" ")
+    for rough in piece.roughs.split(';') {
+      if rough != "" {
+        citations.push((rough, "{before}/{rough.lower_ascii()}/{after}"))
+      }
+    }
+  }
+
+  citations
+}
+
+fn send_pieces(edit session: Session, pieces: [Piece]) -> Text {
+  send(edit session, "CHAPTER 1\n{pieces.map(piece => piece.typed).join(" ")}\n")
+}
+
+test "through any edits, each answer stays with its setting or is reported" (
+  first: Pieces,
+  changes: Edits,
+) {
+  var session = session_with([kelp, tides]), pieces: List<Piece> = copy first[..]
+  _ = send_pieces(edit session, pieces)
+
+  // Each answer names a work of its own, so FINISH shows where it went.
+  var years = List<Int?>()
+  for at, _ in plain_citations(pieces) {
+    _ = send(edit session, "SOURCE k{1900 + at} | Lee | {1900 + at} | Ice")
+    _ = send(edit session, "ANSWER 1.{at + 1} k{1900 + at}")
+    years.push(1900 + at)
+  }
+
+  for change in changes {
+    next = edited_by(pieces, change)
+    if next == pieces { continue }
+    (earlier, later) = (plain_citations(pieces), plain_citations(next))
+    var carried = List<Int?>.filled(later.size, none), lost = List<Text>()
+    for at, (rough, setting) in earlier {
+      year = years[at] else continue
+      if earlier.count(it => it.1 == setting) == 1 and later.count(it => it.1 == setting) == 1 {
+        carried[later.find_where(it => it.1 == setting) else panic("it's there once")] = year
+      } else {
+        lost.push("LOST 1.{at + 1} | {rough} | k{year}")
+      }
+    }
+
+    reply = send_pieces(edit session, next)
+    expect reply.lines().filter(line => line.starts_with("LOST ")).join("\n") == lost.join("\n")
+    (pieces, years) = (next, carried)
+  }
+
+  var expected = List<Text>()
+  for at, year in years {
+    expected.push("{year else 2019}")
+    if year is none and plain_citations(pieces)[at].0 != "kelp" {
+      expect send(edit session, "QUESTIONS").starts_with("ASK 1.{at + 1} ")
+      _ = send(edit session, "ANSWER 1.{at + 1} kelp")
+    }
+  }
+
+  text = send(edit session, "FINISH").cut_text("BIBLIOGRAPHY").0
+  expect words.split(text).filter(word => word.size == 4 and word.to_int() is not none) == expected
 }
