@@ -68,7 +68,7 @@ fn References.check_fits(self, source: Source) {
     }
   }
 
-  var size = source.size
+  var size = source.line.size
   for other in @sources {
     if other.key == source.key { continue }
     if other.is_same_work(source) {
@@ -76,7 +76,7 @@ fn References.check_fits(self, source: Source) {
     }
 
     proof same_work_is_mutual(other, source)
-    size += other.size
+    size += other.line.size
   }
 
   if size > max_list_size {

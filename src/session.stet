@@ -11,7 +11,7 @@ import ./refusal { Refusal }
 import ./revisions { Change }
 import ./thesis { Thesis }
 
-pub type Session { thesis: Thesis, draft: Draft }
+pub type Session { pub readonly thesis: Thesis, draft: Draft }
 
 // This isn't a claim on the type, since a request that's aborted leaves the draft behind. The
 // connection then ends.
@@ -21,6 +21,13 @@ pub fn Session.new() -> Session {
   claim result.is_current()
 
   Session { thesis: Thesis(), draft: Draft(Thesis()) }
+}
+
+pub fn Session.resume(take thesis: Thesis) -> Session {
+  claim if succeeds { result.is_current() and identical(result.thesis, old thesis) }
+
+  draft = off_core(() => Draft(thesis))
+  Session { thesis, draft }
 }
 
 spec fn change_by(request: Request, after: Thesis) -> Change? {

@@ -74,7 +74,7 @@ pub data Source {
   // Its words that could pass for another work's initial, given name or year. Each has the words
   // that would show it to be this work's, as "lee" does for the "k" of Kate Lee.
   doubtful_words: Map<Text, Set<Text>>,
-  size: Size,  // Of the line that it was read from.
+  line: Text,  // What it was read from, which is what gets saved.
 }
 
 // Where a work goes in the bibliography. No two sources tie, so it doesn't matter which came first.
@@ -132,7 +132,7 @@ pub fn parse(line: Str) -> Source {
     surname_words,
     telling_words,
     doubtful_words: doubtful_words(key, authors, date, title),
-    size: line.size,
+    line,
   }
 }
 
