@@ -2,9 +2,9 @@
 A TCP server that turns a thesis's rough citations, such as `[@smith kelp]`, into finished ones, such as `(J. Smith, 2019a)`. It asks when a match is uncertain, tells works apart by initials, further authors and year letters, and says which earlier chapters each new source affects.
 
     stet build
-    tmp/main --listen 127.0.0.1:7000
+    tmp/main --listen 127.0.0.1:7000 --data data
 
-Each connection has a thesis of its own, which is gone when the connection ends. Nothing is saved, and there's no sign-in or encryption.
+Each connection has a thesis of its own, which is gone when the connection ends unless it's saved. `--data` names the folder for saved theses, which is created if need be. There's no sign-in or encryption.
 
 ## An example
 Connect with any line-based client, such as `nc 127.0.0.1 7000`. The lines after `>` are yours.
@@ -59,7 +59,7 @@ Everything is UTF-8, in lines that end in LF or CR LF. Commands can come in any 
 - `FINISH` returns each chapter and the bibliography, once no question is open. `CHAPTER 3 40` and `BIBLIOGRAPHY 40` say how many lines follow. You can go on working afterward.
 - `QUIT` ends the session.
 
-A reply ends with `OK n open`, which counts the open questions, or is one line of `ERR code reason`. The codes are `unknown`, `bad`, `missing`, `exists`, `duplicate`, `open` and `limit`, and a refused request changes nothing. These may come before `OK`:
+A reply ends with `OK n open`, which counts the open questions, or is one line of `ERR code reason`. The codes are `unknown`, `bad`, `missing`, `exists`, `duplicate`, `open`, `limit` and `storage`, and a refused request changes nothing. These may come before `OK`:
 
 - `REVISED key | old | new | chapters`: a short form has changed in these earlier chapters.
 - `AFFECTED key | chapters`: this source, which was just added, corrected or first cited, affects these chapters.
@@ -75,6 +75,14 @@ A match is certain when exactly one source has all the words, and they name its 
 A chapter that's sent again unchanged keeps all its answers. If it has changed, each answer follows its citation's *setting*: its own words, in order, with the five words of text before its marker and the five after it. Other markers, locators, case, accents, punctuation and line breaks don't count.
 
 An answer is carried over when exactly one citation in the old text has that setting, and exactly one in the new text. Otherwise it gets a `LOST` line, as it does when its chapter is removed, and any citation without an answer is matched or asked about afresh. Answers never pass between chapters.
+
+### Coming back
+These commands get `ERR storage` on a server without `--data`. An unsaved thesis is never written to disk.
+
+- `SAVE` saves the thesis, and from then on every accepted change before its `OK`. It replies `SAVED code`, and gives the same code again later. Keep the code to yourself, since it's all that anyone needs.
+- `OPEN code` resumes a saved thesis, and goes on saving it. It replies `THESIS style | number of sources | chapter numbers`, with `-` for no chapters, and then as `QUESTIONS` does. It gets `ERR exists` if the connection already has a source, a chapter or a saved thesis, and otherwise `ERR missing` for an unknown code.
+
+A change that can't be saved gets `BYE`. After that or a crash, `OPEN` finds the last request wholly done or not done. Each thesis has one file, which only the server's user can read. It's written afresh at each `OPEN`, and whenever it would grow past twice its size at the last such writing, plus 64 KiB.
 
 ### Limits
 A thesis has chapters 0 to 99, of 4 MiB each and 16 MiB in all. It may have 3,000 sources in 1 MiB, and 20,000 citations that come to 16 MiB when finished. A command has up to 8,192 bytes, and a rough citation 500 bytes and 40 words. The server says `BYE` and closes after two hours of silence, five minutes of it partway through a request, or a command of over 4 MiB. Read each reply as it comes, since a connection that has been too full to write to for a minute is reset.

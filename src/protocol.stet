@@ -12,10 +12,12 @@ pub type Request =
   | questions(ChapterNumber?)
   | answer(place: Place, key: SourceKey)
   | finish
+  | save
+  | open(code: Text)
   | quit
 
 const commands: List<Text> = [
-  "STYLE", "SOURCE", "CORRECT", "CHAPTER", "QUESTIONS", "ANSWER", "FINISH", "QUIT",
+  "STYLE", "SOURCE", "CORRECT", "CHAPTER", "QUESTIONS", "ANSWER", "FINISH", "SAVE", "OPEN", "QUIT",
 ]
 
 // The rest of the line may be anything, and needn't be UTF-8.
@@ -51,6 +53,9 @@ pub fn parse(line: [u8], text: [u8]) -> Request {
       :answer(parse_place(place), source.parse_key(key))
     }
     ("FINISH", "") => :finish
+    ("SAVE", "") => :save
+    ("OPEN", "") => fail Refusal(:bad, "OPEN needs the code that SAVE gave")
+    ("OPEN", _) => :open(rest)
     ("QUIT", "") => :quit
     else => fail Refusal(:unknown, "the commands are {commands.join(", ")}")
   }

@@ -37,7 +37,7 @@ spec fn change_by(request: Request, after: Thesis) -> Change? {
       :source(try after.references.sources.find_where(it => it.key == source.key))
     :put_chapter(number, _) => :chapter(number)
     :answer(_, _) => :answer
-    :questions(_) | :finish | :quit => none
+    :questions(_) | :finish | :save | :open(_) | :quit => none
   }
 }
 
@@ -106,11 +106,10 @@ pub fn Session.respond(edit self, take request: Request) -> Text {
       @thesis.answer(place, key)
       @redraft(:answer)
     }
-    :questions(number) => {
-      places = @draft.open_questions().filter(place => number is none or place.chapter == number)
-      off_core(() => questions.ask(@thesis, places)) + @status()
-    }
+    :questions(number) => @questions(number)
     :finish => off_core(() => finish.write(@thesis, @draft)) + @status()
+    // On a server that has a folder, saving.stet responds to these.
+    :save | :open(_) => fail Refusal(:storage, "this server was started without --data")
     :quit => "OK bye\n"
   }
 }
@@ -148,9 +147,14 @@ fn Session.redraft(edit self, change: Change, lost_lines: Str = "") -> Text {
   ) + @status()
 }
 
-fn Session.status(self) -> Text { "OK {@draft.open_questions().size} open\n" }
+pub fn Session.questions(self, number: ChapterNumber?) -> Text {
+  places = @draft.open_questions().filter(place => number is none or place.chapter == number)
+  off_core(() => questions.ask(@thesis, places)) + @status()
+}
+
+pub fn Session.status(self) -> Text { "OK {@draft.open_questions().size} open\n" }
 
 // Runs work on a helper thread, so that a large thesis doesn't hold up other writers.
-fn off_core<R: Copy + Owned>(work: pure fn() -> R fails Refusal) -> R {
+pub fn off_core<R: Copy + Owned, E: Copy>(work: pure fn() -> R fails E) -> R {
   cores.compute(() => work()) else fail listener.EndReason.aborted
 }

@@ -6,7 +6,9 @@ import server/listener
 import ./chapter { max_chapter_size }
 import ./protocol
 import ./refusal { Refusal }
+import ./saving { Goodbye }
 import ./session { Session }
+import ./thesis_file { ThesisFile }
 
 const max_line_size = 8_192
 
@@ -16,13 +18,17 @@ pub const options: listener.Options = listener.Options {
   shutdown_timeout: 4s,
   // A title may end in "HTTP/1.1". A browser is shut out by its first word, as any stranger is.
   http: true,
-  files_per_connection: 0,
   memory_per_connection: 8 << 20,  // For a thesis of the usual size.
   limits: tasks.Limits { cpu: :per_slice(10s), memory: 512 << 20 },
 }
 
-pub fn handle_connection(edit connection: listener.Connection) {
-  var session = Session(), has_begun = false
+// `folder` is where theses are saved, if anywhere.
+pub fn handle_connection(edit connection: listener.Connection, folder: Path?) {
+  converse(edit connection, folder) catch Goodbye { reason } { connection.send("BYE {reason}\n") }
+}
+
+fn converse(edit connection: listener.Connection, folder: Path?) {
+  var session = Session(), saved: ThesisFile? = none, has_begun = false
   loop {
     connection.mark_idle()  // A shutdown doesn't wait for a connection that is between requests.
     line = read_command(edit connection)
@@ -37,7 +43,14 @@ pub fn handle_connection(edit connection: listener.Connection) {
 
     has_begun = true
     is_last = request is :quit
-    connection.send(session.respond(request) catch Refusal(refusal) { refusal.reply() })
+    reply = match folder {
+      some(path) => saving.respond(edit session, edit saved, path, request)
+      none => session.respond(request)
+    } catch Refusal(refusal) {
+      refusal.reply()
+    }
+
+    connection.send(reply)
     if is_last { return }
   }
 }

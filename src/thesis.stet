@@ -17,6 +17,10 @@ pub type Thesis {
 
 pub fn Thesis.new() -> Thesis { Thesis {} }
 
+pub fn Thesis.is_empty(self) -> Bool {
+  @references.sources.is_empty() and @chapters.all(chapter => chapter is none)
+}
+
 // The chapter is stored as it came, unless the same text was there. Nothing else is changed.
 pub spec fn Thesis.is_after_upload(
   self,

@@ -1,0 +1,84 @@
+// Responds on a server that has a folder for saved theses. A change to a saved thesis is on the
+// disk before its reply is returned.
+import io
+import ./entries
+import ./protocol { Request }
+import ./refusal { Refusal }
+import ./session { Session }
+import ./thesis { Thesis }
+import ./thesis_file { ThesisFile }
+
+// The connection has to end, since its thesis may no longer be the one that's saved.
+pub data Goodbye { reason: Text }
+
+// `saved` is the file of the session's thesis, or none if that's unsaved.
+pub fn respond(
+  edit session: Session,
+  edit saved: ThesisFile?,
+  folder: Path,
+  take request: Request,
+) -> Text {
+  proved require session.is_current()
+  claim if succeeds { session.is_current() }
+  claim if fails Refusal(_) { identical(session, old session) }
+
+  if request is :save { return save(session, edit saved, folder) }
+  if request is :open(code) { return open(edit session, edit saved, folder, code) }
+
+  edit file = saved else return session.respond(request)
+  reply = session.respond(request)
+  change = entries.of_request(request, session.thesis)
+  if change.is_empty() { return reply }
+
+  file.add(folder, session.thesis, change) catch io.Error(e) {
+    Log.line("couldn't save a change: {e}")
+    fail Goodbye { reason: "that change couldn't be saved" }
+  }
+
+  reply
+}
+
+fn save(session: Session, edit saved: ThesisFile?, folder: Path) -> Text {
+  if saved is some(file) { return "SAVED {file.code}\n{session.status()}" }
+
+  var file = ThesisFile(thesis_file.new_code())
+  file.write(folder, session.thesis) catch io.Error(e) {
+    Log.line("couldn't save a thesis: {e}")
+    file.remove(folder) catch left { Log.line("it may have left a file: {left}") }
+    fail Refusal(:storage, "the thesis couldn't be saved")
+  }
+
+  reply = "SAVED {file.code}\n{session.status()}"
+  saved = file
+  reply
+}
+
+fn open(edit session: Session, edit saved: ThesisFile?, folder: Path, code: Str) -> Text {
+  if saved is not none or not session.thesis.is_empty() {
+    fail Refusal(:exists, "this connection already has a thesis")
+  }
+
+  var file = ThesisFile(code)
+  found = file.read(folder) catch io.Error(e) {
+    Log.line("couldn't read a thesis: {e}")
+    fail Refusal(:storage, "the thesis couldn't be read")
+  }
+
+  session = Session.resume(found else fail Refusal(:missing, "no thesis has that code"))
+
+  // The old file may end in a torn record, or one that was never synced. If there's no room for a
+  // new one, the thesis can still be read, and the next change tries again.
+  file.write(folder, session.thesis) catch io.Error(e) { Log.line("couldn't renew a file: {e}") }
+  saved = file
+  summary(session.thesis) + session.questions(none)
+}
+
+fn summary(thesis: Thesis) -> Text {
+  var numbers = List<Text>()
+  for number, chapter in thesis.chapters {
+    if chapter is not none { numbers.push("{number}") }
+  }
+
+  chapters: Text = if numbers.is_empty() { "-" } else { numbers.join(" ") }
+  "THESIS {thesis.style.name} | {thesis.references.sources.size} | {chapters}\n"
+}
