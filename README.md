@@ -82,6 +82,8 @@ These commands get `ERR storage` on a server without `--data`. An unsaved thesis
 - `SAVE` saves the thesis, and from then on every accepted change before its `OK`. It replies `SAVED code`, and gives the same code again later. Keep the code to yourself, since it's all that anyone needs.
 - `OPEN code` resumes a saved thesis, and goes on saving it. It replies `THESIS style | number of sources | chapter numbers`, with `-` for no chapters, and then as `QUESTIONS` does. It gets `ERR exists` if the connection already has a source, a chapter or a saved thesis, and otherwise `ERR missing` for an unknown code.
 
+The latest `OPEN` wins. The earlier connection's next request changes nothing, and gets `BYE opened elsewhere`.
+
 A change that can't be saved gets `BYE`. After that or a crash, `OPEN` finds the last request wholly done or not done. Each thesis has one file, which only the server's user can read. It's written afresh at each `OPEN`, and whenever it would grow past twice its size at the last such writing, plus 64 KiB.
 
 ### Limits

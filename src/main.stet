@@ -5,6 +5,7 @@ import cli
 import net
 import tasks
 import server/listener
+import ./holds { Holds }
 import ./talk
 import ./thesis_file
 
@@ -18,13 +19,15 @@ fn main() {
   Options { listen: address, data } = cli.read<Options>("citations")
   folder = data?.path()
   _lock = if folder is some(path) { thesis_file.take_folder(path) } else { none }
-  has_listened = listener.serve(
-    address.host,
-    address.port,
-    listener.Options { ..talk.options, files_per_connection: Int(folder is not none) },
-    port => Console.line("listening on {address.line_with_port(port)}"),
-    connection => talk.handle_connection(edit connection, folder),
-    talk.send_goodbye,
-  )
-  if not has_listened { tasks.quit(1) }
+  with Holds = holds.Register() {
+    has_listened = listener.serve(
+      address.host,
+      address.port,
+      listener.Options { ..talk.options, files_per_connection: Int(folder is not none) },
+      port => Console.line("listening on {address.line_with_port(port)}"),
+      connection => talk.handle_connection(edit connection, folder),
+      talk.send_goodbye,
+    )
+    if not has_listened { tasks.quit(1) }
+  }
 }

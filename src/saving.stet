@@ -2,6 +2,7 @@
 // disk before its reply is returned.
 import io
 import ./entries
+import ./holds { Hold, Turn }
 import ./protocol { Request }
 import ./refusal { Refusal }
 import ./session { Session }
@@ -11,10 +12,24 @@ import ./thesis_file { ThesisFile }
 // The connection has to end, since its thesis may no longer be the one that's saved.
 pub data Goodbye { reason: Text }
 
-// `saved` is the file of the session's thesis, or none if that's unsaved.
+pub type Saved { file: ThesisFile, hold: Hold }
+
+pub fn Saved.check_held(self) {
+  if not @hold.is_current() { fail Goodbye { reason: "opened elsewhere" } }
+}
+
+// OPEN takes over during a turn of its own, so it reads all that this connection has saved, and
+// this one can save nothing after that.
+fn Saved.wait_for_turn(self) -> Turn {
+  turn = holds.wait_for_turn(@file.code)
+  @check_held()
+  turn
+}
+
+// `saved` is none while the session's thesis is unsaved.
 pub fn respond(
   edit session: Session,
-  edit saved: ThesisFile?,
+  edit saved: Saved?,
   folder: Path,
   take request: Request,
 ) -> Text {
@@ -22,15 +37,17 @@ pub fn respond(
   claim if succeeds { session.is_current() }
   claim if fails Refusal(_) { identical(session, old session) }
 
+  if saved is some(held) { held.check_held() }
   if request is :save { return save(session, edit saved, folder) }
   if request is :open(code) { return open(edit session, edit saved, folder, code) }
 
-  edit file = saved else return session.respond(request)
+  edit held = saved else return session.respond(request)
   reply = session.respond(request)
   change = entries.of_request(request, session.thesis)
   if change.is_empty() { return reply }
 
-  file.add(folder, session.thesis, change) catch io.Error(e) {
+  _turn = held.wait_for_turn()
+  held.file.add(folder, session.thesis, change) catch io.Error(e) {
     Log.line("couldn't save a change: {e}")
     fail Goodbye { reason: "that change couldn't be saved" }
   }
@@ -38,8 +55,8 @@ pub fn respond(
   reply
 }
 
-fn save(session: Session, edit saved: ThesisFile?, folder: Path) -> Text {
-  if saved is some(file) { return "SAVED {file.code}\n{session.status()}" }
+fn save(session: Session, edit saved: Saved?, folder: Path) -> Text {
+  if saved is some(held) { return "SAVED {held.file.code}\n{session.status()}" }
 
   var file = ThesisFile(thesis_file.new_code())
   file.write(folder, session.thesis) catch io.Error(e) {
@@ -49,15 +66,16 @@ fn save(session: Session, edit saved: ThesisFile?, folder: Path) -> Text {
   }
 
   reply = "SAVED {file.code}\n{session.status()}"
-  saved = file
+  saved = Saved { hold: Hold(file.code), file }
   reply
 }
 
-fn open(edit session: Session, edit saved: ThesisFile?, folder: Path, code: Str) -> Text {
+fn open(edit session: Session, edit saved: Saved?, folder: Path, code: Str) -> Text {
   if saved is not none or not session.thesis.is_empty() {
     fail Refusal(:exists, "this connection already has a thesis")
   }
 
+  _turn = holds.wait_for_turn(code)
   var file = ThesisFile(code)
   found = file.read(folder) catch io.Error(e) {
     Log.line("couldn't read a thesis: {e}")
@@ -65,11 +83,12 @@ fn open(edit session: Session, edit saved: ThesisFile?, folder: Path, code: Str)
   }
 
   session = Session.resume(found else fail Refusal(:missing, "no thesis has that code"))
+  hold = Hold(code)
 
   // The old file may end in a torn record, or one that was never synced. If there's no room for a
   // new one, the thesis can still be read, and the next change tries again.
   file.write(folder, session.thesis) catch io.Error(e) { Log.line("couldn't renew a file: {e}") }
-  saved = file
+  saved = Saved { file, hold }
   summary(session.thesis) + session.questions(none)
 }
 

@@ -1,5 +1,9 @@
 // These tests run the real main on a simulated network, clock and disk.
-import server/scenarios { count_writes_containing, kill, power_loss, start, write_bytes }
+import tasks
+import server/scenarios {
+  close, count_writes_containing, kill, power_loss, set_disk_fault, start, write_bytes,
+  write_bytes_until,
+}
 import ./main
 
 with scenarios
@@ -92,5 +96,91 @@ test "an unsaved thesis is never written, and a code never is" {
     expect count_writes_containing("cold water") == 1
     expect count_writes_containing(code) == 0 and since.places_reached(code).is_empty()
     expect save_code("bea") != code
+  })
+}
+
+// ## Several connections
+
+test "the latest OPEN wins, whatever the earlier connection sends next" {
+  with_server(() => {
+    begin("first")
+    code = save_code("first")
+    opened = "THESIS apa | 2 | 1\nASK 1.1 | line 1 | smith | 2 sources fit\n{options}\nOK 1 open\n"
+    expect send("second", "OPEN {code}") == opened
+    if each(true, false) { close("second") }
+
+    request = each(
+      "STYLE harvard",
+      "CHAPTER 1\n.",
+      "ANSWER 9.9 k",
+      "FINISH",
+      "SAVE",
+      "OPEN {code}",
+      "TYPO",
+      "QUIT",
+    )
+    reply = write_bytes("first", "{request}\nSTYLE chicago\n", 1m)
+    expect reply.bytes() == "BYE opened elsewhere\n" and reply.is_closed()
+    expect send("third", "OPEN {code}") == opened
+  })
+}
+
+test "neither a refused OPEN nor an earlier connection's end takes a thesis from its holder" {
+  with_server(() => {
+    code = save_code("first")
+    _ = send("second", "OPEN {code}")
+    close("first")
+    begin("other")
+    expect send("other", "OPEN {code}").starts_with("ERR exists ")
+    expect send("second", "STYLE harvard") == "OK 0 open\n"
+  })
+}
+
+test "a change that races an OPEN either gets OK and is seen, or gets BYE and isn't made" {
+  with_server(() => {
+    code = save_code("first")
+    if each(true, false) { set_disk_fault(:slow(20ms)) }
+    (changed, opened) = simulate(
+      only: [],
+      () => tasks.all(() => send("first", "STYLE harvard"), () => send("second", "OPEN {code}")),
+    )
+
+    expect changed == "OK 0 open\n" or changed == "BYE opened elsewhere\n"
+    style = if changed == "OK 0 open\n" { "harvard" } else { "apa" }
+    expect opened == "THESIS {style} | 0 | -\nOK 0 open\n"
+    expect send("second", "CHAPTER 3\nText\n.") == "OK 0 open\n"
+    expect send("third", "OPEN {code}") == "THESIS {style} | 0 | 3\nOK 0 open\n"
+  })
+}
+
+test "when several connections open a thesis and add to it at once, every OK is kept" {
+  with_server(() => {
+    code = save_code("first")
+    replies = simulate(only: [], () => tasks.map_index(3, i => {
+      write_bytes_until("writer-{i}", "OPEN {code}\nCHAPTER {i}\nText\n.\n", 1m, reply => {
+        reply.is_closed() or reply.bytes().utf8_lossy().count("OK") == 2
+      })
+        .bytes()
+        .utf8_lossy()
+    }))
+
+    kept = [0, 1, 2].filter(i => replies[i].ends_with("OK 0 open\nOK 0 open\n"))
+    expect kept.size + replies.count(it => it.ends_with("OK 0 open\nBYE opened elsewhere\n")) == 3
+    expect send("last", "OPEN {code}")
+      == "THESIS apa | 0 | {kept.map(i => "{i}").join(" ")}\nOK 0 open\n"
+  })
+}
+
+test "writers who save at once get back only their own theses" {
+  with_server(() => {
+    codes = simulate(only: [], () => tasks.map_index(3, i => {
+      code = save_code("writer-{i}")
+      expect send("writer-{i}", "CHAPTER {i}\nText\n.") == "OK 0 open\n"
+      code
+    }))
+
+    for i, code in codes {
+      expect send("reader-{i}", "OPEN {code}") == "THESIS apa | 0 | {i}\nOK 0 open\n"
+    }
   })
 }

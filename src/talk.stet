@@ -6,9 +6,8 @@ import server/listener
 import ./chapter { max_chapter_size }
 import ./protocol
 import ./refusal { Refusal }
-import ./saving { Goodbye }
+import ./saving { Goodbye, Saved }
 import ./session { Session }
-import ./thesis_file { ThesisFile }
 
 const max_line_size = 8_192
 
@@ -28,11 +27,12 @@ pub fn handle_connection(edit connection: listener.Connection, folder: Path?) {
 }
 
 fn converse(edit connection: listener.Connection, folder: Path?) {
-  var session = Session(), saved: ThesisFile? = none, has_begun = false
+  var session = Session(), saved: Saved? = none, has_begun = false
   loop {
     connection.mark_idle()  // A shutdown doesn't wait for a connection that is between requests.
     line = read_command(edit connection)
     request = read_request(edit connection, line) catch Refusal(refusal) {
+      if saved is some(held) { held.check_held() }
       connection.send(refusal.reply())
 
       // A stranger may be speaking another protocol. But a later typo mustn't cost a thesis.
