@@ -81,10 +81,11 @@ These commands get `ERR storage` on a server without `--data`. An unsaved thesis
 
 - `SAVE` saves the thesis, and from then on every accepted change before its `OK`. It replies `SAVED code`, and gives the same code again later. Keep the code to yourself, since it's all that anyone needs.
 - `OPEN code` resumes a saved thesis, and goes on saving it. It replies `THESIS style | number of sources | chapter numbers`, with `-` for no chapters, and then as `QUESTIONS` does. It gets `ERR exists` if the connection already has a source, a chapter or a saved thesis, and otherwise `ERR missing` for an unknown code.
+- `FORGET` deletes the saved thesis, so its code no longer works, and the connection goes on with it unsaved. It gets `ERR missing` if the thesis isn't saved.
 
 The latest `OPEN` wins. The earlier connection's next request changes nothing, and gets `BYE opened elsewhere`.
 
-A change that can't be saved gets `BYE`. After that or a crash, `OPEN` finds the last request wholly done or not done. Each thesis has one file, which only the server's user can read. It's written afresh at each `OPEN`, and whenever it would grow past twice its size at the last such writing, plus 64 KiB.
+A change that can't be saved gets `BYE`. After that or a crash, `OPEN` finds the last request wholly done or not done. Each thesis has one file, which only the server's user can read. It's written afresh at each `SAVE` and `OPEN`, and whenever it would grow past twice its size at the last such writing, plus 64 KiB.
 
 ### Limits
 A thesis has chapters 0 to 99, of 4 MiB each and 16 MiB in all. It may have 3,000 sources in 1 MiB, and 20,000 citations that come to 16 MiB when finished. A command has up to 8,192 bytes, and a rough citation 500 bytes and 40 words. The server says `BYE` and closes after two hours of silence, five minutes of it partway through a request, or a command of over 4 MiB. Read each reply as it comes, since a connection that has been too full to write to for a minute is reset.

@@ -30,7 +30,7 @@ pub fn of_request(request: Request, thesis: Thesis) -> List<Entry> {
     :add_source(source) | :correct_source(source) => [:source(source.key, source.line)]
     :put_chapter(number, _) => of_chapter(thesis, number)
     :answer(place, key) => [:answer(place, key)]
-    :questions(_) | :finish | :save | :open(_) | :quit => []
+    :questions(_) | :finish | :save | :open(_) | :forget | :quit => []
   }
 }
 

@@ -230,7 +230,7 @@ test "a shutdown doesn't wait for an idle client" {
 
 test "a server with no folder refuses to save, and keeps the connection" {
   with_server(() => {
-    reply = write_bytes("ann", each("SAVE\n", "OPEN abc\n"), 1s)
+    reply = write_bytes("ann", each("SAVE\n", "OPEN abc\n", "FORGET\n"), 1s)
     expect reply.bytes().starts_with("ERR storage ") and not reply.is_closed()
     expect send("ann", kelp) == "OK 0 open\n"
     expect send("ann", "OPEN abc\n").starts_with("ERR storage ")

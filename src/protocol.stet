@@ -14,10 +14,12 @@ pub type Request =
   | finish
   | save
   | open(code: Text)
+  | forget
   | quit
 
 const commands: List<Text> = [
-  "STYLE", "SOURCE", "CORRECT", "CHAPTER", "QUESTIONS", "ANSWER", "FINISH", "SAVE", "OPEN", "QUIT",
+  "STYLE", "SOURCE", "CORRECT", "CHAPTER", "QUESTIONS", "ANSWER", "FINISH", "SAVE", "OPEN",
+  "FORGET", "QUIT",
 ]
 
 // The rest of the line may be anything, and needn't be UTF-8.
@@ -56,6 +58,7 @@ pub fn parse(line: [u8], text: [u8]) -> Request {
     ("SAVE", "") => :save
     ("OPEN", "") => fail Refusal(:bad, "OPEN needs the code that SAVE gave")
     ("OPEN", _) => :open(rest)
+    ("FORGET", "") => :forget
     ("QUIT", "") => :quit
     else => fail Refusal(:unknown, "the commands are {commands.join(", ")}")
   }

@@ -40,6 +40,7 @@ pub fn respond(
   if saved is some(held) { held.check_held() }
   if request is :save { return save(session, edit saved, folder) }
   if request is :open(code) { return open(edit session, edit saved, folder, code) }
+  if request is :forget { return forget(session, edit saved, folder) }
 
   edit held = saved else return session.respond(request)
   reply = session.respond(request)
@@ -56,19 +57,24 @@ pub fn respond(
 }
 
 fn save(session: Session, edit saved: Saved?, folder: Path) -> Text {
-  if saved is some(held) { return "SAVED {held.file.code}\n{session.status()}" }
+  if edit saved is some(held) {
+    _turn = held.wait_for_turn()
+    if not try_write(edit held.file, folder, session.thesis) { fail not_saved() }
+    return "SAVED {held.file.code}\n{session.status()}"
+  }
 
   var file = ThesisFile(thesis_file.new_code())
-  file.write(folder, session.thesis) catch io.Error(e) {
-    Log.line("couldn't save a thesis: {e}")
+  if not try_write(edit file, folder, session.thesis) {
     file.remove(folder) catch left { Log.line("it may have left a file: {left}") }
-    fail Refusal(:storage, "the thesis couldn't be saved")
+    fail not_saved()
   }
 
   reply = "SAVED {file.code}\n{session.status()}"
   saved = Saved { hold: Hold(file.code), file }
   reply
 }
+
+fn not_saved() -> Refusal { Refusal(:storage, "the thesis couldn't be saved") }
 
 fn open(edit session: Session, edit saved: Saved?, folder: Path, code: Str) -> Text {
   if saved is not none or not session.thesis.is_empty() {
@@ -87,9 +93,32 @@ fn open(edit session: Session, edit saved: Saved?, folder: Path, code: Str) -> T
 
   // The old file may end in a torn record, or one that was never synced. If there's no room for a
   // new one, the thesis can still be read, and the next change tries again.
-  file.write(folder, session.thesis) catch io.Error(e) { Log.line("couldn't renew a file: {e}") }
+  _ = try_write(edit file, folder, session.thesis)
   saved = Saved { file, hold }
   summary(session.thesis) + session.questions(none)
+}
+
+fn forget(session: Session, edit saved: Saved?, folder: Path) -> Text {
+  edit held = saved else fail Refusal(:missing, "this thesis isn't saved")
+  _turn = held.wait_for_turn()
+  held.file.remove(folder) catch e {
+    Log.line("couldn't delete a thesis: {e}")
+    _ = try_write(edit held.file, folder, session.thesis)  // It may be gone all the same.
+    fail Refusal(:storage, "the thesis couldn't be deleted")
+  }
+
+  saved = none
+  session.status()
+}
+
+// Writes the whole thesis, and returns whether that worked.
+fn try_write(edit file: ThesisFile, folder: Path, thesis: Thesis) -> Bool {
+  file.write(folder, thesis) catch io.Error(e) {
+    Log.line("couldn't save a thesis: {e}")
+    return false
+  }
+
+  true
 }
 
 fn summary(thesis: Thesis) -> Text {

@@ -1,8 +1,8 @@
 // These tests run the real main on a simulated network, clock and disk.
 import tasks
 import server/scenarios {
-  close, count_writes_containing, kill, power_loss, set_disk_fault, start, write_bytes,
-  write_bytes_until,
+  close, count_files_containing, count_writes_containing, kill, power_loss, set_disk_fault, start,
+  write_bytes, write_bytes_until,
 }
 import ./main
 
@@ -99,6 +99,28 @@ test "an unsaved thesis is never written, and a code never is" {
   })
 }
 
+test "FORGET deletes the saved thesis for good, and the connection goes on with it" {
+  with_server(() => {
+    begin("first")
+    code = save_code("first")
+    _ = send("ann", "OPEN {code}")
+    expect count_files_containing("cold water") == 1
+    expect send("ann", "FORGET") == "OK 1 open\n"
+    expect send("ann", "QUESTIONS").starts_with("ASK 1.1 ")
+    expect send("ann", "FORGET") == "ERR missing this thesis isn't saved\n"
+    expect send("ann", "CHAPTER 2\nA secret\n.") == "OK 1 open\n"
+    expect send("first", "STYLE harvard") == "BYE opened elsewhere\n"
+    expect count_files_containing("cold water") == 0 and count_writes_containing("A secret") == 0
+
+    new_code = save_code("ann")
+    expect send("bea", "OPEN {code}").starts_with("ERR missing ")
+    power_loss()
+    start([])
+    expect send("cy", "OPEN {code}").starts_with("ERR missing ")
+    expect send("cy", "OPEN {new_code}").starts_with("THESIS apa | 2 | 1 2\n")
+  })
+}
+
 // ## Several connections
 
 test "the latest OPEN wins, whatever the earlier connection sends next" {
@@ -116,6 +138,7 @@ test "the latest OPEN wins, whatever the earlier connection sends next" {
       "FINISH",
       "SAVE",
       "OPEN {code}",
+      "FORGET",
       "TYPO",
       "QUIT",
     )
@@ -182,5 +205,24 @@ test "writers who save at once get back only their own theses" {
     for i, code in codes {
       expect send("reader-{i}", "OPEN {code}") == "THESIS apa | 0 | {i}\nOK 0 open\n"
     }
+  })
+}
+
+test "of a FORGET and an OPEN at once, just one is accepted" {
+  with_server(() => {
+    code = save_code("first")
+    if each(true, false) { set_disk_fault(:slow(20ms)) }
+    (forgot, opened) = simulate(
+      only: [],
+      () => tasks.all(() => send("first", "FORGET"), () => send("second", "OPEN {code}")),
+    )
+
+    if forgot == "OK 0 open\n" {
+      expect opened.starts_with("ERR missing ")
+    } else {
+      expect forgot == "BYE opened elsewhere\n" and opened.starts_with("THESIS ")
+    }
+
+    expect send("third", "OPEN {code}") == opened
   })
 }

@@ -37,7 +37,7 @@ spec fn change_by(request: Request, after: Thesis) -> Change? {
       :source(try after.references.sources.find_where(it => it.key == source.key))
     :put_chapter(number, _) => :chapter(number)
     :answer(_, _) => :answer
-    :questions(_) | :finish | :save | :open(_) | :quit => none
+    :questions(_) | :finish | :save | :open(_) | :forget | :quit => none
   }
 }
 
@@ -109,7 +109,7 @@ pub fn Session.respond(edit self, take request: Request) -> Text {
     :questions(number) => @questions(number)
     :finish => off_core(() => finish.write(@thesis, @draft)) + @status()
     // On a server that has a folder, saving.stet responds to these.
-    :save | :open(_) => fail Refusal(:storage, "this server was started without --data")
+    :save | :open(_) | :forget => fail Refusal(:storage, "this server was started without --data")
     :quit => "OK bye\n"
   }
 }
