@@ -1,8 +1,10 @@
 // These tests run the real main on a simulated network, clock and disk.
+import codec
+import sha256
 import tasks
 import server/scenarios {
-  close, count_files_containing, count_writes_containing, kill, power_loss, set_disk_fault, start,
-  write_bytes, write_bytes_until,
+  close, count_files_containing, count_writes_containing, kill, power_loss, read_file,
+  read_file_bytes, remove_file, set_disk_fault, start, write_bytes, write_bytes_until, write_file,
 }
 import ./main
 
@@ -224,5 +226,156 @@ test "of a FORGET and an OPEN at once, just one is accepted" {
     }
 
     expect send("third", "OPEN {code}") == opened
+  })
+}
+
+// ## Crashes and a bad disk
+
+// Where the thesis with this code is saved.
+fn file_of(code: Str) -> Text { "theses/{codec.hex(sha256.sha256(code))}" }
+
+fn is_ok(reply: Str) -> Bool { reply.lines().last()?.starts_with("OK ") == true }
+
+// Each of these changes what FINISH returns. The long chapter has the file written afresh.
+const changes: List<Text> = [
+  "ANSWER 1.1 tides",
+  "CHAPTER 1\nNow [@kelp]. {prose} of late summer.\n.",
+  "CORRECT tides | Lee, Ann | 2001 | Tides",
+  "CHAPTER 2\n{"-".repeat(70_000)}\n.",
+  "STYLE chicago",
+]
+
+// What FINISH returns after the first `count` changes, on a connection that never saves.
+fn finished_after(count: Int) -> Text {
+  connection = "unsaved-{count}"
+  begin(connection)
+  for change in changes.first_items(count) { expect is_ok(send(connection, change)) }
+  send(connection, "FINISH")
+}
+
+test "whatever fails, every change that got OK is kept, and the next is whole or absent" {
+  set_time_limit(120s)
+  with_server(() => {
+    begin("ann")
+    code = save_code("ann")
+    var accepted = 0
+    simulate(
+      () => for change in changes {
+        reply = write_bytes("ann", "{change}\n", 1m)
+        if not is_ok(reply.bytes().utf8_lossy()) { break }
+        accepted += 1
+        if reply.is_closed() { break }  // Another write would begin a new, unsaved thesis.
+      }
+    )
+
+    expect is_ok(send("back", "OPEN {code}"))
+    finished = send("back", "FINISH")
+    expect finished == finished_after(accepted) or finished == finished_after(accepted + 1)
+
+    // What OPEN found is built on, so it has to outlast a power failure too.
+    expect is_ok(send("back", "SOURCE new | Wu | 2001 | Salt"))
+    power_loss()
+    start([])
+    expect send("again", "OPEN {code}").contains(" | 3 | 1")
+    expect send("again", "FINISH") == finished
+  })
+}
+
+test "whatever fails, a code that SAVE gave works, and OPEN can't harm its thesis" {
+  with_server(() => {
+    begin("ann")
+    reply = simulate(() => {
+      saved = send("ann", "SAVE")
+      if is_ok(saved) {
+        _ = send("bea", "OPEN {saved.lines()[0].trim_prefix("SAVED ")}")
+      }
+
+      saved
+    })
+
+    power_loss()
+    start([])
+    if is_ok(reply) {
+      code = reply.lines()[0].trim_prefix("SAVED ")
+      expect send("back", "OPEN {code}").starts_with("THESIS apa | 2 | 1\nASK 1.1 ")
+      expect count_files_containing("cold water") == 1  // No half-written copy is left.
+    }
+  })
+}
+
+test "whatever fails, a FORGET that got OK is for good" {
+  with_server(() => {
+    begin("ann")
+    code = save_code("ann")
+    reply = simulate(() => send("ann", "FORGET"))
+    power_loss()
+    start([])
+    opened = send("back", "OPEN {code}")
+    if is_ok(reply) {
+      expect opened.starts_with("ERR missing ") and count_files_containing("cold water") == 0
+    } else {
+      expect opened.starts_with("ERR missing ") or opened.starts_with("THESIS apa | 2 | 1\n")
+    }
+  })
+}
+
+test "on a bad disk a change gets BYE and SAVE is refused, but a thesis can still be read" {
+  with_server(() => {
+    begin("ann")
+    code = save_code("ann")
+    begin("bea")
+    set_disk_fault(each(:full, :error))
+    reply = write_bytes("ann", "ANSWER 1.1 kelp\nQUESTIONS\n", 1m)
+    expect reply.bytes() == "BYE that change couldn't be saved\n" and reply.is_closed()
+    expect send("bea", "SAVE") == "ERR storage the thesis couldn't be saved\n"
+    expect send("bea", "ANSWER 1.1 kelp") == "OK 0 open\n"
+    expect send("back", "OPEN {code}").ends_with("OK 1 open\n")
+    expect count_files_containing("cold water") == 1
+
+    set_disk_fault(:ok)
+    expect send("back", "ANSWER 1.1 tides") == "OK 0 open\n"
+    power_loss()
+    start([])
+    expect send("again", "OPEN {code}") == "THESIS apa | 2 | 1\nOK 0 open\n"
+  })
+}
+
+test "a thesis whose FORGET was refused goes on being saved" {
+  with_server(() => {
+    code = save_code("ann")
+    set_disk_fault(:error)
+    expect send("ann", "FORGET") == "ERR storage the thesis couldn't be deleted\n"
+    set_disk_fault(:ok)
+    expect is_ok(send("ann", each("SAVE", "STYLE apa")))
+    power_loss()
+    start([])
+    expect send("back", "OPEN {code}") == "THESIS apa | 0 | -\nOK 0 open\n"
+  })
+}
+
+test "a damaged file is refused and left alone, and its holder's next change mends it" {
+  with_server(() => {
+    begin("ann")
+    code = save_code("ann")
+    write_file(file_of(code), "not a thesis")
+    expect send("bea", "OPEN {code}") == "ERR storage the thesis couldn't be read\n"
+    expect read_file(file_of(code)) == "not a thesis"
+
+    if each(true, false) { remove_file(file_of(code)) }
+    expect send("ann", "ANSWER 1.1 kelp") == "OK 0 open\n"
+    expect send("bea", "OPEN {code}") == "THESIS apa | 2 | 1\nOK 0 open\n"
+  })
+}
+
+test "a file doesn't keep growing as a chapter is sent again" {
+  with_server(() => {
+    code = save_code("ann")
+    for draft in 0..60 {
+      expect is_ok(send("ann", "CHAPTER 1\n{"-".repeat(10_000)} draft {draft}\n."))
+      expect (read_file_bytes(file_of(code)) else panic("it's saved")).size < 90_000
+    }
+
+    _ = send("back", "OPEN {code}")
+    expect send("back", "FINISH").contains(" draft 59\n")
   })
 }
