@@ -3,6 +3,7 @@
 import os
 import socket
 import subprocess
+import tempfile
 import time
 
 PORT = int(os.environ["PORT"])
@@ -34,6 +35,20 @@ def chapter(number, text):
     return f"CHAPTER {number}\n{text}\n."
 
 
+def come_back(client):
+    """Saves the thesis, and returns a new connection that has opened it."""
+    code = client.expect("SAVE", "OK")[0].split()[1]
+    questions, back = client.send("QUESTIONS"), Client()
+    start = time.monotonic()
+    assert back.expect(f"OPEN {code}", "OK")[1:] == questions
+    assert time.monotonic() - start < 10
+    return back
+
+
+def saved_bytes():
+    return sum(entry.stat().st_size for entry in os.scandir(folder.name))
+
+
 def largest_thesis():
     """Every work is by a Smith in 2019, so each new one may revise all the others."""
     client = Client()
@@ -56,6 +71,12 @@ def largest_thesis():
     assert len({tuple(pair) for pair in cited}) == len({form for _, form in cited}) == SOURCES
     assert lines[-SOURCES - 2] == f"BIBLIOGRAPHY {SOURCES}"
     assert len(set(lines[-SOURCES - 1 : -1])) == SOURCES
+
+    client = come_back(client)
+    assert client.send("FINISH") == lines
+    before = saved_bytes()
+    client.expect("ANSWER 1.1 k0", "OK 0 open")
+    assert 0 < saved_bytes() - before < 100
 
 
 def many_new_sources_at_once():
@@ -83,6 +104,7 @@ def longest_author_lists():
         client.expect(f"SOURCE k{n} | {'a;' * 4_000}b{n} | 2019 | T{n}", "OK")
     client.expect(chapter(1, "".join(f"[@k{n % 130}]" for n in range(CITATIONS))), "OK 0 open")
     client.expect("FINISH", "ERR limit")
+    come_back(client).expect("FINISH", "ERR limit")
 
 
 def largest_chapter():
@@ -95,6 +117,31 @@ def largest_chapter():
     assert len(client.expect("FINISH", "OK")[1]) == (4 << 20) - 1
 
 
+def largest_edits():
+    """The first text has the most words, and the second has one long word in every setting."""
+    markers = "".join(f"[@lee {n}]" for n in range(CITATIONS))
+    for prose in ["a " * 1_980_000, "a" * 3_960_000]:
+        client = Client()
+        client.expect("SOURCE k | Lee | 2001 | Ice", "OK")
+        client.expect(chapter(1, prose + markers), "OK")
+        for position in range(1, CITATIONS, 1_000):
+            client.expect(f"ANSWER 1.{position} k", "OK")
+        last_line = client.send("QUESTIONS")[-1]
+        client = come_back(client)
+        lines = client.expect(chapter(1, f"{prose}![@new]{markers[:-11]}"), last_line)
+        assert not any(line.startswith("LOST") for line in lines)
+        lines = client.expect(chapter(1, f"{prose}{markers} more"), "OK")
+        assert sum(line.startswith("LOST") for line in lines) == 20
+
+
+def months_of_drafts():
+    client, before = Client(), saved_bytes()
+    client.expect("SAVE", "OK")
+    for draft in range(20):
+        client.expect(chapter(1, f"{draft:02}" * (2_000_000)), "OK")
+        assert saved_bytes() - before < 8_100_000
+
+
 def longest_command():
     client = Client()
     client.expect(chapter("1".ljust((4 << 20) - len("CHAPTER ")), "QUIT"), "ERR limit")
@@ -103,8 +150,10 @@ def longest_command():
     assert client.stream.read() == b"BYE that line is far too long\n"
 
 
+folder = tempfile.TemporaryDirectory()
 server = subprocess.Popen(
-    [os.environ["PROGRAM"], "--listen", f"127.0.0.1:{PORT}"], stdout=subprocess.PIPE
+    [os.environ["PROGRAM"], "--listen", f"127.0.0.1:{PORT}", "--data", folder.name],
+    stdout=subprocess.PIPE,
 )
 try:
     assert server.stdout.readline().startswith(b"listening")
@@ -114,6 +163,8 @@ try:
         many_questions_about_many_words,
         longest_author_lists,
         largest_chapter,
+        largest_edits,
+        months_of_drafts,
         longest_command,
     ]:
         start = time.monotonic()
@@ -122,3 +173,4 @@ try:
 finally:
     server.terminate()
     server.wait()
+    folder.cleanup()
