@@ -35,6 +35,8 @@ pub fn of_request(request: Request, thesis: Thesis) -> List<Entry> {
 }
 
 fn of_chapter(thesis: Thesis, number: ChapterNumber) -> List<Entry> {
+  claim not result.is_empty()
+
   some(chapter) = thesis.chapters[number] else return [:chapter(number, "")]
   var entries: List<Entry> = [:chapter(number, chapter.layout.fill(chapter.layout.markers))]
   for index, citation in chapter.citations {

@@ -21,9 +21,17 @@ pub fn Saved.check_held(self) {
 // OPEN takes over during a turn of its own, so it reads all that this connection has saved, and
 // this one can save nothing after that.
 fn Saved.wait_for_turn(self) -> Turn {
+  claim if succeeds {
+    after holds.wait_for_turn returned _ { Hold.is_current returned true }
+  }
+
   turn = holds.wait_for_turn(@file.code)
   @check_held()
   turn
+}
+
+spec fn is_change(request: Request) -> Bool {
+  request is not :questions(_) | :finish | :save | :open(_) | :forget | :quit
 }
 
 // `saved` is none while the session's thesis is unsaved.
@@ -36,6 +44,29 @@ pub fn respond(
   proved require session.is_current()
   claim if succeeds { session.is_current() }
   claim if fails Refusal(_) { identical(session, old session) }
+
+  // Saving alters neither a thesis nor a reply, and OPEN replaces only a thesis that's empty.
+  claim if succeeds {
+    match old request {
+      :save | :forget => identical(session, old session)
+      :open(_) => old saved is none and (old session).thesis.is_empty()
+      else => last Session.respond returned reply and reply == result
+    }
+  }
+
+  // A change to a saved thesis gets its reply only once it's been saved.
+  claim if succeeds and old saved is not none and is_change(old request) {
+    ThesisFile.add returned _
+  }
+
+  // An unsaved thesis stays off the disk.
+  claim if old saved is none and old request is not :save | :open(_) {
+    ThesisFile.add never called and ThesisFile.write never called
+  }
+
+  // A connection that no longer holds its thesis can't add to it or delete it.
+  claim before ThesisFile.add { Saved.wait_for_turn returned _ }
+  claim before ThesisFile.remove { old saved is none or Saved.wait_for_turn returned _ }
 
   if saved is some(held) { held.check_held() }
   if request is :save { return save(session, edit saved, folder) }

@@ -53,6 +53,14 @@ pub fn Session.respond(edit self, take request: Request) -> Text {
     @thesis.is_after_upload(old @thesis, number, edited.chapter)
   }
 
+  // The answers that the chapter lost come right after the report on the drafts.
+  claim if succeeds and old request is :put_chapter(number, chapter) {
+    edited = edits.carry_answers(old @thesis.chapters[number], chapter)
+    revised = revisions.report(@thesis, old @draft, @draft, :chapter(number))
+    lost = edits.report(@thesis.references.sources, number, edited.lost)
+    result.bytes.starts_with(revised.bytes + lost.bytes)
+  }
+
   // No other request touches a chapter's text.
   claim every number, chapter in @thesis.chapters {
     (old request is :put_chapter(sent, _) and sent == number)
@@ -114,8 +122,8 @@ pub fn Session.respond(edit self, take request: Request) -> Text {
   }
 }
 
-// This is here for its claim. If two chapters are accepted in both orders, FINISH gives the same
-// reply.
+// This is here for its claim. If two chapters are accepted in both orders, they leave the same
+// thesis, with the same answers carried over, and FINISH gives the same reply.
 pub fn uploads_finish_alike(
   session: Session,
   m: ChapterNumber,
@@ -132,7 +140,7 @@ pub fn uploads_finish_alike(
   _ = other_way.respond(:put_chapter(n, b))
   _ = other_way.respond(:put_chapter(m, a))
   replies = (one_way.respond(:finish), other_way.respond(:finish))
-  proof_only(replies.0 == replies.1)
+  proof_only(identical(one_way.thesis, other_way.thesis) and replies.0 == replies.1)
 }
 
 // Brings the draft up to date, and says what changed.

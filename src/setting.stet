@@ -11,6 +11,10 @@ pub data Setting { before: List<Int>, own: List<Text>, after: List<Int> }
 pub data Settings { earlier: List<Setting>, later: List<Setting> }
 
 pub fn Settings.new(earlier: Chapter, later: Chapter) -> Settings {
+  claim result.earlier.size == earlier.citations.size and result.later.size == later.citations.size
+  claim every at, citation in earlier.citations { result.earlier[at].own == citation.words }
+  claim every at, citation in later.citations { result.later[at].own == citation.words }
+
   var numbers = Map<Text, Int>()
   Settings { earlier: settings_in(earlier, edit numbers), later: settings_in(later, edit numbers) }
 }

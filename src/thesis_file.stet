@@ -42,6 +42,8 @@ pub fn ThesisFile.read(self, folder: Path) -> Thesis? {
 
 // Replaces the file in one step, even if the power fails.
 pub fn ThesisFile.write(edit self, folder: Path, thesis: Thesis) {
+  claim if succeeds { io.save returned _ }
+
   @room = 0
   record = off_core(() => records.encode(entries.of_thesis(thesis)))
   io.save("{folder}/{@name}", record)
@@ -50,6 +52,11 @@ pub fn ThesisFile.write(edit self, folder: Path, thesis: Thesis) {
 
 // Returns once the change is on the disk. `thesis` is as that change left it.
 pub fn ThesisFile.add(edit self, folder: Path, thesis: Thesis, take change: List<Entry>) {
+  claim if succeeds { io.save returned _ or io.Appender.sync returned _ }
+  claim if succeeds {
+    after io.Appender.add returned _ { io.Appender.sync returned _ }
+  }
+
   record = records.encode(change)
   if record.size > @room { return @write(folder, thesis) }
 
