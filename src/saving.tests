@@ -379,3 +379,13 @@ test "a file doesn't keep growing as a chapter is sent again" {
     expect send("back", "FINISH").contains(" draft 59\n")
   })
 }
+
+test "a saved change's reply isn't held back while a later request waits for the disk" {
+  with_server(() => {
+    begin("ann")
+    _ = save_code("ann")
+    _ = send("ann", "ANSWER 1.1 kelp")
+    set_disk_fault(:slow(10s))
+    expect send("ann", "CHAPTER 1\n.\nSTYLE harvard") == "LOST 1.1 | smith | kelp\nOK 0 open\n"
+  })
+}

@@ -51,6 +51,9 @@ fn converse(edit connection: listener.Connection, folder: Path?) {
     }
 
     connection.send(reply)
+
+    // A reply that waited for later requests could be lost in a crash, with its code or LOST lines.
+    if saved is not none { connection.flush() }
     if is_last { return }
   }
 }
