@@ -1,10 +1,10 @@
 # Notes
 
 ## Open questions
-- **Should `OPEN` repeat `LOST` lines that may never have arrived?** They're only in the reply to
-  `CHAPTER`. If a crash or a dropped connection cuts that reply off after the chapter was saved, the
-  writer doesn't see them. `OPEN` asks about those citations again, unless the lost answer had
-  overruled a match, which then applies again. The ticket fixes `OPEN`'s reply, so nothing is added.
+- **Are year letters right for works that only look alike in a sentence?** In APA, Lee and Park's
+  paper and one of that year by a body called "Lee and Park" would both be `Lee and Park (2020)`,
+  against rule 1. So once either is cited in a sentence, both get letters, in parentheses too, and
+  earlier chapters get `REVISED`. Until then they have none, so a thesis with no `[@+` is as it was.
 
 ## Rules that must always hold
 1. Two different works never share a finished short citation.
@@ -18,6 +18,8 @@
 8. Nobody can read or change my thesis without its code.
 9. An answer never passes to a citation with another setting, and is never lost without my being
    told.
+10. A work has the same authors, initials and year letter in a sentence as in parentheses.
+11. A `+` never changes how a citation is matched, or whether I'm asked about it.
 
 ## Other rules
 - A citation names a first author by the whole surname, or by a word of it that isn't "et", "al"
@@ -39,7 +41,13 @@
   their citations would otherwise be the same. Given names are spelled out if the initials match.
 - The bibliography is ordered by authors, year and title, ignoring case, accents and a leading "A",
   "An" or "The". "n.d." comes first and "in press" last. Year letters follow that order.
-- Every citation is in parentheses, with its works in the order that the marker gave them.
+- A marker's works keep its order. They're in parentheses, unless it begins with exactly `[@+`.
+- That `+` doesn't count toward a citation's 500 bytes. The 16 MiB of finished citations counts each
+  work's form in parentheses, whichever kind of marker it's in.
+- A chapter keeps all its answers if only such `+` signs were added or removed, even where citations
+  share a setting.
+- A correction that shows only in a sentence, as from "Lee & Park" to "Lee; Park" in APA, gets
+  AFFECTED for the chapters where it shows, and no REVISED line.
 - When a chapter cites several new sources at once, each is reported with the chapters whose revised
   short forms it clashes with, even if another of them would have been enough to revise those.
   A form that shares its year letters with one that it clashes with counts too. Any other revised

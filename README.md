@@ -90,6 +90,8 @@ A change that can't be saved gets `BYE`. After that or a crash, `OPEN` finds the
 ### Limits
 A thesis has chapters 0 to 99, of 4 MiB each and 16 MiB in all. It may have 3,000 sources in 1 MiB, and 20,000 citations that come to 16 MiB when finished. A command has up to 8,192 bytes, and a rough citation 500 bytes and 40 words. The server says `BYE` and closes after two hours of silence, five minutes of it partway through a request, or a command of over 4 MiB. Read each reply as it comes, since a connection that has been too full to write to for a minute is reset.
 
+`LOST` lines are given once, in the reply to `CHAPTER`, and `OPEN` doesn't repeat them. If that reply is cut off, check the chapter's citations, since a match that you had overruled may apply again.
+
 A source is new when it's first cited, since only cited works are told apart. Look-alike letters from different alphabets, such as a Cyrillic "С" and a Latin "C", make different names, so two citations can look the same. Titles that are punctuated differently, such as "Kelp: a history" and "Kelp. A history", are different works.
 
 The server is for trusted writers, and has no quotas. Within the limits, 1 MiB of contrived sources holds 120 MB, and a contrived thesis takes 5 s of CPU for each change. `OPEN` takes under a second on the largest thesis of ordinary sources, but about 18 s if 3,000 of them share a title, a year and a long list of names. Once memory is full, a writer who adds more may lose her connection.
