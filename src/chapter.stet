@@ -35,10 +35,18 @@ pub type Chapter {
 
 pub fn Chapter.answer(edit self, index: Size, work: SourceId) { @citations[index].answer = work }
 
+// A marker that begins with "[@+" makes its authors part of the sentence.
+pub fn is_in_sentence(marker: Str) -> Bool { marker.starts_with("[@+") }
+
+// A marker's citations, without its brackets or that "+".
+fn body(marker: Str) -> Str {
+  marker[(if is_in_sentence(marker) { 3 } else { 2 })..marker.size - 1]
+}
+
 // One citation as the writer typed it, and its marker's position.
 spec data Part { marker: Int, text: [u8] }
 
-// What's between the brackets of the first `count` markers, cut at each ";".
+// What's between the brackets of the first `count` markers, after any "+", cut at each ";".
 spec fn parts_of(typed: [Text], count: Int) -> [Part] {
   if count <= 0 or count > typed.size { return [] }
   parts_of(typed, count - 1)
@@ -46,7 +54,8 @@ spec fn parts_of(typed: [Text], count: Int) -> [Part] {
 }
 
 spec fn inside(marker: [u8]) -> [[u8]] {
-  if marker.size < 3 { [] } else { marker[2..marker.size - 1].parts(';') }
+  start = if marker.get(2) == '+' { 3 } else { 2 }
+  if marker.size <= start { [] } else { marker[start..marker.size - 1].parts(';') }
 }
 
 spec fn is_read_from(citation: Citation, part: Part) -> Bool {
@@ -82,7 +91,7 @@ pub fn parse(text: Str) -> Chapter {
     line += layout.gaps[at].count("\n")
     spec parts = parts_of(layout.markers, at + 1)
     spec first = citations.size
-    for part in marker[2..marker.size - 1].split(';') {
+    for part in body(marker).split(';') {
       invariant _rest.remaining() == inside(marker.bytes)[citations.size - first..]
       invariant every i, citation in citations { is_read_from(citation, parts[i]) }
 

@@ -13,3 +13,16 @@ test "a citation that can't be read is refused" {
   expect parse("[@{"a ".repeat(41)}]") fails Refusal { code: :limit, .. }
   expect parse("[@{"a".repeat(501)}]") fails Refusal { code: :limit, .. }
 }
+
+test "only a + that begins a marker is left out of its citation" {
+  chapter = parse("[@+smith; +lee][@ +wu][@++ng][@+ diaz+ | +1]\n")
+  expect chapter.layout.markers.map(marker => is_in_sentence(marker)) == [true, false, true, true]
+  expect chapter.citations.map(it => "{it.rough}/{it.words.join(" ")}/{it.locator}")
+    == ["smith/smith/", "+lee/lee/", "+wu/wu/", "+ng/ng/", "diaz+/diaz/+1"]
+}
+
+test "that + is no word, and takes none of a citation's room" {
+  expect parse(each("[@+]", "[@+;smith]", "[@+ | p. 3]")) fails Refusal { code: :bad, .. }
+  expect parse("[@+{"a".repeat(500)}]").citations == parse("[@{"a".repeat(500)}]").citations
+  expect parse("[@+{"a".repeat(501)}]") fails Refusal { code: :limit, .. }
+}

@@ -75,6 +75,16 @@ test "an answer that overruled a match is carried over, or else reported" {
   expect send(edit session, "FINISH").ends_with("(2019). Kelp.\nOK 0 open\n")
 }
 
+test "a marker's + isn't in ASK, LOST or a setting" {
+  var session = session_with([kelp, tides])
+  expect send(edit session, "CHAPTER 1\nSee [@+smith].\n")
+    == "ASK 1.1 | line 1 | smith | 2 sources fit\n{options}OK 1 open\n"
+  _ = send(edit session, "ANSWER 1.1 tides")
+  expect send(edit session, "CHAPTER 1\nSee [@smith]!\n") == "OK 0 open\n"
+  expect send(edit session, "CHAPTER 1\nSee [@+smith]?\n") == "OK 0 open\n"
+  expect send(edit session, "CHAPTER 1\n") == "LOST 1.1 | smith | tides\nOK 0 open\n"
+}
+
 test "an answer doesn't pass to another chapter, or come back with a removed one" {
   var session = session_with([kelp, tides])
   _ = send(edit session, "CHAPTER 1\n{"See [@smith].\n".repeat(25)}")
