@@ -69,6 +69,17 @@ A reply ends with `OK n open`, which counts the open questions, or is one line o
 ### Markers
 A marker is `[@words]`. Its words may be authors' names or initials, the year, words of the title, or the key, in any order and with any case or accents. `;` separates works, and `|` begins a page or another locator. `\[@` isn't a marker, and keeps its backslash.
 
+A marker that begins with `[@+` has its names in the sentence, and any other is written in parentheses. A `+` anywhere else is punctuation. In APA:
+
+| Marker | Finished |
+|-|-|
+| `[@smith kelp \| p. 12]` | `(Smith, 2019a, p. 12)` |
+| `[@+smith kelp \| p. 12]` | `Smith (2019a, p. 12)` |
+| `[@lee; smith kelp; wang]` | `(Lee & Park, 2020; Smith, 2019a; Wang et al., n.d.)` |
+| `[@+lee; smith kelp; wang]` | `Lee and Park (2020), Smith (2019a), and Wang et al. (n.d.)` |
+
+Harvard has no comma before that last "and". The `+` isn't one of the citation's words, so it changes no match, and `ASK` and `LOST` leave it out. `REVISED` shows the form that's used in parentheses, and lists the chapters with either kind of marker.
+
 A match is certain when exactly one source has all the words, and they name its first author or are its key. Otherwise the server asks. It also asks if an initial, a given name or a year might be another work's, as when `[@K. Smith]` fits only John Smith and Kate Lee.
 
 ### Editing

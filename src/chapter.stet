@@ -35,6 +35,10 @@ pub type Chapter {
 
 pub fn Chapter.answer(edit self, index: Size, work: SourceId) { @citations[index].answer = work }
 
+pub fn Chapter.has_in_sentence(self, citation: Citation) -> Bool {
+  is_in_sentence(@layout.markers[citation.marker])
+}
+
 // A marker that begins with "[@+" makes its authors part of the sentence.
 pub fn is_in_sentence(marker: Str) -> Bool { marker.starts_with("[@+") }
 

@@ -70,7 +70,8 @@ pub fn Draft.new(thesis: Thesis) -> Draft {
     sources.push(thesis.references.sources[id])
   }
 
-  forms = short_forms.assign(thesis.style, sources)
+  in_sentences = cited_in_sentences(thesis, works)
+  forms = short_forms.assign(thesis.style, sources, ids.map(id => in_sentences.has(id)))
   for at, form in forms {
     invariant every id: SourceId { cited.has(id) == ids[..at].has(id) }
     invariant every _, earlier in cited {
@@ -106,6 +107,18 @@ fn cited_ids(works: [List<SourceId?>], references: References) -> List<SourceId>
   var ids = cited.keys()
   ids.sort_with((a, b) => references.sources[a].order < references.sources[b].order)
   ids
+}
+
+fn cited_in_sentences(thesis: Thesis, works: [List<SourceId?>]) -> Set<SourceId> {
+  var cited = Set<SourceId>()
+  for number, place in thesis.chapters {
+    some(chapter) = place else continue
+    for at, citation in chapter.citations {
+      if chapter.has_in_sentence(citation) and works[number][at] is some(id) { cited.add(id) }
+    }
+  }
+
+  cited
 }
 
 fn resolve(place: Chapter?, references: References) -> List<SourceId?> {

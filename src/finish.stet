@@ -1,8 +1,10 @@
 // Writes out the finished chapters and the bibliography.
-import ./chapter { Chapter, Citation }
+import ./chapter { Chapter, Citation, is_in_sentence }
 import ./draft { Draft }
 import ./refusal { Refusal }
+import ./short_forms { ShortForm }
 import ./source { SourceId }
+import ./style { Style }
 import ./thesis { Thesis }
 
 // A short marker can stand for a very long list of authors.
@@ -92,7 +94,7 @@ pub fn write(thesis: Thesis, draft: Draft) -> Text {
     invariant reply.bytes == right_chapters(thesis, draft, number)
 
     some(chapter) = place else continue
-    text = finished_text(chapter, draft.works[number], draft)
+    text = finished_text(thesis.style, chapter, draft.works[number], draft)
     reply.add("CHAPTER {number} {text.count("\n")}\n")
     reply.add(text)
   }
@@ -105,16 +107,15 @@ pub fn write(thesis: Thesis, draft: Draft) -> Text {
 }
 
 fn total_citation_size(draft: Draft) -> Int {
-  draft.works.sum(works => works.sum(work => short_form(draft, work).size))
+  draft.works.sum(works => works.sum(work => short_form(draft, work).text.size))
 }
 
-fn short_form(draft: Draft, work: SourceId?) -> Str {
+fn short_form(draft: Draft, work: SourceId?) -> read ShortForm {
   id = work else panic("no question is open")
-  form = draft.cited.get(id) else panic("a cited work has a short form")
-  form.text
+  draft.cited.get(id) else panic("a cited work has a short form")
 }
 
-fn finished_text(chapter: Chapter, works: [SourceId?], draft: Draft) -> Text {
+fn finished_text(style: Style, chapter: Chapter, works: [SourceId?], draft: Draft) -> Text {
   claim result.bytes == right_text(chapter, works, draft)
 
   var parts = List.filled(chapter.layout.markers.size, List<Text>())
@@ -125,12 +126,23 @@ fn finished_text(chapter: Chapter, works: [SourceId?], draft: Draft) -> Text {
     }
 
     form = short_form(draft, works[at])
-    parts[citation.marker].push(
-      if citation.locator.is_empty() { form } else { "{form}, {citation.locator}" }
-    )
+    parts[citation.marker].push(finished_citation(chapter, citation, form))
   }
 
-  chapter.layout.fill(parts.map(citations => "({citations.join("; ")})"))
+  chapter.layout.fill(List.filled_by(parts.size, marker => {
+    if is_in_sentence(chapter.layout.markers[marker]) {
+      style.list_in_sentence(parts[marker])
+    } else {
+      "({parts[marker].join("; ")})"
+    }
+  }))
+}
+
+fn finished_citation(chapter: Chapter, citation: Citation, form: ShortForm) -> Text {
+  locator: Text = if citation.locator.is_empty() { "" } else { ", {citation.locator}" }
+  if not chapter.has_in_sentence(citation) { return form.text + locator }
+  some(opening) = form.in_sentence else panic("a work that's cited in a sentence has that form")
+  "{opening}{locator})"
 }
 
 fn bibliography(thesis: Thesis, draft: Draft) -> List<Text> {

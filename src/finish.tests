@@ -22,6 +22,29 @@ test "the chapters come back in order, with a bibliography of the cited works" {
     """
 }
 
+test "a marker that begins with + has its names outside the parentheses" {
+  var session = session_with([
+    kelp,
+    sand,
+    "fog | Marks & Spencer; Lee | n.d. | Fog",
+    "ice | Marks & Spencer; Lee | n.d. | Ice",
+  ])
+  _ = send(edit session, "CHAPTER 1\n[@+kelp | p. 12] [@+ice | §2; fog]\n[@fog; +sand] \\[@+x]\n")
+  expect send(edit session, "FINISH").lines()[1..3] == [
+    "J. Smith (2019, p. 12) Marks & Spencer and Lee (n.d.-b, §2) and Marks & Spencer and Lee (n.d.-a)",
+    "(Marks & Spencer & Lee, n.d.-a; K. Smith, 2019) \\[@+x]",
+  ]
+}
+
+test "only Harvard has no comma before the last of three works in a sentence" {
+  (style, comma) = each(("apa", ","), ("harvard", ""), ("chicago", ","))
+  var session = session_with(["a | Wu | 2001 | Ice", "b | Lee | in press | Fog", kelp])
+  _ = send(edit session, "STYLE {style}")
+  _ = send(edit session, "CHAPTER 1\n[@+wu; kelp]\n[@+wu; kelp; lee]\n")
+  expect send(edit session, "FINISH").lines()[1..3]
+    == ["Wu (2001) and Smith (2019)", "Wu (2001), Smith (2019){comma} and Lee (in press)"]
+}
+
 test "a thesis isn't finished while a question is open" {
   var session = session_with([kelp, tides])
   expect send(edit session, "FINISH") == "BIBLIOGRAPHY 0\nOK 0 open\n"

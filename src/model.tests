@@ -18,7 +18,14 @@ pub type Habit =
   | title
   | last_author
 
-pub data Mention { slot: Slot, habit: Habit, shares_marker: Bool = false, has_page: Bool = false }
+pub data Mention {
+  slot: Slot,
+  habit: Habit,
+  shares_marker: Bool = false,
+  has_page: Bool = false,
+  has_plus: Bool = false,  // This only counts at the start of a marker.
+}
+
 type Mentions = List<Mention> where it.size <= 6
 
 pub type Step =
@@ -40,7 +47,13 @@ pub fn Script.steps(self) -> List<Step> {
     + @rest
 }
 
-pub data Cited { rough: Text, locator: Text, shares_marker: Bool, answer: Text? = none }
+pub data Cited {
+  rough: Text,
+  locator: Text,
+  shares_marker: Bool,
+  has_plus: Bool,
+  answer: Text? = none,
+}
 
 pub data Model {
   shelf: Shelf,
@@ -147,26 +160,55 @@ fn cite(mention: Mention, book: Book) -> Cited {
     rough,
     locator: if mention.has_page { "p. {mention.slot}" } else { "" },
     shares_marker: mention.shares_marker,
+    has_plus: mention.has_plus,
   }
 }
 
-fn rough_text(chapter: [Cited]) -> Text {
-  write_chapter(chapter, "[@", "]", " | ", at => chapter[at].rough)
+fn markers_in(chapter: [Cited]) -> List<List<Cited>> {
+  var markers = List<List<Cited>>()
+  for at, cited in chapter {
+    if at == 0 or not cited.shares_marker { markers.push([]) }
+    markers[markers.size - 1].push(cited)
+  }
+
+  markers
 }
 
-pub fn write_chapter(
-  chapter: [Cited],
-  opening: Str,
-  closing: Str,
-  before_locator: Str,
-  name: fn(Int) -> Text,
-) -> Text {
+fn Cited.page(self, separator: Str) -> Text {
+  if @locator.is_empty() { "" } else { "{separator}{@locator}" }
+}
+
+fn rough_text(chapter: [Cited]) -> Text {
   var text = ""
-  for at, cited in chapter {
-    text += if at > 0 and cited.shares_marker { "; " } else { "See {opening}" }
-    text += name(at)
-    if not cited.locator.is_empty() { text += "{before_locator}{cited.locator}" }
-    if chapter.get(at + 1)?.shares_marker != true { text += "{closing}.\n" }
+  for marker in markers_in(chapter) {
+    citations = marker.map(cited => cited.rough + cited.page(" | "))
+    text += "See [@{if marker[0].has_plus { "+" } else { "" }}{citations.join("; ")}].\n"
+  }
+
+  text
+}
+
+// `forms` has each work as it's written in parentheses. No name here has an "&" of its own.
+pub fn Model.finished_text(self, chapter: [Cited], forms: Map<Text, Text>) -> Text {
+  var text = ""
+  for marker in markers_in(chapter) {
+    text += if marker[0].has_plus { "See " } else { "See (" }
+    for at, cited in marker {
+      form = forms[@meaning(cited) else panic("no question is open")]
+      if not marker[0].has_plus {
+        text += "{form}{cited.page(", ")}{if at == marker.size - 1 { ")" } else { "; " }}"
+        continue
+      }
+
+      (names, date) = form.cut_last(' ')
+      text += "{names.trim_suffix(",").replace("&", "and")} ({date else ""}{cited.page(", ")})"
+      if at < marker.size - 2 { text += ", " }
+      if at == marker.size - 2 {
+        text += if at > 0 and @style is not :harvard { ", and " } else { " and " }
+      }
+    }
+
+    text += ".\n"
   }
 
   text

@@ -164,10 +164,7 @@ fn expect_finished(reply: Str, plain: Model) {
   Finished { forms, entries } = books.finish_with(plain.style, plain.cited_books())
   var expected = ""
   for number, chapter in plain.chapters {
-    text = model.write_chapter(chapter, "(", ")", ", ", at => {
-      forms[plain.meaning(chapter[at]) else panic("no question is open")]
-    })
-
+    text = plain.finished_text(chapter, forms)
     if not text.is_empty() { expected += "CHAPTER {number} {text.lines().size}\n{text}" }
   }
 

@@ -5,13 +5,14 @@ import ./style { Detail, Style }
 
 pub data ShortForm {
   text: Text,             // "J. Smith, 2019a"
+  in_sentence: Text?,     // "J. Smith (2019a", if the work is cited in a sentence.
   details: List<Detail>,  // One for each author that had to be named.
   letter: Text,           // What follows the year, which may be nothing.
   stem_key: Text,         // Works that have the same one share a run of letters.
 }
 
 // Returns a short form for each work. Letters are given in the order of `works`.
-pub fn assign(style: Style, works: [read Source]) -> List<ShortForm> {
+pub fn assign(style: Style, works: [read Source], in_sentence: [Bool]) -> List<ShortForm> {
   claim result.size == works.size and result.all_distinct(form => form.text)
   claim every at, form in result {
     form.text == style.cite(works[at], form.details) + form.letter
@@ -19,7 +20,11 @@ pub fn assign(style: Style, works: [read Source]) -> List<ShortForm> {
 
   details = choose_details(style, works)
   stems = List.filled_by(works.size, at => style.cite(works[at], details[at]))
-  add_letters(stems, details)
+  sentence_stems: List<Text?> = List.filled_by(works.size, at => {
+    if in_sentence[at] { style.cite_in_sentence(works[at], details[at]) } else { none }
+  })
+
+  add_letters(stems, sentence_stems, details)
 }
 
 // ## Names
@@ -110,7 +115,7 @@ fn with_initials(author: Author) -> (Text, Text) {
 
 // This goes by the text and not by the authors, so it also separates an organization called
 // "Smith & Lee" from the two people.
-fn add_letters(stems: [Text], details: [List<Detail>]) -> List<ShortForm> {
+fn add_letters(stems: [Text], sentence_stems: [Text?], details: [List<Detail>]) -> List<ShortForm> {
   claim result.size == stems.size and result.all_distinct(form => form.text)
   claim every at, form in result {
     form.text == stems[at] + form.letter and form.details == details[at]
@@ -138,7 +143,8 @@ fn add_letters(stems: [Text], details: [List<Detail>]) -> List<ShortForm> {
 
     number += 1
     taken.add(text)
-    forms.push(ShortForm { text, details: details[at], letter, stem_key: keys[at] })
+    in_sentence = sentence_stems[at].map(it => it + letter)
+    forms.push(ShortForm { text, in_sentence, details: details[at], letter, stem_key: keys[at] })
   }
 
   forms

@@ -3,7 +3,7 @@ fn forms_of(style: Style, lines: [Str]) -> List<Text> {
   works = lines.map(line => source.parse("k | {line} | Title"))
   var borrowed = List<read Source>()
   for work in works { borrowed.push(work) }
-  assign(style, borrowed).map(form => form.text)
+  assign(style, borrowed, List.filled(works.size, false)).map(form => form.text)
 }
 
 test "works that already differ are left alone" {

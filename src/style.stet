@@ -20,6 +20,20 @@ pub fn Style.usual_count(self, source: Source) -> Int {
 
 // Writes "J. Smith, Lee, et al., 2019", with one author for each item of `details`.
 pub fn Style.cite(self, source: Source, details: [Detail]) -> Text {
+  "{@authors(source, details, @conjunction)}{@before_date}{source.date.text()}"
+}
+
+// Writes "J. Smith and Lee (2019", which any letter, any locator and ")" will follow.
+pub fn Style.cite_in_sentence(self, source: Source, details: [Detail]) -> Text {
+  "{@authors(source, details, "and")} ({source.date.text()}"
+}
+
+// Writes "Smith (2019), Lee (2020), and Wu (2021)".
+pub fn Style.list_in_sentence(self, citations: [Text]) -> Text {
+  list(citations, if citations.size > 2 { @serial_comma } else { "" }, "and")
+}
+
+fn Style.authors(self, source: Source, details: [Detail], conjunction: Str) -> Text {
   var names = List<Text>()
   for at, detail in details {
     author = source.authors[at]
@@ -35,13 +49,11 @@ pub fn Style.cite(self, source: Source, details: [Detail]) -> Text {
     @serial_comma
   }
 
-  authors = if names.size == source.authors.size {
-    @list(names, comma)
+  if names.size == source.authors.size {
+    list(names, comma, conjunction)
   } else {
     "{names.join(", ")}{comma} et al."
   }
-
-  "{authors}{@before_date}{source.date.text()}"
 }
 
 // Writes a bibliography's entry. It spells out any given name that the citation does, so that a
@@ -55,7 +67,7 @@ pub fn Style.entry(self, source: Source, details: [Detail], letter: Str) -> Text
     names.push(if is_inverted { author.surname_first(given) } else { author.surname_last(given) })
   }
 
-  authors = @list(names, @serial_comma)
+  authors = list(names, @serial_comma, @conjunction)
   date = "{source.date.text()}{letter}"
   head = match self {
     :apa => "{sentence(authors)} ({date})."
@@ -75,10 +87,10 @@ fn given_name(author: Author, detail: Detail) -> Text {
   }
 }
 
-fn Style.list(self, names: [Text], comma: Str) -> Text {
-  last = names.size - 1
-  if last == 0 { return names[0] }
-  "{names[..last].join(", ")}{comma} {@conjunction} {names[last]}"
+fn list(items: [Text], comma: Str, conjunction: Str) -> Text {
+  last = items.size - 1
+  if last == 0 { return items[0] }
+  "{items[..last].join(", ")}{comma} {conjunction} {items[last]}"
 }
 
 // A full stop after a web address would break it.

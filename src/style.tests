@@ -26,6 +26,15 @@ test "a citation can show initials, given names and further authors" {
   expect Style.apa.cite(work_by(3), [:surname, :surname]) == "Smith, Lee, & Wu, 2019"
 }
 
+test "a sentence has the same names, joined by \"and\"" {
+  expect Style.all.map(style => style.cite_in_sentence(work_by(3), [:initials, :full_name])) == [
+    "J. R. Smith, Ann Lee, and Wu (2019",
+    "J. R. Smith, Ann Lee and Wu (2019",
+    "J. R. Smith, Ann Lee, and Wu (2019",
+  ]
+  expect Style.apa.cite_in_sentence(work_by(4), [:surname, :surname]) == "Smith, Lee, et al. (2019"
+}
+
 test "each style writes an entry" {
   expect Style.all.map(style => style.entry(work_by(2), [:surname], "b")) == [
     "Smith, J. R., & Lee, A. (2019b). Kelp. Tide Press.",
