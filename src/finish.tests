@@ -105,6 +105,101 @@ test "a work isn't listed twice for the shape of its title's quotes" {
     == "ERR duplicate that work is already listed as a1\n"
 }
 
+// ## Works that only look alike in a sentence
+
+const pair = "pair | Lee, Ann; Park, Min | 2020 | Reefs"
+const firm = "firm | Lee and Park | 2020 | Accounts"
+
+test "works that would be the same in a sentence get letters, once either is cited in one" {
+  var session = session_with([pair, firm])
+  _ = send(edit session, "CHAPTER 1\n[@pair; firm]\n")
+  unlettered = send(edit session, "FINISH")
+  expect unlettered.lines()[1] == "(Lee & Park, 2020; Lee and Park, 2020)"
+
+  (marker, finished) = each(
+    ("[@+pair]", "Lee and Park (2020a)"),
+    ("[@+firm]", "Lee and Park (2020b)"),
+    ("[@+pair; firm]", "Lee and Park (2020a) and Lee and Park (2020b)"),
+  )
+  expect send(edit session, "CHAPTER 2\n{marker}\n") == """
+    REVISED pair | Lee & Park, 2020 | Lee & Park, 2020a | 1
+    REVISED firm | Lee and Park, 2020 | Lee and Park, 2020b | 1
+    OK 0 open
+
+    """
+  expect send(edit session, "FINISH") == """
+    CHAPTER 1 1
+    (Lee & Park, 2020a; Lee and Park, 2020b)
+    CHAPTER 2 1
+    {finished}
+    BIBLIOGRAPHY 2
+    Lee, A., & Park, M. (2020a). Reefs.
+    Lee and Park. (2020b). Accounts.
+    OK 0 open
+
+    """
+
+  _ = send(edit session, "CHAPTER 2\n")
+  expect send(edit session, "FINISH") == unlettered
+}
+
+test "a new source that looks like one in a sentence is reported" {
+  var session = session_with([pair, firm])
+  _ = send(edit session, "CHAPTER 1\n[@+pair]\n")
+  expect send(edit session, "CHAPTER 2\n[@firm]\n")
+    == "REVISED pair | Lee & Park, 2020 | Lee & Park, 2020a | 1\nAFFECTED firm | 1\nOK 0 open\n"
+}
+
+test "an author's own & keeps its work apart, unless a third looks like both" {
+  var session = session_with([pair, firm, "shop | Lee & Park | 2020 | Wares"])
+  _ = send(edit session, "CHAPTER 1\n[@+firm; shop]\n")
+  expect send(edit session, "FINISH").lines()[1] == "Lee and Park (2020) and Lee & Park (2020)"
+  _ = send(edit session, "CHAPTER 2\n[@pair]\n")
+  expect send(edit session, "FINISH").lines()[1] == "Lee and Park (2020b) and Lee & Park (2020c)"
+}
+
+table Byline | text: Str {
+  two        | "Lee; Park"
+  with_and   | "Lee and Park"
+  loud_and   | "LEE AND PARK"
+  with_sign  | "Lee & Park"
+  sign_first | "Lee & Park; Wu"
+  sign_last  | "Lee; Park & Wu"
+  and_first  | "Lee and Park; Wu"
+  and_last   | "Lee; Park and Wu"
+}
+
+fn Byline.spoken(self) -> Text { @text.replace(";", " and") }
+
+test "no two works read alike in a sentence, and each has its names and letter there" (
+  style: Style,
+  works: List<(Byline, Bool)>,
+) {
+  var session = session_with([]), text = "Text\n"
+  _ = send(edit session, "STYLE {style.name}")
+  for at, (byline, has_plus) in works {
+    _ = send(edit session, "SOURCE k{at} | {byline.text} | 2020 | Part {at}")
+    text += "[@k{at}]/{if has_plus { "[@+k{at}]" } else { "" }}\n"
+  }
+
+  _ = send(edit session, "CHAPTER 1\n{text}")
+  var readings = Set<Text>()
+  for at, line in send(edit session, "FINISH").lines()[2..2 + works.size] {
+    (bracketed, in_sentence) = line.cut('/')
+    date = bracketed.trim_suffix(")").cut_last(' ').1 else panic("there's a date")
+    expect readings.add(bracketed.lower_ascii())
+
+    (byline, has_plus) = works[at]
+    spoken = "{byline.spoken()} ({date})"
+    if has_plus { expect in_sentence == spoken }
+
+    // A reader may also take a citation in a sentence for a work that's only in parentheses.
+    if works.any(it => it.1 and it.0.spoken().equals_no_case_ascii(byline.spoken())) {
+      expect readings.add(spoken.lower_ascii())
+    }
+  }
+}
+
 // ## References that were copied from different places
 
 table Credit | text: Str {

@@ -1,5 +1,6 @@
 // Tells the cited works apart, first by initials, then by further authors, and last by year
 // letters.
+import graph { UnionFind }
 import ./source { Author, Date, Source }
 import ./style { Detail, Style }
 
@@ -24,7 +25,14 @@ pub fn assign(style: Style, works: [read Source], in_sentence: [Bool]) -> List<S
     if in_sentence[at] { style.cite_in_sentence(works[at], details[at]) } else { none }
   })
 
-  add_letters(stems, sentence_stems, details)
+  keys = stems.map(stem => source.comparable(stem))
+  if not in_sentence.has(true) { return add_letters(stems, sentence_stems, details, keys) }
+
+  sentence_keys = List.filled_by(
+    works.size,
+    at => source.comparable(style.cite_in_sentence(works[at], details[at])),
+  )
+  add_letters(stems, sentence_stems, details, join_keys(keys, sentence_keys, in_sentence))
 }
 
 // ## Names
@@ -113,15 +121,37 @@ fn with_initials(author: Author) -> (Text, Text) {
 
 // ## Letters
 
-// This goes by the text and not by the authors, so it also separates an organization called
-// "Smith & Lee" from the two people.
-fn add_letters(stems: [Text], sentence_stems: [Text?], details: [List<Detail>]) -> List<ShortForm> {
+// In a sentence, APA's "Smith & Lee" looks like an organization called "Smith and Lee". Once either
+// is cited there, they get one key, and so does any work that had the key of either.
+fn join_keys(keys: [Text], sentence_keys: [Text], in_sentence: [Bool]) -> List<Text> {
+  positions = List.filled_by(keys.size, at => at)
+  lookalikes = positions.group_by(at => keys[at]).values()
+    + positions
+      .group_by(at => sentence_keys[at])
+      .values()
+      .filter(group => group.any(at => in_sentence[at]))
+
+  var runs = UnionFind()
+  for group in lookalikes {
+    for at in group { _ = runs.union(group[0], at) }
+  }
+
+  positions.map(at => keys[runs.find(at)])
+}
+
+// Works that share a key get letters. Keys go by the text and not by the authors, so this also
+// separates an organization called "Smith & Lee" from the two people.
+fn add_letters(
+  stems: [Text],
+  sentence_stems: [Text?],
+  details: [List<Detail>],
+  keys: [Text],
+) -> List<ShortForm> {
   claim result.size == stems.size and result.all_distinct(form => form.text)
   claim every at, form in result {
     form.text == stems[at] + form.letter and form.details == details[at]
   }
 
-  keys = stems.map(stem => source.comparable(stem))
   var totals = Map<Text, Int>(), used = Map<Text, Int>()
   for key in keys { totals.increment(key) }
 
