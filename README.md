@@ -83,7 +83,7 @@ Harvard has no comma before that last "and". The `+` isn't one of the citation's
 A match is certain when exactly one source has all the words, and they name its first author or are its key. Otherwise the server asks. It also asks if an initial, a given name or a year might be another work's, as when `[@K. Smith]` fits only John Smith and Kate Lee.
 
 ### Editing
-A chapter that's sent again unchanged keeps all its answers. If it has changed, each answer follows its citation's *setting*: its own words, in order, with the five words of text before its marker and the five after it. Other markers, locators, case, accents, punctuation and line breaks don't count.
+A chapter that's sent again unchanged keeps all its answers, and so does one in which you've only changed `[@` to `[@+` or back. If it has changed otherwise, each answer follows its citation's *setting*: its own words, in order, with the five words of text before its marker and the five after it. Other markers, locators, case, accents, punctuation and line breaks don't count.
 
 An answer is carried over when exactly one citation in the old text has that setting, and exactly one in the new text. Otherwise it gets a `LOST` line, as it does when its chapter is removed, and any citation without an answer is matched or asked about afresh. Answers never pass between chapters.
 

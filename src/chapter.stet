@@ -35,6 +35,11 @@ pub type Chapter {
 
 pub fn Chapter.answer(edit self, index: Size, work: SourceId) { @citations[index].answer = work }
 
+// This text with the citations of `earlier`, which differs from it only by "+".
+pub fn Chapter.with_answers_of(self, earlier: Chapter) -> Chapter {
+  Chapter { size: @size, layout: @layout, citations: earlier.citations }
+}
+
 pub fn Chapter.has_in_sentence(self, citation: Citation) -> Bool {
   is_in_sentence(@layout.markers[citation.marker])
 }
@@ -45,6 +50,12 @@ pub fn is_in_sentence(marker: Str) -> Bool { marker.starts_with("[@+") }
 // A marker's citations, without its brackets or that "+".
 fn body(marker: Str) -> Str {
   marker[(if is_in_sentence(marker) { 3 } else { 2 })..marker.size - 1]
+}
+
+// Whether the texts are the same, apart from any "+" that begins a marker.
+pub fn Chapter.is_same_but_for_plus(self, other: Chapter) -> Bool {
+  @layout.gaps == other.layout.gaps
+    and every at, marker in @layout.markers { body(marker) == body(other.layout.markers[at]) }
 }
 
 // One citation as the writer typed it, and its marker's position.

@@ -97,6 +97,9 @@ pub fn carry_answers(stored: Chapter?, sent: Chapter) -> Edited {
   some(earlier) = stored else return Edited { chapter: sent }
   if earlier.layout == sent.layout { return Edited { chapter: earlier } }
 
+  // A "+" never raises a question, even where citations share a setting.
+  if earlier.is_same_but_for_plus(sent) { return Edited { chapter: sent.with_answers_of(earlier) } }
+
   // Settings take a pass over both texts.
   if earlier.citations.all(citation => citation.answer is none) { return Edited { chapter: sent } }
 

@@ -85,6 +85,22 @@ test "a marker's + isn't in ASK, LOST or a setting" {
   expect send(edit session, "CHAPTER 1\n") == "LOST 1.1 | smith | tides\nOK 0 open\n"
 }
 
+test "adding or removing only a + keeps every answer, even in a shared setting" {
+  var session = session_with([kelp, tides])
+  _ = send(edit session, "CHAPTER 1\nBoth [@smith; smith] agree.\n")
+  _ = send(edit session, "ANSWER 1.1 tides")
+  _ = send(edit session, "ANSWER 1.2 kelp")
+  expect send(edit session, "CHAPTER 1\nBoth [@+smith; smith] agree.\n") == "OK 0 open\n"
+  expect send(edit session, "FINISH").lines()[1] == "Both Smith (2019b) and Smith (2019a) agree."
+  expect send(edit session, "CHAPTER 1\nBoth [@smith; smith] agree.\n") == "OK 0 open\n"
+  expect send(edit session, "FINISH").lines()[1] == "Both (Smith, 2019b; Smith, 2019a) agree."
+
+  // Any other change is an edit.
+  text = each("[@smith; +smith] agree.", "[@++smith; smith] agree.", "[@+smith; smith] agree!")
+  expect send(edit session, "CHAPTER 1\nBoth {text}\n")
+    .starts_with("LOST 1.1 | smith | tides\nLOST 1.2 | smith | kelp\n")
+}
+
 test "an answer doesn't pass to another chapter, or come back with a removed one" {
   var session = session_with([kelp, tides])
   _ = send(edit session, "CHAPTER 1\n{"See [@smith].\n".repeat(25)}")

@@ -34,6 +34,7 @@ pub type Step =
   | correct_source(Slot, Book)
   | put_chapter(Number, Mentions)
   | resend_chapter(Number)
+  | switch_plus(Number)
   | answer(Number, Number, Slot)
 
 pub type Steps = List<Step> where it.size <= 16
@@ -84,6 +85,8 @@ pub fn Model.take_step(edit self, step: Step) -> Turn {
     :put_chapter(number, mentions) =>
       @put_chapter(number, mentions.map(mention => cite(mention, @shelf[mention.slot])))
     :resend_chapter(number) => @put_chapter(number, copy @chapters[number])
+    :switch_plus(number) =>
+      @put_chapter(number, @chapters[number].map(it => Cited { ..it, has_plus: not it.has_plus }))
     :answer(number, index, slot) => {
       request = "ANSWER {number}.{index + 1} k{slot}"
       if not @listed.has("k{slot}") or index >= @chapters[number].size {
@@ -98,7 +101,10 @@ pub fn Model.take_step(edit self, step: Step) -> Turn {
 
 fn Model.put_chapter(edit self, number: Number, take cited: List<Cited>) -> Turn {
   var turn = Turn { request: "CHAPTER {number}\n{rough_text(cited)}" }
-  if rough_text(cited) == rough_text(@chapters[number]) { return turn }
+  if without_plus(rough_text(cited)) == without_plus(rough_text(@chapters[number])) {
+    for at, sent in cited { @chapters[number][at].has_plus = sent.has_plus }
+    return turn
+  }
 
   (old_settings, new_settings) = (settings_of(@chapters[number]), settings_of(cited))
   for at, earlier in @chapters[number] {
@@ -115,6 +121,8 @@ fn Model.put_chapter(edit self, number: Number, take cited: List<Cited>) -> Turn
   @chapters[number] = cited
   turn
 }
+
+pub fn without_plus(text: Str) -> Text { text.replace("[@+", "[@") }
 
 // The only word of text is the "See" before each marker, so it's enough to count them.
 fn settings_of(chapter: [Cited]) -> List<(Int, List<Text>, Int)> {

@@ -241,7 +241,7 @@ fn expect_reports(shelf: Shelf, steps: [Step]) {
         .join("\n")
 
     match step {
-      :set_style(_) | :resend_chapter(_) => expect not reply.contains("AFFECTED")
+      :set_style(_) | :resend_chapter(_) | :switch_plus(_) => expect not reply.contains("AFFECTED")
       :add_source(slot) | :correct_source(slot, _) =>
         expect_source_reported(reply, "k{slot}", before, plain)
       :put_chapter(_, _) | :answer(_, _, _) =>

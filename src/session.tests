@@ -210,6 +210,15 @@ test "the server asks just when the model does, and cites what was meant" (scrip
   expect_finished(send(edit session, "FINISH"), plain)
 }
 
+// No two books that are drawn differ only by "&" and "and", so a "+" changes no letter either.
+test "a dialogue gets the same replies with no + in its markers" (script: Script) {
+  var session = Session(), without = Session(), plain = Model { shelf: script.shelf }
+  for step in script.steps() {
+    request = plain.take_step(step).request
+    expect send(edit session, request) == send(edit without, model.without_plus(request))
+  }
+}
+
 table Token | text: Str {
   source    | "SOURCE k|"
   correct   | "CORRECT k|"
@@ -218,6 +227,7 @@ table Token | text: Str {
   finish    | "FINISH"
   fields    | "|2019|"
   open      | "[@"
+  plus      | "+"
   close     | "]"
   dots      | ".-"
   comma     | ","
