@@ -20,7 +20,7 @@ pub fn report(thesis: Thesis, before: Draft, after: Draft, change: Change) -> Te
   }
 
   claim if change is :source(id) {
-    chapters = changed_chapters(before, after, find_revisions(before, after, change))
+    chapters = changed_chapters(thesis, before, after, find_revisions(before, after, change))
     chapters.is_empty() or result.ends_with(affected_line(thesis, id, chapters))
   }
 
@@ -30,7 +30,7 @@ pub fn report(thesis: Thesis, before: Draft, after: Draft, change: Change) -> Te
 
   effects: List<(SourceId, List<Int>)> = match change {
     :style => []
-    :source(id) => [(id, changed_chapters(before, after, revisions))]
+    :source(id) => [(id, changed_chapters(thesis, before, after, revisions))]
     :chapter(_) | :answer => effects_of_newly_cited(thesis, before, after, revisions)
   }
 
@@ -125,18 +125,37 @@ fn find_revisions(before: Draft, after: Draft, change: Change) -> List<Revision>
   })
 }
 
-// The chapters with a revised short form, or with a question that was raised or settled.
-fn changed_chapters(before: Draft, after: Draft, revisions: [Revision]) -> List<Int> {
+// The chapters with a revised short form, a reworded sentence, or a question that was raised or
+// settled.
+fn changed_chapters(
+  thesis: Thesis,
+  before: Draft,
+  after: Draft,
+  revisions: [Revision],
+) -> List<Int> {
   claim every number in 0..chapter_count {
     result.has(number)
       == (before.works.get(number) != after.works.get(number)
+        or is_reworded(thesis, before, after, number)
         or any revision in revisions { revision.chapters.has(number) })
   }
 
   chapters_where(
     number => before.works[number] != after.works[number]
       or revisions.any(revision => revision.chapters.has(number))
+      or is_reworded(thesis, before, after, number)
   )
+}
+
+// Whether a citation in a sentence now reads differently. Its form in parentheses may not, as when
+// APA's "Lee & Park" is corrected from one author to two.
+fn is_reworded(thesis: Thesis, before: Draft, after: Draft, number: ChapterNumber) -> Bool {
+  some(chapter) = thesis.chapters[number] else return false
+  any at, citation in chapter.citations {
+    chapter.has_in_sentence(citation)
+      and after.works[number][at] is some(id)
+      and before.cited.get(id)?.in_sentence != after.cited.get(id)?.in_sentence
+  }
 }
 
 // One chapter may cite several works for the first time. Each affects the works that it clashes

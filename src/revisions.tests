@@ -71,6 +71,17 @@ test "a corrected source keeps its answers, and is matched by its new words" {
   expect send(edit session, "FINISH").contains("CHAPTER 2 1\n(Smith, 2019)\n")
 }
 
+test "a correction that only shows in a sentence affects just those chapters" {
+  var session = session_with(["reef | Lee & Park | 2020 | Reefs"])
+  _ = send(edit session, "CHAPTER 1\n[@reef]\n")
+  _ = send(edit session, "CHAPTER 2\n[@+reef]\n")
+  expect send(edit session, "CORRECT reef | Lee; Park | 2020 | Reefs")
+    == "AFFECTED reef | 2\nOK 0 open\n"
+  expect send(edit session, "CORRECT reef | Lee; Park | 2020 | Corals") == "OK 0 open\n"
+  expect send(edit session, "CORRECT reef | Lee; Park | 2021 | Corals")
+    == "REVISED reef | Lee & Park, 2020 | Lee & Park, 2021 | 1 2\nAFFECTED reef | 1 2\nOK 0 open\n"
+}
+
 test "a new source also affects a work that only shared its rival's letters" {
   var session = session_with([
     "team | Smith, John; Lee; Wu | 2019 | Ice",
