@@ -88,6 +88,22 @@ def many_new_sources_at_once():
     assert sum(line.startswith("AFFECTED") for line in lines) == SOURCES // 2
 
 
+def most_lookalikes_in_sentences():
+    """Every work reads "Lee and Park" in a sentence, and one marker has all the citations."""
+    client = Client()
+    for n in range(SOURCES):
+        authors = ["Lee; Park", "Lee and Park"][n % 2]
+        client.expect(f"SOURCE k{n} | {authors} | 2019 | Topic {n:04}", "OK")
+    keys = ";".join(f"k{n % SOURCES}" for n in range(CITATIONS))
+    client.expect(chapter(1, f"[@{keys}]"), "OK 0 open")
+    client.expect(chapter(1, f"[@+{keys}]"), "OK 0 open")
+    lines = client.expect("FINISH", "OK 0 open")
+    cited = lines[1].replace(", and ", ", ").split(", ")
+    assert len(cited) == CITATIONS and len(set(cited)) == SOURCES
+    assert all(form.startswith("Lee and Park (2019") for form in cited)
+    assert come_back(client).send("FINISH") == lines
+
+
 def many_questions_about_many_words():
     client = Client()
     for n in range(130):
@@ -104,7 +120,10 @@ def longest_author_lists():
         client.expect(f"SOURCE k{n} | {'a;' * 4_000}b{n} | 2019 | T{n}", "OK")
     client.expect(chapter(1, "".join(f"[@k{n % 130}]" for n in range(CITATIONS))), "OK 0 open")
     client.expect("FINISH", "ERR limit")
-    come_back(client).expect("FINISH", "ERR limit")
+    client = come_back(client)
+    client.expect("FINISH", "ERR limit")
+    client.expect(chapter(1, "".join(f"[@+k{n % 130}]" for n in range(CITATIONS))), "OK 0 open")
+    client.expect("FINISH", "ERR limit")
 
 
 def largest_chapter():
@@ -160,6 +179,7 @@ try:
     for case in [
         largest_thesis,
         many_new_sources_at_once,
+        most_lookalikes_in_sentences,
         many_questions_about_many_words,
         longest_author_lists,
         largest_chapter,
