@@ -103,22 +103,22 @@ A thesis has chapters 0 to 99, of 4 MiB each and 16 MiB in all. It may have 3,00
 
 `LOST` lines are given once, in the reply to `CHAPTER`, and `OPEN` doesn't repeat them. If that reply is cut off, check the chapter's citations, since a match that you had overruled may apply again.
 
-A source is new when it's first cited, since only cited works are told apart. Look-alike letters from different alphabets, such as a Cyrillic "С" and a Latin "C", make different names, so two citations can look the same. Titles that are punctuated differently, such as "Kelp: a history" and "Kelp. A history", are different works.
+A source is new when it's first cited, since only cited works are told apart. Works that look alike only in a sentence, such as those by "Lee; Park" and "Lee and Park" in APA, get year letters once either is cited in one. Look-alike letters from different alphabets, such as a Cyrillic "С" and a Latin "C", make different names, so two citations can look the same. Titles that are punctuated differently, such as "Kelp: a history" and "Kelp. A history", are different works.
 
 The server is for trusted writers, and has no quotas. Within the limits, 1 MiB of contrived sources holds 120 MB, and a contrived thesis takes 5 s of CPU for each change. `OPEN` takes under a second on the largest thesis of ordinary sources, but about 18 s if 3,000 of them share a title, a year and a long list of names. Once memory is full, a writer who adds more may lose her connection.
 
 ## What's proved
 The rules in NOTES.md are proved from the parsed request to the reply's text, as far as this says. The proofs cover the requests that get a reply, and not a panic or a request that runs past its time or memory, which ends that connection.
 
-1. **Short forms.** Two different sources never get the very same characters as their short form, and each form is the style's wording of its own source, followed by any letter. `FINISH` fills each marker with just its own citations' forms and locators, in order. The wording, the choice among initials, authors and letters, and that forms which differ only in case or punctuation get letters, are only tested.
+1. **Short forms.** Two different sources never get the very same characters as their short form, whether both are in parentheses or both in sentences. Each form is the style's wording of its own source, followed by any letter, and a work's two forms are written from one choice of authors, initials and letter. `FINISH` fills each marker with just its own citations' forms and locators, in order, and lists them as a sentence does just when the marker begins with `[@+`. The wording of each form, the choice among initials, authors and letters, and that forms which differ only in case or punctuation get letters, are only tested.
 2. **The bibliography** has one entry for each cited source and no other, written from that source with its short form's letter. The reference list never has a key twice, or two sources that count as one work. What counts as one work, the entries' wording and order, and that a reader can get from a citation to its entry, are only tested.
-3. **Your text.** Every marker is found, nothing else is taken for one, and each of its parts becomes a citation. Only `CHAPTER` changes a chapter's text, `OPEN` replaces only an empty thesis, and `FINISH` returns every chapter with just its markers replaced. Carrying the text from the socket and back is only tested.
+3. **Your text.** Every marker is found, nothing else is taken for one, and each of its parts becomes a citation, without the `+` of `[@+`. Only `CHAPTER` changes a chapter's text, `OPEN` replaces only an empty thesis, and `FINISH` returns every chapter with just its markers replaced. Carrying the text from the socket and back is only tested.
 4. **Upload order.** After every request, accepted or refused, the citations are those that would be worked out afresh from the stored thesis. Two different chapters that are sent one after the other, and accepted in both orders, leave the same stored thesis, with the same answers, and get the same finished one. If both are new, the limits take them in both orders or in neither. Orders with sources and answers in between are only tested.
-5. **No guessing.** A citation means the source that you answered, or else its certain match, and otherwise it's an open question. An answer stands until you answer again or change that chapter. `FINISH` is refused while a question is open, and otherwise only for its size. Which words a citation or a source has, which of them name the first author or might be another work's, and the `ASK` and `OPTION` lines, are only tested.
-6. **Reports.** If a citation outside the chapter that was just sent keeps its work and its short form changes, the reply has a `REVISED` line for that work, made from both forms and just those chapters. After `SOURCE` or `CORRECT`, `AFFECTED` is made from just the chapters where a short form or a match changed. Which newly cited source is named after `CHAPTER` or `ANSWER` is only tested, as are the wording of these lines and that the reply has no others.
+5. **No guessing.** A citation means the source that you answered, or else its certain match, and otherwise it's an open question, in either kind of marker. An answer stands until you answer again or change that chapter. `FINISH` is refused while a question is open, and otherwise only for its size. Which words a citation or a source has, which of them name the first author or might be another work's, and the `ASK` and `OPTION` lines, are only tested.
+6. **Reports.** If a citation outside the chapter that was just sent keeps its work and its short form changes, the reply has a `REVISED` line for that work, made from both forms and just those chapters. After `SOURCE` or `CORRECT`, `AFFECTED` is made from just the chapters where a short form or a match changed, and those where only a sentence's wording is found to have changed. Finding those is only tested. Which newly cited source is named after `CHAPTER` or `ANSWER` is only tested, as are the wording of these lines and that the reply has no others.
 7. **Coming back.** A change to a saved thesis gets its reply only after a write to the disk has been synced, and a connection adds to a file or deletes a saved thesis only after checking that it still holds it. What's written, reading it back, surviving a crash, and connections taking turns are only tested. Simulations kill the server, cut the power and fail the disk as it writes.
 8. **Your code.** A request on an unsaved thesis writes nothing, unless it's `SAVE` or `OPEN`. That a saved thesis is found only by its code, and that the code isn't written or logged, are only tested.
-9. **Edits.** When a chapter changes, an answer is carried over just when exactly one citation in each text has its setting, and no other citation gets it. Each other answer has its `LOST` line in the reply, right after the `REVISED` and `AFFECTED` lines. An unchanged chapter keeps all its answers. A setting is proved to hold the citation's own words. Which words of text it holds, the wording and order of the `LOST` lines, and that there are no others, are only tested.
+9. **Edits.** When a chapter changes by more than the `+` of `[@+`, an answer is carried over just when exactly one citation in each text has its setting, and no other citation gets it. Each other answer has its `LOST` line in the reply, right after the `REVISED` and `AFFECTED` lines. Any other chapter that's sent again keeps all its answers. A setting is proved to hold the citation's own words. Which words of text it holds, the wording and order of the `LOST` lines, and that there are no others, are only tested.
 
 A refused request is proved to leave the connection's thesis as it was.
 

@@ -2,7 +2,7 @@
 // it can't depend on the order of the changes.
 import ./chapter { Chapter, ChapterNumber, Citation, Place }
 import ./references { is_certain, References }
-import ./short_forms { ShortForm }
+import ./short_forms { differ_in_sentences, ShortForm }
 import ./source { Source, SourceId }
 import ./thesis { Thesis }
 
@@ -12,14 +12,16 @@ pub type Draft {
   // The cited works, in the bibliography's order.
   pub readonly cited: Map<SourceId, ShortForm>,
 }
-  // Two different works never share a short form.
+  // Two different works never share a short form, in parentheses or in a sentence.
   claim are_distinct(@cited)
   // The bibliography has each cited work, and no other. Being a Map, it has none twice.
   claim every id: SourceId { @cited.has(id) == cites(@works, id) }
 
 pub spec fn are_distinct(forms: Map<SourceId, ShortForm>) -> Bool {
   every a, form_a in forms {
-    every b, form_b in forms { a == b or form_a.text != form_b.text }
+    every b, form_b in forms {
+      a == b or (form_a.text != form_b.text and differ_in_sentences(form_a, form_b))
+    }
   }
 }
 
@@ -57,6 +59,14 @@ pub fn Draft.new(thesis: Thesis) -> Draft {
       and form.text == thesis.style.cite(source, form.details) + form.letter
   }
 
+  // In a sentence, it has the same authors, initials and letter.
+  claim every id, form in result.cited {
+    if form.in_sentence is some(opening) {
+      thesis.references.sources.get(id) is some(source)
+        and opening == thesis.style.cite_in_sentence(source, form.details) + form.letter
+    }
+  }
+
   works = thesis.chapters.map(chapter => resolve(chapter, thesis.references))
   ids = cited_ids(works, thesis.references)
   var sources = List<read Source>(), cited = Map<SourceId, ShortForm>()
@@ -75,12 +85,21 @@ pub fn Draft.new(thesis: Thesis) -> Draft {
   for at, form in forms {
     invariant every id: SourceId { cited.has(id) == ids[..at].has(id) }
     invariant every _, earlier in cited {
-      every later in at..forms.size { earlier.text != forms[later].text }
+      every later in at..forms.size {
+        earlier.text != forms[later].text and differ_in_sentences(earlier, forms[later])
+      }
     }
 
     invariant every id, earlier in cited {
       thesis.references.sources.get(id) is some(source)
         and earlier.text == thesis.style.cite(source, earlier.details) + earlier.letter
+    }
+
+    invariant every id, earlier in cited {
+      if earlier.in_sentence is some(opening) {
+        thesis.references.sources.get(id) is some(source)
+          and opening == thesis.style.cite_in_sentence(source, earlier.details) + earlier.letter
+      }
     }
 
     cited[ids[at]] = form

@@ -30,6 +30,17 @@ spec fn differs_only_in_answers(a: Chapter, b: Chapter) -> Bool {
     }
 }
 
+spec fn after_plus(marker: [u8]) -> [u8] {
+  start = if marker.get(2) == '+' { 3 } else { 2 }
+  if marker.size <= start { [] } else { marker[start..marker.size - 1] }
+}
+
+spec fn differ_only_in_plus(a: Chapter, b: Chapter) -> Bool {
+  a.layout.gaps == b.layout.gaps and every at, marker in a.layout.markers {
+    b.layout.markers.get(at) is some(other) and after_plus(marker.bytes) == after_plus(other.bytes)
+  }
+}
+
 // A citation has no new answer but that of the citation that it follows, among the first `count`.
 spec fn has_only_carried(
   chapter: Chapter,
@@ -67,16 +78,22 @@ spec fn accounts_for(
 
 // `stored` is the chapter that `sent` replaces, if there is one.
 pub fn carry_answers(stored: Chapter?, sent: Chapter) -> Edited {
-  // An unchanged chapter keeps every answer. Any other is as it was sent, apart from its answers.
+  // A chapter keeps every answer if it's unchanged, or if only a "+" has changed. Any other is as
+  // it was sent, apart from its answers.
   claim if stored is some(earlier) and earlier.layout == sent.layout {
     result == Edited { chapter: earlier }
+  } else if stored is some(earlier) and differ_only_in_plus(earlier, sent) {
+    result.chapter.size == sent.size
+      and result.chapter.layout == sent.layout
+      and result.chapter.citations == earlier.citations
+      and result.lost.is_empty()
   } else {
     differs_only_in_answers(result.chapter, sent)
   }
 
   claim if stored is none { result == Edited { chapter: sent } }
 
-  claim if stored is some(earlier) and earlier.layout != sent.layout {
+  claim if stored is some(earlier) and not differ_only_in_plus(earlier, sent) {
     settings = Settings(earlier, sent)
     has_only_carried(result.chapter, earlier, sent, settings, earlier.citations.size)
       and accounts_for(result.chapter, result.lost, earlier, settings, earlier.citations.size)

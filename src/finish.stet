@@ -12,10 +12,24 @@ const max_total_citation_size = 16 << 20
 
 // ## What the writer should get
 
-// A citation is its own work's short form, and then any locator.
-spec fn right_citation(citation: Citation, work: SourceId?, draft: Draft) -> [u8] {
-  form = if work is some(id) and draft.cited.get(id) is some(found) { found.text.bytes } else { [] }
-  if citation.locator.size == 0 { form } else { form + ", ".bytes + citation.locator.bytes }
+spec fn has_plus(chapter: Chapter, marker: Int) -> Bool {
+  chapter.layout.markers.get(marker) is some(typed) and typed.bytes.starts_with("[@+".bytes)
+}
+
+// A citation is its own work's short form, and then any locator. In a sentence, it closes its own
+// parentheses.
+spec fn right_citation(
+  chapter: Chapter,
+  citation: Citation,
+  work: SourceId?,
+  draft: Draft,
+) -> [u8] {
+  some(id) = work else return []
+  some(form) = draft.cited.get(id) else return []
+  locator = if citation.locator.size == 0 { [] } else { ", ".bytes + citation.locator.bytes }
+  if not has_plus(chapter, citation.marker) { return form.text.bytes + locator }
+  some(opening) = form.in_sentence else return []
+  opening.bytes + locator + ")".bytes
 }
 
 // Those of a chapter's first `count` citations that are in this marker.
@@ -30,16 +44,28 @@ spec fn right_citations(
   earlier = right_citations(chapter, works, draft, marker, count - 1)
   last = chapter.citations[count - 1]
   if last.marker == marker {
-    earlier + [right_citation(last, works[count - 1], draft)]
+    earlier + [right_citation(chapter, last, works[count - 1], draft)]
   } else {
     earlier
   }
 }
 
-spec fn right_text(chapter: Chapter, works: [SourceId?], draft: Draft) -> [u8] {
+// Commas and a last "and". With three or more, only Harvard has no comma before that.
+spec fn right_list(style: Style, citations: [[u8]]) -> [u8] {
+  last = citations.size - 1
+  if last <= 0 { return citations.first() else [] }
+  joint = if last >= 2 and style is not :harvard { ", and ".bytes } else { " and ".bytes }
+  citations[..last].join(", ".bytes) + joint + citations[last]
+}
+
+spec fn right_text(style: Style, chapter: Chapter, works: [SourceId?], draft: Draft) -> [u8] {
   chapter.layout.with_fillings(range_list(0, chapter.layout.markers.size).map(marker => {
     citations = right_citations(chapter, works, draft, marker, chapter.citations.size)
-    "(".bytes + citations.join("; ".bytes) + ")".bytes
+    if has_plus(chapter, marker) {
+      right_list(style, citations)
+    } else {
+      "(".bytes + citations.join("; ".bytes) + ")".bytes
+    }
   }))
 }
 
@@ -49,7 +75,7 @@ spec fn right_chapters(thesis: Thesis, draft: Draft, count: Int) -> [u8] {
   number = count - 1
   earlier = right_chapters(thesis, draft, number)
   some(chapter) = thesis.chapters[number] else return earlier
-  text = right_text(chapter, draft.works.get(number) else [], draft)
+  text = right_text(thesis.style, chapter, draft.works.get(number) else [], draft)
   earlier + "CHAPTER {number} {text.count_occurrences("\n")}\n".bytes + text
 }
 
@@ -116,7 +142,7 @@ fn short_form(draft: Draft, work: SourceId?) -> read ShortForm {
 }
 
 fn finished_text(style: Style, chapter: Chapter, works: [SourceId?], draft: Draft) -> Text {
-  claim result.bytes == right_text(chapter, works, draft)
+  claim result.bytes == right_text(style, chapter, works, draft)
 
   var parts = List.filled(chapter.layout.markers.size, List<Text>())
   for at, citation in chapter.citations {

@@ -12,11 +12,30 @@ pub data ShortForm {
   stem_key: Text,         // Works that have the same one share a run of letters.
 }
 
+pub spec fn differ_in_sentences(a: ShortForm, b: ShortForm) -> Bool {
+  a.in_sentence is none or a.in_sentence != b.in_sentence
+}
+
+spec fn are_distinct_in_sentences(forms: [ShortForm]) -> Bool {
+  every i, a in forms {
+    every j, b in forms { i == j or differ_in_sentences(a, b) }
+  }
+}
+
 // Returns a short form for each work. Letters are given in the order of `works`.
 pub fn assign(style: Style, works: [read Source], in_sentence: [Bool]) -> List<ShortForm> {
   claim result.size == works.size and result.all_distinct(form => form.text)
   claim every at, form in result {
     form.text == style.cite(works[at], form.details) + form.letter
+  }
+
+  // A sentence has the same details and letter, and tells the works apart too.
+  claim are_distinct_in_sentences(result)
+  claim every at, form in result {
+    (form.in_sentence is not none) == in_sentence[at]
+      and if form.in_sentence is some(opening) {
+        opening == style.cite_in_sentence(works[at], form.details) + form.letter
+      }
   }
 
   details = choose_details(style, works)
@@ -152,20 +171,31 @@ fn add_letters(
     form.text == stems[at] + form.letter and form.details == details[at]
   }
 
+  claim are_distinct_in_sentences(result)
+  claim every at, form in result {
+    (form.in_sentence is none) == (sentence_stems[at] is none)
+      and if sentence_stems[at] is some(stem) { form.in_sentence == stem + form.letter }
+  }
+
   var totals = Map<Text, Int>(), used = Map<Text, Int>()
   for key in keys { totals.increment(key) }
 
-  var forms = List<ShortForm>(), taken = Set<Text>()
+  var forms = List<ShortForm>(), taken = Set<Text>(), taken_in_sentences = Set<Text>()
   for at, stem in stems {
     invariant forms.size == at and forms.all_distinct(form => form.text)
     invariant every form in forms { taken.has(form.text) }
+    invariant are_distinct_in_sentences(forms)
+    invariant every form in forms {
+      if form.in_sentence is some(opening) { taken_in_sentences.has(opening) }
+    }
 
     edit number = used.get_or_insert(keys[at], if totals.get(keys[at]) == 1 { 0 } else { 1 })
     var letter = suffix(stem, number), text = stem + letter
 
     // The first letter should always be free. Passing over any that isn't keeps the short forms
     // distinct however a style writes its stems.
-    while taken.has(text) {
+    while taken.has(text)
+        or (sentence_stems[at] is some(it) and taken_in_sentences.has(it + letter)) {
       number += 1
       letter = suffix(stem, number)
       text = stem + letter
@@ -174,6 +204,7 @@ fn add_letters(
     number += 1
     taken.add(text)
     in_sentence = sentence_stems[at].map(it => it + letter)
+    if in_sentence is some(opening) { taken_in_sentences.add(opening) }
     forms.push(ShortForm { text, in_sentence, details: details[at], letter, stem_key: keys[at] })
   }
 
