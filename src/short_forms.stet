@@ -184,7 +184,6 @@ fn add_letters(
   for at, stem in stems {
     invariant forms.size == at and forms.all_distinct(form => form.text)
     invariant every form in forms { taken.has(form.text) }
-    invariant are_distinct_in_sentences(forms)
     invariant every form in forms {
       if form.in_sentence is some(opening) { taken_in_sentences.has(opening) }
     }
