@@ -108,18 +108,24 @@ A source is new when it's first cited, since only cited works are told apart. Wo
 The server is for trusted writers, and has no quotas. Within the limits, 1 MiB of contrived sources holds 120 MB, and a contrived thesis takes 5 s of CPU for each change. `OPEN` takes under a second on the largest thesis of ordinary sources, but about 18 s if 3,000 of them share a title, a year and a long list of names. Once memory is full, a writer who adds more may lose her connection.
 
 ## What's proved
-The rules in NOTES.md are proved from the parsed request to the reply's text, as far as this says. The proofs cover the requests that get a reply, and not a panic or a request that runs past its time or memory, which ends that connection.
+These are the parts of the rules in NOTES.md that are proved, and the parts that are only tested.
 
-1. **Short forms.** Two different sources never get the very same characters as their short form, whether both are in parentheses or both in sentences. Each form is the style's wording of its own source, followed by any letter, and a work's two forms are written from one choice of authors, initials and letter. `FINISH` fills each marker with just its own citations' forms and locators, in order, and lists them as a sentence does just when the marker begins with `[@+`. The wording of each form, the choice among initials, authors and letters, and that forms which differ only in case or punctuation get letters, are only tested.
-2. **The bibliography** has one entry for each cited source and no other, written from that source with its short form's letter. The reference list never has a key twice, or two sources that count as one work. What counts as one work, the entries' wording and order, and that a reader can get from a citation to its entry, are only tested.
-3. **Your text.** Every marker is found, nothing else is taken for one, and each of its parts becomes a citation, without the `+` of `[@+`. Only `CHAPTER` changes a chapter's text, `OPEN` replaces only an empty thesis, and `FINISH` returns every chapter with just its markers replaced. Carrying the text from the socket and back is only tested.
-4. **Upload order.** After every request, accepted or refused, the citations are those that would be worked out afresh from the stored thesis. Two different chapters that are sent one after the other, and accepted in both orders, leave the same stored thesis, with the same answers, and get the same finished one. If both are new, the limits take them in both orders or in neither. Orders with sources and answers in between are only tested.
-5. **No guessing.** A citation means the source that you answered, or else its certain match, and otherwise it's an open question, in either kind of marker. An answer stands until you answer again or change that chapter. `FINISH` is refused while a question is open, and otherwise only for its size. Which words a citation or a source has, which of them name the first author or might be another work's, and the `ASK` and `OPTION` lines, are only tested.
-6. **Reports.** If a citation outside the chapter that was just sent keeps its work and its short form changes, the reply has a `REVISED` line for that work, made from both forms and just those chapters. After `SOURCE` or `CORRECT`, `AFFECTED` is made from just the chapters where a short form or a match changed, and those where only a sentence's wording is found to have changed. Finding those is only tested. Which newly cited source is named after `CHAPTER` or `ANSWER` is only tested, as are the wording of these lines and that the reply has no others.
-7. **Coming back.** A change to a saved thesis gets its reply only after a write to the disk has been synced, and a connection adds to a file or deletes a saved thesis only after checking that it still holds it. What's written, reading it back, surviving a crash, and connections taking turns are only tested. Simulations kill the server, cut the power and fail the disk as it writes.
-8. **Your code.** A request on an unsaved thesis writes nothing, unless it's `SAVE` or `OPEN`. That a saved thesis is found only by its code, and that the code isn't written or logged, are only tested.
-9. **Edits.** When a chapter changes by more than the `+` of `[@+`, an answer is carried over just when exactly one citation in each text has its setting, and no other citation gets it. Each other answer has its `LOST` line in the reply, right after the `REVISED` and `AFFECTED` lines. Any other chapter that's sent again keeps all its answers. A setting is proved to hold the citation's own words. Which words of text it holds, the wording and order of the `LOST` lines, and that there are no others, are only tested.
+1. **Short forms.** Two different sources never get exactly the same short form, whether both are in parentheses or both in sentences. A work's two forms are written from the same source, the same choice of authors and initials, and the same year letter. `FINISH` fills each marker with just its own citations' forms and locators, in order, and uses the form for a sentence just when the marker begins with `[@+`. Choosing the initials, authors and letters is only tested, and so is telling apart forms that differ only in case or punctuation.
+2. **The bibliography** has one entry for each cited source and no others. Each is written from that source and its year letter. The reference list never has a key twice, or two sources that count as one work. Deciding what counts as one work is only tested, and so is that a reader can get from a citation to its entry.
+3. **Your text.** Every marker is found, and nothing else is taken for one. Each part of a marker becomes a citation, without the `+` of `[@+`. Only `CHAPTER` changes a chapter's text, and `FINISH` returns every chapter with just its markers replaced.
+4. **Upload order.** Citations depend on what the thesis holds now, and not on how it got there. Two chapters with different numbers, sent one after the other, give the same finished thesis and keep the same answers in either order, if both orders are accepted. If both chapters are new, the limits accept both orders or neither. Orders with sources and answers in between are only tested.
+5. **No guessing.** A citation means the source that you answered, or else its certain match. Otherwise it's an open question. An answer stands until you answer again or change that chapter. `FINISH` is refused while a question is open, and otherwise only for its size. A certain match rests on steps that are only tested: finding the words of a citation and a source, and deciding which of them name the first author or might be another work's.
+6. **Reports.** When a work's form in parentheses changes, a `REVISED` line gives both forms and just the chapters whose citations were revised, apart from a chapter that you've just sent. After `SOURCE` or `CORRECT`, `AFFECTED` lists every chapter where such a form or a match changed. Finding the chapters where only a sentence changed is only tested, and so is `AFFECTED` after `CHAPTER` or `ANSWER`.
+7. **Coming back.** A change to a saved thesis gets `OK` only after a write has been synced to the disk. `OPEN` replaces only an empty thesis. A connection that's saving a thesis checks that it hasn't been opened elsewhere before it saves a change or obeys `FORGET`. The rest is only tested: what's written, reading it back, surviving a crash, connections taking turns, and all that `SAVE` and `OPEN` do on the disk. That includes whether they could overwrite or delete saved work.
+8. **Your code.** No request but `SAVE` or `OPEN` saves anything from a connection whose thesis is unsaved. It's only tested that a saved thesis is found by its code alone, and that the code is never written to the disk or logged.
+9. **Edits.** A chapter keeps all its answers if it's sent again unchanged, or with only the `+` of `[@+` changed. After any other edit, an answer is carried over just when exactly one citation in each text has its setting, and only to that citation. Every answer that isn't carried over gets a `LOST` line. A setting holds the citation's own words, but finding the words around it is only tested.
 
-A refused request is proved to leave the connection's thesis as it was.
+A refused request is also proved to leave the connection's thesis as it was.
 
-The rest is only tested. That includes finding where a request ends, parsing it, storing the style and the sources that were sent, accepting each valid request, the limits' values and the handling of connections. Drawn dialogues compare the refusals, questions, lost answers, reports and finished theses with a plain model, which is in src/model.tests.
+The proofs don't cover a panic, or a request that runs past its time or memory. Either ends that connection. And these are only tested, for all the rules:
+
+- **Reading requests.** That means finding where one ends, parsing it, splitting a citation into its words and locator, accepting every valid request, and storing the style and sources that you sent.
+- **Wording.** That means how a short form, an entry or a line of a reply is written, the order of the entries and the `LOST` lines, which `ASK` and `OPTION` lines you get, and that a reply has no extra `REVISED`, `AFFECTED` or `LOST` lines.
+- **Connections.** That means carrying text over the socket, keeping your thesis from one request to the next, and the limits' values.
+
+The tests compare random dialogues with a plain model, which is in src/model.tests. Simulations kill the server, cut the power and fail the disk as it writes. REVIEWS.md lists the bugs that were found in the parts that are only tested.
