@@ -38,3 +38,46 @@ Each of these follows README.md or NOTES.md, or isn't ruled out by them, but cou
 - **Look-alikes and near duplicates.** "Cole" with a Latin and a Cyrillic C gave two citations that look the same. "Kelp: a history" and "Kelp. A history" are both accepted, while one author's two pieces called "Editorial", in different journals in one year, are refused as one.
 - **The bibliography can look wrong.** It's sorted by given names that it doesn't show, so `Smith, J. Z.` (Jane) comes before `Smith, J. A.` (John). "The World Bank" is under T, and `Tolkien, JRR` is listed as `Tolkien, J.`
 - **Sending sources after the chapters is slow on the largest thesis.** With 20,000 citations already sent and saved, 3,000 sources took 66 s. Sent first, and unsaved, they took 1 s.
+
+## 2027-01-09, second review, at 6b5adb4
+The code is as it was at the review above, so its findings stand, and I looked elsewhere. I tried French, Turkish and other non-English names and titles, and references and markers as they'd be pasted from other tools. On the server, I tried the size limits to the byte, half-closed, slow and silent connections, a full server, SIGTERM, writes that fail, and a data folder that was moved or replaced. I didn't wait out the two-hour timeout.
+
+Three random runs found nothing. About 3,000 edits kept and lost just the answers that a model of README.md did. In 2,500 theses of namesakes, the order of sources and chapters didn't matter, `AFFECTED` agreed with `REVISED`, and each citation led to just its own entry. And 2,500 theses of odd Unicode caused no panic, and the fifth of them that were saved reopened the same.
+
+### Bugs, worst first
+1. **The server cites the wrong work without asking, if a title's word is next to an apostrophe.**
+   - Input: these two sources, and a chapter with `[@Foucault archéologie | p. 12]`.
+
+         SOURCE savoir | Foucault, Michel | 1969 | L'archéologie du savoir
+         SOURCE mots | Foucault, Michel | 1966 | Les mots et les choses: une archéologie des sciences humaines
+
+   - Right: a question with both options, as when the first title is `Archéologie du savoir`. Both titles have that word, and README.md calls a match certain only when exactly one source has all the words.
+   - Got: `OK 0 open`, and `(Foucault, 1966, p. 12)`. The 1969 book, which the writer most likely meant, isn't in the bibliography. Sending it after the chapter raises no question either.
+   - Likewise, `[@Lack Darwin]` takes Lack's "Belief after Darwin" over his "Darwin's finches".
+
+2. **A dot inside brackets in a given name garbles the citation and the entry.**
+   - Input: cite `SOURCE kelp | Smith, John (Ed.) | 2019 | Kelp` and a work by `Smith, Kate`, in APA.
+   - Right: a citation and an entry with no stray bracket, as for `Smith, John (Jack)`, or else `ERR bad`. Any list with an edited book may have such a name.
+   - Got: `(J. E. ) Smith, 2019)` in the chapter, and `Smith, J. E. ). (2019). Kelp.` in the bibliography. `Smith, Robert (R.J.)` gives `(R. R. J. ) Smith, 2019)`.
+
+3. **A Turkish name in capitals is another author.** NOTES.md says that case doesn't make a name or a title different.
+   - Input: `SOURCE a | Yılmaz, Ali | 2019 | Deniz`, and then source `b`, the same but with `YILMAZ`.
+   - Right: `ERR duplicate`, as for `Yilmaz` and `YILMAZ`.
+   - Got: `OK`. Cited under both keys, the one work is in the bibliography twice.
+   - Likewise, two 2019 works by `Şahin, Ali` and `ŞAHİN, Ali` should get year letters. They finish as `(Şahin, 2019)` and `(ŞAHİN, 2019)`.
+
+4. **Some titles are filed without their first letter, and so get the wrong year letter.**
+   - Input: cite John Smith's 2019 works `Biology teaching`, `A.I. and you` and `À propos`.
+   - Right: `Biology teaching` last. NOTES.md ignores only a leading "A", "An" or "The", and says that dots don't count, so "A.I." is "AI".
+   - Got: `Biology teaching` first, with the others filed under I and P. `A/B testing` is filed under B, and `A-level results` under L.
+
+### For the owner to decide
+Each of these follows README.md or NOTES.md, or isn't ruled out by them, but could hurt a writer. I saw them all.
+
+- **A small word can choose between two works.** With the World Bank's "Poverty in Africa" and "The future of work", both of 2019, `[@the World Bank 2019]` takes the second with no question. `[@Marks and Spencer 2021]` likewise takes whichever of Marks & Spencer's works has "and" in its title.
+- **A page that doesn't follow `|` is dropped.** `[@smith kelp, p. 12]` gets a question about the work, and after the answer it finishes as `(Smith, 2019)`. `[@Smith 2019: 2]` took his "Tides, part 2" over his "Kelp forests", with no question.
+- **Near-markers stay in the finished thesis, with no warning.** `[see @smith]`, `[-@smith]` and `[ @smith]` come back as they were, and cite nothing. So does `\\[@smith]`, a marker after LaTeX's line break.
+- **A chapter with no closing `.` swallows the next one.** So does one whose `.` has a space after it. Chapter 2's command and text, and any `SOURCE` line before them, became part of chapter 1, with `OK 0 open`.
+- **Authors in another format are accepted, and come out wrong.** `Lee, Ann; et al.` is cited as `Lee & et al.`, and `Wu, Li et al.` is listed as `Wu, L. e. a.` One work was accepted three times, under `van der Berg, Jan`, `Berg, Jan van der` and `Jan van der Berg`.
+- **Some entries are out of the usual order.** Names that begin with Æ, Œ or Ħ come after Zola, and "Report, vol. 10" gets its year letter before "Report, vol. 2".
+- **Replacing the data folder under a running server lets a second server in.** I moved it away and copied it back, as a restore from a backup might. Both servers then took changes to one thesis with `OK`, and the second one's chapter was lost.
