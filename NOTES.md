@@ -1,10 +1,7 @@
 # Notes
 
 ## Open questions
-- **Are year letters right for works that only look alike in a sentence?** In APA, Lee and Park's
-  paper and one of that year by a body called "Lee and Park" would both be `Lee and Park (2020)`,
-  against rule 1. So once either is cited in a sentence, both get letters, in parentheses too, and
-  earlier chapters get `REVISED`. Until then they have none, so a thesis with no `[@+` is as it was.
+None.
 
 ## Rules that must always hold
 1. Two different works never share a finished short citation.
@@ -41,6 +38,8 @@
   their citations would otherwise be the same. Given names are spelled out if the initials match.
 - The bibliography is ordered by authors, year and title, ignoring case, accents and a leading "A",
   "An" or "The". "n.d." comes first and "in press" last. Year letters follow that order.
+- Works that look alike only in a sentence get their letters in parentheses too, so earlier chapters
+  get `REVISED`.
 - A marker's works keep its order. They're in parentheses, unless it begins with exactly `[@+`.
 - That `+` doesn't count toward a citation's 500 bytes. The 16 MiB of finished citations counts each
   work's form in parentheses, whichever kind of marker it's in.
