@@ -1,5 +1,35 @@
 // Which work a rough citation means, and which are offered, as the writer sees it.
 import ./dialogue { send, session_with }
+import ./session { Session }
+
+// The key that a citation is matched with, or "?" and the keys that are offered. It mustn't matter
+// which source was sent first, or whether the chapter came before them.
+fn outcome(rough: Str, sources: [Text]) -> Text {
+  chapter = "CHAPTER 1\n[@{rough}]\n"
+  requests = sources.map(source => "SOURCE {source}")
+  found = outcome_of(requests + [chapter])
+  expect outcome_of([chapter] + requests.reversed()) == found
+  found
+}
+
+fn outcome_of(requests: [Text]) -> Text {
+  var session = Session()
+  for request in requests { expect not send(edit session, request).starts_with("ERR") }
+
+  options = send(edit session, "QUESTIONS").lines().filter(line => line.starts_with("OPTION "))
+  if send(edit session, "FINISH").starts_with("ERR open") {
+    return "?{options.map(line => " {line.trim_prefix("OPTION ").cut(' ').0}").join("")}"
+  }
+
+  // Answering with the work that's already meant changes nothing.
+  finished = send(edit session, "FINISH")
+  for source in copy session.thesis.references.sources {
+    _ = send(edit session, "ANSWER 1.1 {source.key}")
+    if send(edit session, "FINISH") == finished { return source.key }
+  }
+
+  panic("a finished citation is of some source")
+}
 
 // ## Apostrophes
 
@@ -37,4 +67,44 @@ test "a title's word counts before an apostrophe, and a later source raises the 
     OK 1 open
 
     """
+}
+
+table Piece | text: Str | is_word: Bool {
+  l         | "L"       | false
+  accented  | "ç"       | false
+  qu        | "qu"      | true
+  dell      | "dell"    | true
+  ete       | "Été"     | true
+  darwin    | "Darwin"  | true
+}
+
+table Apostrophe | text: Str {
+  straight       | "'"
+  curly          | "’"
+  modifier       | "ʼ"
+}
+
+type Pieces = List<Piece> where 2 <= it.size <= 4
+
+test "a title's word counts whole, and as each part of two letters or more" (
+  pieces: Pieces,
+  apostrophe: Apostrophe,
+  typed: Piece,
+) {
+  word = pieces.map(piece => piece.text).join(apostrophe.text)
+  sources = ["k1 | Smith | 2019 | On ({word}) now", "k2 | Smith | 2020 | {typed.text} now"]
+  expect outcome("Smith {word}", sources) == "k1"
+  expect outcome("Smith {typed.text} now", sources)
+    == if typed.is_word and pieces.has(typed) { "? k1 k2" } else { "k2" }
+}
+
+test "a word before an apostrophe is as doubtful as it is alone" {
+  (rough, line, expected) = each(
+    ("Smith 2019", "Smith | 2021 | 2019_ floods", "? k"),
+    ("Smith 2019 floods", "Smith | 2021 | 2019_ floods", "k"),
+    ("Smith Darwin 1859", "Smith | 2021 | Darwin_ 1859 voyage", "k"),
+    ("Kate Smith", "Smith, John; Lee, Kate | 2021 | Kate_ kelp", "? k"),
+    ("Kent history", "Museum of Kent | 2021 | Kent_ history", "? k"),
+  )
+  expect outcome(rough, ["k | {line.replace("_", each("", "'s"))}"]) == expected
 }
