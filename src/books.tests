@@ -20,6 +20,7 @@ pub table Title | text: Str {
   tides         | "Tides"
   sand          | "Sand"
   life          | "Life of Smith"
+  edge          | "Kelp's edge"
 }
 
 pub type CoAuthors = List<Person> where it.size <= 4

@@ -223,7 +223,12 @@ pub fn Model.finished_text(self, chapter: [Cited], forms: Map<Text, Text>) -> Te
 }
 
 fn words_in(text: Str) -> List<Text> {
-  text.lower_ascii().replace(".", "").words().map(word => copy word)
+  text.lower_ascii().replace(".", "").replace("'", "").words().map(word => copy word)
+}
+
+fn title_words(book: Book) -> List<Text> {
+  parts = words_in(book.title.text.replace("'", " "))
+  words_in(book.title.text) + parts.filter(part => part.size >= 2)
 }
 
 fn names_of(people: [Person]) -> Text {
@@ -238,14 +243,14 @@ pub fn Model.meaning(self, cited: Cited) -> Text? {
   fitting = @listed.keys().filter(key => {
     book = @listed[key]
     joiners = ["", "and", "and et al"][min(book.others.size, 2)]
-    all = words_in("{key} {book.year()} {book.title.text} {names_of(book.authors())} {joiners}")
+    all = title_words(book) + words_in("{key} {book.year()} {names_of(book.authors())} {joiners}")
     rough.all(word => all.has(word))
   })
 
   [key] = fitting[..] else return none
   book = @listed[key]
   surname = words_in(book.first.surname)
-  elsewhere = words_in("{book.title.text} {names_of(book.others)} and et al of")
+  elsewhere = title_words(book) + words_in("{names_of(book.others)} and et al of")
   is_named = surname.all(word => rough.has(word))
     or surname.any(word => rough.has(word) and not elsewhere.has(word))
 

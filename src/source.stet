@@ -141,7 +141,7 @@ const small_words = "a an and at by for from in of on the to with et al"
 // The words that a citation may hold without meaning the first author.
 fn other_words(title: Str, co_authors: [Author]) -> Set<Text> {
   names = co_authors.map(author => "{author.surname} {author.given}")
-  Set.of(words.split("{title} {small_words} {names.join(" ")}"))
+  Set.of(words.of_title(title) + words.split("{small_words} {names.join(" ")}"))
 }
 
 fn doubtful_words(key: Str, authors: Authors, date: Date, title: Str) -> Map<Text, Set<Text>> {
@@ -150,7 +150,8 @@ fn doubtful_words(key: Str, authors: Authors, date: Date, title: Str) -> Map<Tex
 
   // A co-author's given name goes with her surname.
   var doubtful = Map<Text, Set<Text>>()
-  phrases = [key, date.text(), title].map(text => words.split(text))
+  phrases = [key, date.text()].map(text => words.split(text))
+    + words.title_phrases(title)
     + authors[1..].map(author => words.split(author.surname))
   for author in authors[1..] {
     surname = words.split(author.surname).last_items(1).filter(word => not own.has(word))

@@ -60,14 +60,14 @@ pub fn WordIndex.remove(edit self, id: SourceId, source: Source) {
 
 // The words that a writer might cite this source by.
 pub fn words_of(source: Source) -> List<Text> {
-  var text = "{source.key} {source.date.text()} {source.title}"
+  var text = "{source.key} {source.date.text()}"
   for author in source.authors {
     text.add(" {author.surname} {author.given} {author.initials()}")
   }
 
   if source.authors.size >= 2 { text.add(" and") }
   if source.authors.size >= 3 { text.add(" et al") }
-  words.split(text)
+  words.split(text) + words.of_title(source.title)
 }
 
 // Returns the sources that have every one of these words, or the first `limit` of them.

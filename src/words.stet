@@ -6,10 +6,30 @@ pub fn split(text: Str) -> List<Text> { spaced(text).words().map(word => copy wo
 
 // The same words with spaces between them, for a text that has too many to list.
 pub fn spaced(text: Str) -> Text {
+  folded(text, mark => if mark == '\'' { "" } else { " " })
+}
+
+// The words that a title may be cited by, some of them twice.
+pub fn of_title(title: Str) -> List<Text> { title_phrases(title).flat_map(phrase => phrase) }
+
+// A title's words in order, once as they're written and once cut at their apostrophes.
+pub fn title_phrases(title: Str) -> List<List<Text>> {
+  written = folded(title, mark => if mark == '\'' { "'" } else { " " })
+  [split(title), written.words().list().flat_map(word => apostrophe_parts(word))]
+}
+
+// The "l" of "l'été" and the "s" of "Darwin's" aren't words.
+fn apostrophe_parts(word: Str) -> List<Text> {
+  if not word.has('\'') { return [copy word] }
+  word.split('\'').filter(part => part.char_count() >= 2).map(part => copy part)
+}
+
+// Drops case and accents, and rewrites each character that isn't part of a word.
+fn folded(text: Str, rewrite: fn(Char) -> Str) -> Text {
   var plain = ""
   for c in unicode.fold_full(unicode.nfkd(with_plain_marks(text))).chars {
-    if c is '\u{300}'..='\u{36f}' | '\'' or unicode.is_default_ignorable(c) { continue }
-    plain.push_char(if is_in_word(c) { without_stroke(c) } else { ' ' })
+    if c is '\u{300}'..='\u{36f}' or unicode.is_default_ignorable(c) { continue }
+    if is_in_word(c) { plain.push_char(without_stroke(c)) } else { plain.add(rewrite(c)) }
   }
 
   plain
