@@ -108,3 +108,38 @@ test "a word before an apostrophe is as doubtful as it is alone" {
   )
   expect outcome(rough, ["k | {line.replace("_", each("", "'s"))}"]) == expected
 }
+
+// ## Small words
+
+test "a small word in one title doesn't choose that work" {
+  var session = session_with([
+    "poverty | World Bank | 2019 | Poverty in Africa",
+    "work | World Bank | 2019 | The future of work",
+    "fish | Marks & Spencer | 2021 | Sourcing fish",
+    "food | Marks & Spencer | 2021 | Food and drink",
+  ])
+  text = "[@the World Bank 2019] [@Marks and Spencer 2021] [@World Bank the future]"
+  expect send(edit session, "CHAPTER 1\n{text}\n") == """
+    ASK 1.1 | line 1 | the World Bank 2019 | 2 sources fit
+    OPTION poverty | World Bank | 2019 | Poverty in Africa
+    OPTION work | World Bank | 2019 | The future of work
+    ASK 1.2 | line 1 | Marks and Spencer 2021 | 2 sources fit
+    OPTION fish | Marks & Spencer | 2021 | Sourcing fish
+    OPTION food | Marks & Spencer | 2021 | Food and drink
+    OK 2 open
+
+    """
+  _ = send(edit session, "ANSWER 1.1 poverty")
+  _ = send(edit session, "ANSWER 1.2 fish")
+  expect send(edit session, "FINISH").lines()[1]
+    == "(World Bank, 2019b) (Marks & Spencer, 2021) (World Bank, 2019a)"
+}
+
+test "an initial and \"et al.\" still choose" {
+  var session = session_with([
+    "solo | Lee, Ann | 2020 | A reef",
+    "team | Lee, Bo; Park, Min; Kim, Jo | 2020 | Sand",
+  ])
+  expect send(edit session, "CHAPTER 1\n[@A. Lee] [@Lee et al.]\n") == "OK 0 open\n"
+  expect send(edit session, "FINISH").lines()[1] == "(A. Lee, 2020) (B. Lee et al., 2020)"
+}
