@@ -143,3 +143,64 @@ test "an initial and \"et al.\" still choose" {
   expect send(edit session, "CHAPTER 1\n[@A. Lee] [@Lee et al.]\n") == "OK 0 open\n"
   expect send(edit session, "FINISH").lines()[1] == "(A. Lee, 2020) (B. Lee et al., 2020)"
 }
+
+table Small | text: Str {
+  a         | "a"
+  an        | "an"
+  and_      | "and"
+  at        | "at"
+  by        | "by"
+  for_      | "for"
+  from      | "from"
+  in_       | "in"
+  of        | "of"
+  on        | "on"
+  the       | "the"
+  to        | "to"
+  with_     | "with"
+}
+
+type Smalls = List<Small> where it.size <= 3
+type Reports = List<(Smalls, Bool)> where 2 <= it.size <= 4
+
+fn spaced(smalls: [Small]) -> Text { smalls.map(small => small.text).join(" ") }
+
+test "works whose titles' small words are all that tells them apart are all offered" (
+  reports: Reports,
+) {
+  var sources = List<Text>(), on_kelp = ""
+  for at, (smalls, is_on_kelp) in reports {
+    topic = if is_on_kelp or at < 2 { "kelp" } else { "sand" }
+    sources.push("k{at} | Bank | 2019 | Part {at}: {spaced(smalls)} {topic}")
+    if topic == "kelp" { on_kelp += " k{at}" }
+  }
+
+  for (smalls, _) in reports[..2] {
+    expect outcome("Bank {spaced(smalls)} kelp", sources) == "?{on_kelp}"
+  }
+}
+
+test "a small word chooses a source that has it outside its title, and no other word is small" {
+  word = each(Small.all).text
+  other = "other | Lee, Bo | 2020 | Sand"
+  expect outcome("Lee {word} reef", ["k | Lee | 2020 | {word} reef", other]) == "k"
+  expect outcome("Lee {word}", ["k | Lee {word} | 2020 | {word} reef", other]) == "k"
+  expect outcome("Lee {word}", ["k | Lee, {word} | 2020 | {word} reef", other]) == "k"
+  expect outcome("Lee {word} k", ["k-{word} | Lee | 2020 | {word} reef", "k | Lee | 2020 | Ice"])
+    == "k-{word}"
+  for large in ["et", "al", "or", "la"] {
+    expect outcome("Lee {large}", ["k | Lee | 2020 | {large} reef", other]) == "k"
+  }
+}
+
+test "a small word that's in the title of a source that doesn't fit changes nothing" {
+  sources: List<Text> = [
+    "ann | Lee, Ann | 2020 | Reefs",
+    "pair | Lee, Bo; Park | 2020 | Sand",
+    "life | Lee, Bo | 2020 | Park",
+    "wu | Wu | 2020 | A park and its trees",
+  ]
+  expect outcome("A. Lee", sources) == "ann"
+  expect outcome("Lee and Park", sources) == "pair"
+  expect outcome("its", sources) == "? wu" and outcome("a and", sources) == "? wu"
+}
