@@ -84,6 +84,8 @@ In a title, a word with an apostrophe counts whole, and also as each of its part
 
 A match is certain when exactly one source has all the words, and they name its first author or are its key. Otherwise the server asks. It also asks if an initial, a given name or a year might be another work's, as when `[@K. Smith]` fits only John Smith and Kate Lee.
 
+A small word that such a source has only in its title rules out no other source. So `[@the World Bank 2019]` asks about both "The future of work" and "Poverty in Africa". The small words are a, an, and, at, by, for, from, in, of, on, the, to and with.
+
 ### Editing
 A chapter that's sent again unchanged keeps all its answers, and so does one in which you've only changed `[@` to `[@+` or back. If it has changed otherwise, each answer follows its citation's *setting*: its own words, in order, with the five words of text before its marker and the five after it. Other markers, locators, case, accents, punctuation and line breaks don't count.
 

@@ -20,6 +20,7 @@ pub table Title | text: Str {
   tides         | "Tides"
   sand          | "Sand"
   life          | "Life of Smith"
+  the_tides     | "The tides"
   edge          | "Kelp's edge"
 }
 

@@ -235,20 +235,29 @@ fn names_of(people: [Person]) -> Text {
   people.map(it => "{it.surname} {it.given} {it.given.first_bytes(1)}").join(" ")
 }
 
+fn other_words(key: Str, book: Book) -> List<Text> {
+  joiners = ["", "and", "and et al"][min(book.others.size, 2)]
+  words_in("{key} {book.year()} {names_of(book.authors())} {joiners}")
+}
+
+// The keys of the books that have all these words.
+fn Model.having(self, rough: [Text]) -> List<Text> {
+  @listed.keys().filter(key => {
+    all = title_words(@listed[key]) + other_words(key, @listed[key])
+    rough.all(word => all.has(word))
+  })
+}
+
 // The key of the work that a citation means, or none if the server has to ask.
 pub fn Model.meaning(self, cited: Cited) -> Text? {
   if cited.answer is some(key) { return key }
 
   rough = words_in(cited.rough)
-  fitting = @listed.keys().filter(key => {
-    book = @listed[key]
-    joiners = ["", "and", "and et al"][min(book.others.size, 2)]
-    all = title_words(book) + words_in("{key} {book.year()} {names_of(book.authors())} {joiners}")
-    rough.all(word => all.has(word))
-  })
-
-  [key] = fitting[..] else return none
+  [key] = @having(rough)[..] else return none
   book = @listed[key]
+  remaining = rough.filter(word => word is not "of" | "the" or other_words(key, book).has(word))
+  if @having(remaining) != [key] { return none }
+
   surname = words_in(book.first.surname)
   elsewhere = title_words(book) + words_in("{names_of(book.others)} and et al of")
   is_named = surname.all(word => rough.has(word))

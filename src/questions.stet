@@ -15,7 +15,7 @@ pub fn ask(thesis: Thesis, places: [Place]) -> Text {
 fn question(thesis: Thesis, place: Place) -> Text {
   citation = thesis.citation_at(place) else panic("a question is about a citation")
   candidates = thesis.references.candidates(citation.words)
-  doubt: Text = match (candidates.have_all_words, candidates.ids.size) {
+  doubt: Text = match (candidates.do_fit, candidates.ids.size) {
     (_, 0) => "no source fits"
     (false, _) => "no source fits exactly"
     (true, 1) => why_not_certain(citation.words, thesis.references.sources[candidates.ids[0]])

@@ -15,11 +15,9 @@ pub type References { pub readonly sources: List<Source> = [], index: WordIndex 
   // The index is never stale.
   claim every word: Text {
     every id: SourceId {
-      @index.lists(word, id) == (@sources.get(id) is some(source) and has_word(source, word))
+      @index.lists(word, id) == (@sources.get(id) is some(source) and source.words.has(word))
     }
   }
-
-spec fn has_word(source: Source, word: Text) -> Bool { word_index.words_of(source).has(word) }
 
 pub fn References.new() -> References { References {} }
 
@@ -94,12 +92,18 @@ pub fn References.id_of(self, key: Str) -> SourceId {
 
 // A match is certain if just one source has all the words, and they name its first author or are
 // its key. Otherwise "smith" could silently cite someone else's book about Smith. Nor may any of
-// them be a stray, or "k smith" could cite John Smith and Kate Lee.
+// them be a stray, or "k smith" could cite John Smith and Kate Lee. And a small word of its title
+// rules out no other source, or "the world bank" would choose among the bank's reports.
 pub fn References.certain_match(self, rough: [Text]) -> SourceId? {
   claim every id: SourceId { (result == id) == is_certain(@sources, rough, id) }
 
   [id] = @index.with_all(rough, 2)[..] else return none
   source = @sources[id]
+  if rough.any(word => source.weak_words.has(word))
+      and @index.with_all(loosened(rough, source), 2).size > 1 {
+    return none
+  }
+
   is_named = names_first_author(rough, source) and stray_word(rough, source) is none
   if is_named or words.split(source.key) == rough { id } else { none }
 }
@@ -107,12 +111,19 @@ pub fn References.certain_match(self, rough: [Text]) -> SourceId? {
 pub spec fn is_certain(sources: [Source], rough: [Text], id: SourceId) -> Bool {
   id < sources.size
     and (every at, source in sources { fits(rough, source) == (at == id) })
+    and (every at, source in sources { at == id or not is_rival(rough, sources[id], source) })
     and ((has_first_author(rough, sources[id]) and has_no_stray(rough, sources[id]))
       or words.split(sources[id].key) == rough)
 }
 
 spec fn fits(rough: [Text], source: Source) -> Bool {
-  rough.size > 0 and every word in rough { has_word(source, word) }
+  rough.size > 0 and every word in rough { source.words.has(word) }
+}
+
+// `other` lacks nothing but small words that `source` has only in its title.
+spec fn is_rival(rough: [Text], source: Source, other: Source) -> Bool {
+  (any word in rough { not source.weak_words.has(word) })
+    and every word in rough { other.words.has(word) or source.weak_words.has(word) }
 }
 
 spec fn has_first_author(rough: [Text], source: Source) -> Bool {
@@ -126,6 +137,11 @@ spec fn has_no_stray(rough: [Text], source: Source) -> Bool {
       rough.count(other => other == word) == 1 and any other in rough { companions.has(other) }
     }
   }
+}
+
+// What another source needs, to be offered beside this one that has all the words.
+fn loosened(rough: [Text], source: Source) -> List<Text> {
+  rough.filter(word => not source.weak_words.has(word))
 }
 
 // "berg" names van der Berg, but the "of" in "origin of species" doesn't name the Museum of Kent.
@@ -143,18 +159,22 @@ pub fn stray_word(rough: [Text], source: Source) -> read Text? {
   })
 }
 
-// The sources to offer for a citation. They have all of its words, or else come the closest.
-pub data Candidates { ids: List<SourceId>, have_all_words: Bool }
+// The sources to offer for a citation. They fit it, or else come the closest.
+pub data Candidates { ids: List<SourceId>, do_fit: Bool }
 
 pub fn References.candidates(self, rough: [Text]) -> Candidates {
   var ids = @index.with_all(rough, max_sources)
-  have_all_words = not ids.is_empty()
-  if not have_all_words {
+  do_fit = not ids.is_empty()
+  if do_fit {
+    var needed = copy rough
+    for id in ids { needed = loosened(needed, @sources[id]) }
+    if not needed.is_empty() { ids = @index.with_all(needed, max_sources) }
+  } else {
     scores = @index.scores(rough)
     best = scores.values().max()
     ids = scores.filter_map((id, score) => if score == best { id } else { none })
   }
 
   ids.sort_by(id => @sources[id].key[..])
-  Candidates { ids, have_all_words }
+  Candidates { ids, do_fit }
 }

@@ -68,6 +68,8 @@ pub data Source {
   title_key: Text,
   details: Text,  // The publisher or the journal, which may be empty.
   order: Order,
+  words: Set<Text>,       // All that a writer might cite it by.
+  weak_words: Set<Text>,  // The small words that it has only in its title.
   // The words of the first author's surname, and those of them that could mean nothing else here.
   surname_words: Set<Text>,
   telling_words: Set<Text>,
@@ -120,7 +122,8 @@ pub fn parse(line: Str) -> Source {
   date = parse_date(year)
   order = Order(key, authors, date, title)
   surname_words = Set.of(words.split(authors[0].surname))
-  telling_words = surname_words.difference(other_words(title, authors[1..]))
+  in_title = Set.of(words.of_title(title))
+  elsewhere = words_outside_title(key, authors, date)
   Source {
     key,
     authors,
@@ -129,19 +132,32 @@ pub fn parse(line: Str) -> Source {
     title_key: comparable(title),
     details,
     order,
+    words: in_title.union(elsewhere),
+    weak_words: small_words.intersection(in_title).difference(elsewhere),
     surname_words,
-    telling_words,
+    telling_words: surname_words.difference(other_words(in_title, authors[1..])),
     doubtful_words: doubtful_words(key, authors, date, title),
     line,
   }
 }
 
-const small_words = "a an and at by for from in of on the to with et al"
+const small_words = Set.of(words.split("a an and at by for from in of on the to with"))
+
+fn words_outside_title(key: Str, authors: Authors, date: Date) -> Set<Text> {
+  var text = "{key} {date.text()}"
+  for author in authors {
+    text.add(" {author.surname} {author.given} {author.initials()}")
+  }
+
+  if authors.size >= 2 { text.add(" and") }
+  if authors.size >= 3 { text.add(" et al") }
+  Set.of(words.split(text))
+}
 
 // The words that a citation may hold without meaning the first author.
-fn other_words(title: Str, co_authors: [Author]) -> Set<Text> {
+fn other_words(in_title: Set<Text>, co_authors: [Author]) -> Set<Text> {
   names = co_authors.map(author => "{author.surname} {author.given}")
-  Set.of(words.of_title(title) + words.split("{small_words} {names.join(" ")}"))
+  in_title.union(small_words).union(Set.of(words.split("et al {names.join(" ")}")))
 }
 
 fn doubtful_words(key: Str, authors: Authors, date: Date, title: Str) -> Map<Text, Set<Text>> {

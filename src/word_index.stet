@@ -18,16 +18,15 @@ pub fn WordIndex.add(edit self, id: SourceId, source: Source) {
   claim every word: Text {
     every any_id: SourceId {
       @lists(word, any_id)
-        == ((old self).lists(word, any_id) or (any_id == id and words_of(source).has(word)))
+        == ((old self).lists(word, any_id) or (any_id == id and source.words.has(word)))
     }
   }
 
-  added = words_of(source)
-  for at, word in added {
+  for word in source.words {
     invariant every any_word: Text {
       every any_id: SourceId {
-        @lists(any_word, any_id)
-          == ((old self).lists(any_word, any_id) or (any_id == id and added[..at].has(any_word)))
+        is_done = any_id == id and source.words.has(any_word) and not _rest.has(any_word)
+        @lists(any_word, any_id) == ((old self).lists(any_word, any_id) or is_done)
       }
     }
 
@@ -39,15 +38,14 @@ pub fn WordIndex.remove(edit self, id: SourceId, source: Source) {
   claim every word: Text {
     every any_id: SourceId {
       @lists(word, any_id)
-        == ((old self).lists(word, any_id) and not (any_id == id and words_of(source).has(word)))
+        == ((old self).lists(word, any_id) and not (any_id == id and source.words.has(word)))
     }
   }
 
-  removed = Set.of(words_of(source))
-  for word in removed {
+  for word in source.words {
     invariant every any_word: Text {
       every any_id: SourceId {
-        is_done = any_id == id and removed.has(any_word) and not _rest.has(any_word)
+        is_done = any_id == id and source.words.has(any_word) and not _rest.has(any_word)
         @lists(any_word, any_id) == ((old self).lists(any_word, any_id) and not is_done)
       }
     }
@@ -56,18 +54,6 @@ pub fn WordIndex.remove(edit self, id: SourceId, source: Source) {
     ids.swap_remove(id)
     if ids.is_empty() { _ = @holders.swap_remove(word) }
   }
-}
-
-// The words that a writer might cite this source by.
-pub fn words_of(source: Source) -> List<Text> {
-  var text = "{source.key} {source.date.text()}"
-  for author in source.authors {
-    text.add(" {author.surname} {author.given} {author.initials()}")
-  }
-
-  if source.authors.size >= 2 { text.add(" and") }
-  if source.authors.size >= 3 { text.add(" et al") }
-  words.split(text) + words.of_title(source.title)
 }
 
 // Returns the sources that have every one of these words, or the first `limit` of them.
