@@ -204,3 +204,25 @@ test "a small word that's in the title of a source that doesn't fit changes noth
   expect outcome("Lee and Park", sources) == "pair"
   expect outcome("its", sources) == "? wu" and outcome("a and", sources) == "? wu"
 }
+
+// ## Abbreviations
+
+test "an abbreviation's dots don't choose between two works" {
+  var session =
+    session_with(["air | U.S. EPA | 2019 | Air quality", "water | US EPA | 2019 | Water quality"])
+  text = "[@US EPA 2019] [@U.S. EPA 2019] [@US EPA air] [@U.S. EPA water]"
+  expect send(edit session, "CHAPTER 1\n{text}\n") == """
+    ASK 1.1 | line 1 | US EPA 2019 | 2 sources fit
+    OPTION air | U.S. EPA | 2019 | Air quality
+    OPTION water | US EPA | 2019 | Water quality
+    ASK 1.2 | line 1 | U.S. EPA 2019 | 2 sources fit
+    OPTION air | U.S. EPA | 2019 | Air quality
+    OPTION water | US EPA | 2019 | Water quality
+    OK 2 open
+
+    """
+  _ = send(edit session, "ANSWER 1.1 air")
+  _ = send(edit session, "ANSWER 1.2 water")
+  expect send(edit session, "FINISH").lines()[1]
+    == "(U.S. EPA, 2019a) (US EPA, 2019b) (U.S. EPA, 2019a) (US EPA, 2019b)"
+}
