@@ -226,3 +226,106 @@ test "an abbreviation's dots don't choose between two works" {
   expect send(edit session, "FINISH").lines()[1]
     == "(U.S. EPA, 2019a) (US EPA, 2019b) (U.S. EPA, 2019a) (US EPA, 2019b)"
 }
+
+table Abbreviation | spellings: Str {
+  us               | "US/U.S./U.S/U. S./U\u{ff0e}S\u{ff0e}"
+  usa              | "USA/U.S.A./U. S. A./U.S.A/u.s.a."
+  epa              | "EPA/E.P.A./E. P. A./E.P.A/EPA."
+  phd              | "PhD/Ph.D./Ph.D/PH.D./PHD"
+  dphil            | "DPhil/D.Phil./D.Phil/d.phil./DPHIL"
+  ussr             | "СССР/С.С.С.Р./С. С. С. Р./с.с.с.р./ссср"
+}
+
+type Spelling = Int where 0 <= it < 5
+
+// Each "_" is an abbreviation.
+table Reference | line: Str {
+  body          | "_ | 2019 | Kelp"
+  navy          | "_ Navy | 2019 | Kelp"
+  surname       | "Smith _, Sam | 2019 | Kelp"
+  co_author     | "Smith, Jo; _ Navy | 2019 | Kelp"
+  title         | "Smith, Jo | 2019 | A _ view of kelp"
+  possessive    | "Smith, Jo | 2019 | The Navy and l'_"
+  many_initials | "Smith, Jo; Wu, Uma Sue; Li, Eva Pia Ann | 2019 | _ kelp"
+  none_at_all   | "Smith, Sam | 2019 | Kelp"
+}
+
+table Rough | text: Str {
+  alone     | "_"
+  year      | "_ 2019"
+  navy      | "the _ Navy"
+  smith     | "Smith _"
+  view      | "Smith a _ view"
+  initial   | "S. Smith"
+}
+
+type Written = (Reference, Spelling)
+type Shelf = List<Written> where 1 <= it.size <= 4
+
+fn Abbreviation.put_in(self, text: Str, spelling: Spelling) -> Text {
+  text.replace("_", @spellings.split('/').list()[spelling])
+}
+
+test "an abbreviation's dots change no match, in a marker, a name or a title" (
+  short: Abbreviation,
+  rough: Rough,
+  typed: Spelling,
+  shelf: Shelf,
+) {
+  var as_written = List<Text>(), undotted = List<Text>()
+  for at, (reference, spelling) in shelf {
+    line = "k{at} | {reference.line}, {at}"
+    as_written.push(short.put_in(line, spelling))
+    undotted.push(short.put_in(line, 0))
+  }
+
+  expected = outcome(short.put_in(rough.text, 0), undotted)
+  expect outcome(short.put_in(rough.text, typed), as_written) == expected
+}
+
+test "abbreviations are found beside each other, and beside other words and initials" {
+  spellings = each(
+    ["U.S. E.P.A.", "US EPA", "U. S. EPA", "U.S.EPA", "U S EPA", "US E.P.A."],
+    ["A U.S. view", "A US view", "A U. S. view"],
+    ["U.S.-U.K. trade", "US-UK trade"],
+    ["The U.S.'s role", "The US’s role"],
+    ["T.S.Eliot", "T. S. Eliot", "TS Eliot"],
+  )
+  sources = List.filled_by(spellings.size, at => "k{at} | Smith, Jo | {at + 1} | {spellings[at]}")
+  for spelling in spellings {
+    expect outcome("J. Smith {spelling}", sources)
+      == "?{List.filled_by(spellings.size, at => " k{at}").join("")}"
+    for source in sources { expect outcome("Smith {spelling}", [source]) == source[..2] }
+  }
+}
+
+test "a dot between longer words or digits still parts them" {
+  expect outcome("Smith node", ["k | Smith | 2019 | Node.js"]) == "k"
+  expect outcome("Smith E. coli", ["k | Smith | 2019 | E.coli"]) == "k"
+  expect outcome("J.Smith.2019", ["k | Smith, Jo | 2019 | Kelp"]) == "k"
+  expect outcome("Amazon.com", ["k | Amazon.com | 2019 | Amazon.com today"]) == "k"
+  expect outcome("Smith 20", ["k1 | Smith | 2019 | Web 2.0", "k2 | Smith | 2019 | Web 20"]) == "k2"
+}
+
+test "initials aren't a given name, or the end of \"et al.\"" {
+  sources: List<Text> = [
+    "al | Smith, Al | 2019 | Kelp",
+    "amy | Smith, A. L. | 2019 | Tides",
+    "team | Smith, Jo; Wu; Kim | 2019 | Sand",
+  ]
+  expect outcome(each("A. L. Smith", "A.L. Smith", "A L Smith"), sources) == "amy"
+  expect outcome("Al Smith", sources[..2]) == "al"
+  expect outcome("Al Smith", sources[1..2]) == "? amy"
+  expect outcome("A.L. Smith", sources[..1]) == "? al"
+}
+
+test "initials that happen to spell a word don't cite another person's work" {
+  (rough, line, expected) = each(
+    ("A. N. Smith", "Smith, Jo | 2019 | An atlas", "? k"),
+    ("M.A. Smith", "Smith, Jo; Ma, Li | 2019 | Kelp", "? k"),
+    ("M.A. Smith", "Ma, Li; Smith, Jo | 2019 | Kelp", "? k"),
+    ("A. N. Smith", "Smith, Ann Nell | 2019 | An atlas", "k"),
+    ("U.S. E.P.A.", "Us Epa | 2019 | Air", "k"),
+  )
+  expect outcome(rough, ["k | {line}"]) == expected
+}
