@@ -24,6 +24,10 @@ None.
 - A single letter, a four-digit number or a co-author's given name, unless it's the first author's
   or the work's year, is a stray, and the server asks. It isn't one if the citation has it just once,
   along with that co-author's surname or a word that's next to it in the title, key or "n.d.".
+- The letters of "U.S." or "U. S." in a surname or a title aren't words by themselves. Longer words
+  with a dot between them, as in "Node.js", count both apart and as one. Numbers are never joined.
+- Initials that only fit by spelling a word of two or three letters, as "A. N." does "An", are
+  strays, unless the source has that word in capitals, with dots or in an organization's name.
 - Digits count as letters in the parts of a title's word, so "1984's" has the word "1984".
 - An answer is for one citation, since the same rough words may mean another work elsewhere.
 - An answer outlasts new and corrected sources, and follows its citation's setting through an edit.

@@ -80,6 +80,8 @@ A marker that begins with `[@+` has its names in the sentence, and any other is 
 
 Harvard has no comma before that last "and". The `+` isn't one of the citation's words, so it changes no match, and `ASK` and `LOST` leave it out. `REVISED` shows the form that's used in parentheses, and lists the chapters with either kind of marker.
 
+An abbreviation fits the same sources with or without its dots, whether it's in the marker, a surname, an organization's name or a title. So "U.S." is "US", and "Ph.D." is "PhD". In a given name, "A. L." isn't "Al".
+
 In a title, a word with an apostrophe counts whole, and also as each of its parts that has two letters or more. So `archéologie` fits "L'archéologie du savoir".
 
 A match is certain when exactly one source has all the words, and they name its first author or are its key. Otherwise the server asks. It also asks if an initial, a given name or a year might be another work's, as when `[@K. Smith]` fits only John Smith and Kate Lee.

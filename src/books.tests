@@ -21,6 +21,8 @@ pub table Title | text: Str {
   sand          | "Sand"
   life          | "Life of Smith"
   the_tides     | "The tides"
+  dotted        | "U.S. sand"
+  undotted      | "US sand"
   edge          | "Kelp's edge"
 }
 

@@ -2,7 +2,7 @@
 import ./markers { Layout }
 import ./refusal { Refusal }
 import ./source { SourceId }
-import ./words
+import ./words { Term }
 
 pub const max_chapter_size = 4 << 20
 pub const max_citations = 20_000
@@ -18,6 +18,7 @@ pub data Citation {
   line: Int,     // The line on which its marker begins.
   rough: Text,
   words: List<Text>,
+  terms: List<Term>,         // The same words, as they're matched with sources.
   locator: Text,             // A page or a section, which may be empty.
   answer: SourceId? = none,  // The work that the writer says it means.
 }
@@ -149,6 +150,7 @@ fn parse_citation(text: Str, marker: Size, line: Int) -> Citation {
     line,
     rough: rough.trim(),
     words: rough_words,
+    terms: words.terms(rough),
     locator: (locator else "").trim(),
   }
 }

@@ -36,7 +36,7 @@ pub spec fn means(citation: Citation, sources: [Source], id: SourceId) -> Bool {
   if citation.answer is some(answer) {
     answer == id
   } else {
-    is_certain(sources, citation.words, id)
+    is_certain(sources, citation.terms, id)
   }
 }
 
@@ -144,7 +144,7 @@ fn resolve(place: Chapter?, references: References) -> List<SourceId?> {
   claim are_meant(result, place, references.sources)
 
   some(chapter) = place else return []
-  chapter.citations.map(citation => citation.answer else references.certain_match(citation.words))
+  chapter.citations.map(citation => citation.answer else references.certain_match(citation.terms))
 }
 
 pub fn Draft.open_questions(self) -> List<Place> {

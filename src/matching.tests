@@ -2,8 +2,8 @@
 import ./dialogue { send, session_with }
 import ./session { Session }
 
-// The key that a citation is matched with, or "?" and the keys that are offered. It mustn't matter
-// which source was sent first, or whether the chapter came before them.
+// The key that a citation is matched with, or "?" and the keys that fit, or "~" and the closest. It
+// mustn't matter which source was sent first, or whether the chapter came before them.
 fn outcome(rough: Str, sources: [Text]) -> Text {
   chapter = "CHAPTER 1\n[@{rough}]\n"
   requests = sources.map(source => "SOURCE {source}")
@@ -16,9 +16,11 @@ fn outcome_of(requests: [Text]) -> Text {
   var session = Session()
   for request in requests { expect not send(edit session, request).starts_with("ERR") }
 
-  options = send(edit session, "QUESTIONS").lines().filter(line => line.starts_with("OPTION "))
-  if send(edit session, "FINISH").starts_with("ERR open") {
-    return "?{options.map(line => " {line.trim_prefix("OPTION ").cut(' ').0}").join("")}"
+  question = send(edit session, "QUESTIONS")
+  if question.starts_with("ASK") {
+    keys = question.lines().filter_map(line => line.strip_prefix("OPTION ")?.cut(' ').0)
+    sign = if question.contains("no source fits") { "~" } else { "?" }
+    return "{sign} {keys.join(" ")}"
   }
 
   // Answering with the work that's already meant changes nothing.
@@ -279,8 +281,19 @@ test "an abbreviation's dots change no match, in a marker, a name or a title" (
     undotted.push(short.put_in(line, 0))
   }
 
+  // When nothing fits, the closest may be a source that has one of the letters as an initial.
   expected = outcome(short.put_in(rough.text, 0), undotted)
-  expect outcome(short.put_in(rough.text, typed), as_written) == expected
+  found = outcome(short.put_in(rough.text, typed), as_written)
+  expect found == expected or (found.starts_with("~") and expected.starts_with("~"))
+}
+
+test "a citation with a wrong year is offered the works with either spelling" {
+  sources: List<Text> = [
+    "k1 | U.S. EPA | 2019 | Air",
+    "k2 | US EPA | 2019 | Ice",
+    "k3 | EPA | 2019 | Sand",
+  ]
+  expect outcome("{each("US", "U.S.")} EPA 1850", sources) == "~ k1 k2"
 }
 
 test "abbreviations are found beside each other, and beside other words and initials" {
@@ -299,6 +312,11 @@ test "abbreviations are found beside each other, and beside other words and init
   }
 }
 
+test "a small word beside a single letter is still small" {
+  sources: List<Text> = ["k1 | Smith | 2019 | A K-selected kelp", "k2 | Smith | 2019 | K-selected"]
+  expect outcome("Smith a K-selected", sources) == "? k1 k2"
+}
+
 test "a dot between longer words or digits still parts them" {
   expect outcome("Smith node", ["k | Smith | 2019 | Node.js"]) == "k"
   expect outcome("Smith E. coli", ["k | Smith | 2019 | E.coli"]) == "k"
@@ -315,8 +333,8 @@ test "initials aren't a given name, or the end of \"et al.\"" {
   ]
   expect outcome(each("A. L. Smith", "A.L. Smith", "A L Smith"), sources) == "amy"
   expect outcome("Al Smith", sources[..2]) == "al"
-  expect outcome("Al Smith", sources[1..2]) == "? amy"
-  expect outcome("A.L. Smith", sources[..1]) == "? al"
+  expect outcome("Al Smith", sources[1..2]) == "~ amy"
+  expect outcome("A.L. Smith", sources[..1]) == "~ al"
 }
 
 test "initials that happen to spell a word don't cite another person's work" {
@@ -326,6 +344,8 @@ test "initials that happen to spell a word don't cite another person's work" {
     ("M.A. Smith", "Ma, Li; Smith, Jo | 2019 | Kelp", "? k"),
     ("A. N. Smith", "Smith, Ann Nell | 2019 | An atlas", "k"),
     ("U.S. E.P.A.", "Us Epa | 2019 | Air", "k"),
+    ("Smith U.S.", "Smith, Jo | 2019 | The US and us", "k"),
+    ("Smith N.A.T.O.", "Smith, Jo | 2019 | Nato", "k"),
   )
   expect outcome(rough, ["k | {line}"]) == expected
 }

@@ -129,7 +129,7 @@ fn settings_of(chapter: [Cited]) -> List<(Int, List<Text>, Int)> {
   List.filled_by(chapter.size, at => {
     before = 1 + chapter[1..at + 1].count(cited => not cited.shares_marker)
     after = chapter[at + 1..].count(cited => not cited.shares_marker)
-    (min(before, 5), words_in(chapter[at].rough), min(after, 5))
+    (min(before, 5), words_in(chapter[at].rough.replace(".", " ")), min(after, 5))
   })
 }
 
@@ -141,7 +141,7 @@ fn Model.list(edit self, slot: Slot, book: Book) -> Text? {
 }
 
 fn is_same(a: Book, b: Book) -> Bool {
-  a.title == b.title
+  words_in(a.title.text) == words_in(b.title.text)
     and a.year() == b.year()
     and a.others.size == b.others.size
     and every at, person in a.authors() {

@@ -3,6 +3,7 @@ import ./chapter { Place }
 import ./references
 import ./source { Source }
 import ./thesis { Thesis }
+import ./words { Term }
 
 // A reply shows no more than this, and its last line counts all the open questions.
 const max_questions_shown = 20
@@ -14,11 +15,11 @@ pub fn ask(thesis: Thesis, places: [Place]) -> Text {
 
 fn question(thesis: Thesis, place: Place) -> Text {
   citation = thesis.citation_at(place) else panic("a question is about a citation")
-  candidates = thesis.references.candidates(citation.words)
+  candidates = thesis.references.candidates(citation.terms)
   doubt: Text = match (candidates.do_fit, candidates.ids.size) {
     (_, 0) => "no source fits"
     (false, _) => "no source fits exactly"
-    (true, 1) => why_not_certain(citation.words, thesis.references.sources[candidates.ids[0]])
+    (true, 1) => why_not_certain(citation.terms, thesis.references.sources[candidates.ids[0]])
     (true, count) => "{count} sources fit"
   }
 
@@ -32,7 +33,7 @@ fn question(thesis: Thesis, place: Place) -> Text {
   text
 }
 
-fn why_not_certain(rough: [Text], source: Source) -> Text {
-  word = references.stray_word(rough, source) else return "the first author isn't named"
-  "\"{word}\" may mean another work"
+fn why_not_certain(rough: [Term], source: Source) -> Text {
+  stray = references.stray_word(rough, source) else return "the first author isn't named"
+  "\"{stray.word}\" may mean another work"
 }

@@ -1,8 +1,8 @@
 // The reference list, which holds each work once, and the rules for matching a citation with it.
 import ./refusal { Refusal }
 import ./source { same_work_is_mutual, Source, SourceId }
-import ./word_index { WordIndex }
-import ./words
+import ./word_index { fits, WordIndex }
+import ./words { Term }
 
 const max_sources = 3_000
 const max_list_size = 1 << 20
@@ -13,11 +13,7 @@ pub type References { pub readonly sources: List<Source> = [], index: WordIndex 
     every j, b in @sources { i == j or (a.key != b.key and not a.is_same_work(b)) }
   }
   // The index is never stale.
-  claim every word: Text {
-    every id: SourceId {
-      @index.lists(word, id) == (@sources.get(id) is some(source) and source.words.has(word))
-    }
-  }
+  claim @index.is_of(@sources)
 
 pub fn References.new() -> References { References {} }
 
@@ -94,83 +90,91 @@ pub fn References.id_of(self, key: Str) -> SourceId {
 // its key. Otherwise "smith" could silently cite someone else's book about Smith. Nor may any of
 // them be a stray, or "k smith" could cite John Smith and Kate Lee. And a small word of its title
 // rules out no other source, or "the world bank" would choose among the bank's reports.
-pub fn References.certain_match(self, rough: [Text]) -> SourceId? {
+pub fn References.certain_match(self, rough: [Term]) -> SourceId? {
   claim every id: SourceId { (result == id) == is_certain(@sources, rough, id) }
 
-  [id] = @index.with_all(rough, 2)[..] else return none
+  [id] = @index.with_all(@sources, rough, 2)[..] else return none
   source = @sources[id]
-  if rough.any(word => source.weak_words.has(word))
-      and @index.with_all(loosened(rough, source), 2).size > 1 {
+  if rough.any(term => source.weak_words.has(source.sense(term)))
+      and @index.with_all(@sources, loosened(rough, source), 2).size > 1 {
     return none
   }
 
   is_named = names_first_author(rough, source) and stray_word(rough, source) is none
-  if is_named or words.split(source.key) == rough { id } else { none }
+  if is_named or is_key(rough, source) { id } else { none }
 }
 
-pub spec fn is_certain(sources: [Source], rough: [Text], id: SourceId) -> Bool {
+pub spec fn is_certain(sources: [Source], rough: [Term], id: SourceId) -> Bool {
   id < sources.size
     and (every at, source in sources { fits(rough, source) == (at == id) })
     and (every at, source in sources { at == id or not is_rival(rough, sources[id], source) })
     and ((has_first_author(rough, sources[id]) and has_no_stray(rough, sources[id]))
-      or words.split(sources[id].key) == rough)
-}
-
-spec fn fits(rough: [Text], source: Source) -> Bool {
-  rough.size > 0 and every word in rough { source.words.has(word) }
+      or is_key(rough, sources[id]))
 }
 
 // `other` lacks nothing but small words that `source` has only in its title.
-spec fn is_rival(rough: [Text], source: Source, other: Source) -> Bool {
-  (any word in rough { not source.weak_words.has(word) })
-    and every word in rough { other.words.has(word) or source.weak_words.has(word) }
+spec fn is_rival(rough: [Term], source: Source, other: Source) -> Bool {
+  (any term in rough { not source.weak_words.has(source.sense(term)) })
+    and every term in rough { other.has(term) or source.weak_words.has(source.sense(term)) }
 }
 
-spec fn has_first_author(rough: [Text], source: Source) -> Bool {
-  (source.surname_words.size > 0 and every word in source.surname_words { rough.has(word) })
-    or any word in rough { source.telling_words.has(word) }
+spec fn has_first_author(rough: [Term], source: Source) -> Bool {
+  (source.surname_words.size > 0 and every word in source.surname_words {
+    any term in rough { source.sense(term) == word }
+  }) or any term in rough { source.telling_words.has(source.sense(term)) }
 }
 
-spec fn has_no_stray(rough: [Text], source: Source) -> Bool {
-  every word in rough {
-    if source.doubtful_words.get(word) is some(companions) {
-      rough.count(other => other == word) == 1 and any other in rough { companions.has(other) }
-    }
+spec fn has_no_stray(rough: [Term], source: Source) -> Bool {
+  every term in rough {
+    word = source.sense(term)
+    source.words.has(word)
+      and if source.doubtful_words.get(word) is some(companions) {
+        rough.count(other => source.sense(other) == word) == 1
+          and any other in rough { companions.has(source.sense(other)) }
+      }
   }
 }
 
+fn is_key(rough: [Term], source: Source) -> Bool {
+  words.split(source.key) == rough.map(term => term.word)
+}
+
 // What another source needs, to be offered beside this one that has all the words.
-fn loosened(rough: [Text], source: Source) -> List<Text> {
-  rough.filter(word => not source.weak_words.has(word))
+fn loosened(rough: [Term], source: Source) -> List<Term> {
+  rough.filter(term => not source.weak_words.has(source.sense(term)))
 }
 
 // "berg" names van der Berg, but the "of" in "origin of species" doesn't name the Museum of Kent.
-fn names_first_author(rough: [Text], source: Source) -> Bool {
-  has_surname = source.surname_words.size > 0 and source.surname_words.all(word => rough.has(word))
-  has_surname or rough.any(word => source.telling_words.has(word))
+fn names_first_author(rough: [Term], source: Source) -> Bool {
+  has_surname = source.surname_words.size > 0
+    and source.surname_words.all(word => rough.any(term => source.sense(term) == word))
+  has_surname or rough.any(term => source.telling_words.has(source.sense(term)))
 }
 
 // Returns a word that may be another work's initial, given name or year. One that comes twice may
 // be both that and this work's, like the "d" in "d smith n d".
-pub fn stray_word(rough: [Text], source: Source) -> read Text? {
-  rough.first_where(word => {
+pub fn stray_word(rough: [Term], source: Source) -> read Term? {
+  rough.first_where(term => {
+    word = source.sense(term)
+    if not source.words.has(word) { return true }  // "A. N." only fits by spelling "an".
     companions = source.doubtful_words.get(word) else return false
-    rough.count(other => other == word) != 1 or not rough.any(other => companions.has(other))
+    rough.count(other => source.sense(other) == word) != 1
+      or not rough.any(other => companions.has(source.sense(other)))
   })
 }
 
 // The sources to offer for a citation. They fit it, or else come the closest.
 pub data Candidates { ids: List<SourceId>, do_fit: Bool }
 
-pub fn References.candidates(self, rough: [Text]) -> Candidates {
-  var ids = @index.with_all(rough, max_sources)
+pub fn References.candidates(self, rough: [Term]) -> Candidates {
+  var ids = @index.with_all(@sources, rough, max_sources)
   do_fit = not ids.is_empty()
   if do_fit {
     var needed = copy rough
     for id in ids { needed = loosened(needed, @sources[id]) }
-    if not needed.is_empty() { ids = @index.with_all(needed, max_sources) }
+    if not needed.is_empty() { ids = @index.with_all(@sources, needed, max_sources) }
   } else {
-    scores = @index.scores(rough)
+    scores = @index.scores(@sources, rough)
     best = scores.values().max()
     ids = scores.filter_map((id, score) => if score == best { id } else { none })
   }

@@ -1,7 +1,7 @@
 // One work in the reference list, and the line that describes it.
 import unicode
 import ./refusal { Refusal }
-import ./words
+import ./words { is_initial, Term }
 
 // The writer's own name for a source.
 pub type SourceKey = Text where is_key(it)
@@ -15,6 +15,7 @@ fn is_key(text: Str) -> Bool {
 pub type SourceId = Size
 
 const max_year = 9999
+const max_initials = 3
 
 pub type Date = undated | year(Int) | in_press
 
@@ -68,8 +69,10 @@ pub data Source {
   title_key: Text,
   details: Text,  // The publisher or the journal, which may be empty.
   order: Order,
-  words: Set<Text>,       // All that a writer might cite it by.
-  weak_words: Set<Text>,  // The small words that it has only in its title.
+  words: Set<Text>,          // All that a writer might cite it by.
+  weak_words: Set<Text>,     // The small words that it has only in its title.
+  literal_words: Set<Text>,  // Those that can't be typed with dots, such as the given name "Al".
+  abbreviations: Set<Text>,  // Those that a few letters with dots wouldn't just spell by chance.
   // The words of the first author's surname, and those of them that could mean nothing else here.
   surname_words: Set<Text>,
   telling_words: Set<Text>,
@@ -77,6 +80,24 @@ pub data Source {
   // that would show it to be this work's, as "lee" does for the "k" of Kate Lee.
   doubtful_words: Map<Text, Set<Text>>,
   line: Text,  // What it was read from, which is what gets saved.
+}
+
+// Whether it has this word of a citation, or the abbreviation that the word is part of.
+pub fn Source.has(self, term: Term) -> Bool { @words.has(term.word) or @has_whole(term) }
+
+pub fn Source.has_whole(self, term: Term) -> Bool {
+  term.whole is some(whole) and @words.has(whole) and not @literal_words.has(whole)
+}
+
+// What a term stands for here. That's "us" for the "u" of "U.S.", but the letters of "A. N." stay
+// initials even if the title has "an".
+pub fn Source.sense(self, term: Term) -> read Text {
+  if term.whole is some(whole) and @has_whole(term) {
+    if @abbreviations.has(whole) { return whole }
+    if whole.char_count() > max_initials and not @words.has(term.word) { return whole }
+  }
+
+  term.word
 }
 
 // Where a work goes in the bibliography. No two sources tie, so it doesn't matter which came first.
@@ -121,9 +142,12 @@ pub fn parse(line: Str) -> Source {
   authors = names.split(';').map(author => parse_author(author))
   date = parse_date(year)
   order = Order(key, authors, date, title)
-  surname_words = Set.of(words.split(authors[0].surname))
-  in_title = Set.of(words.of_title(title))
-  elsewhere = words_outside_title(key, authors, date)
+  surname = words.phrases(authors[0].surname)
+  title_phrases = words.title_phrases(title)
+  in_title = words_in(title_phrases)
+  in_surnames = words_in(authors.flat_map(author => words.phrases(author.surname)))
+  literal = literal_words(authors, date)
+  elsewhere = in_surnames.union(literal).union(Set.of(words.split(key)))
   Source {
     key,
     authors,
@@ -134,43 +158,60 @@ pub fn parse(line: Str) -> Source {
     order,
     words: in_title.union(elsewhere),
     weak_words: small_words.intersection(in_title).difference(elsewhere),
-    surname_words,
-    telling_words: surname_words.difference(other_words(in_title, authors[1..])),
-    doubtful_words: doubtful_words(key, authors, date, title),
+    literal_words: literal.difference(in_title).difference(in_surnames),
+    abbreviations: abbreviations(authors, title),
+    surname_words: Set.of(surname[0]),
+    telling_words: words_in(surname).difference(other_words(in_title, authors[1..])),
+    doubtful_words: doubtful_words(key, authors, date, title_phrases),
     line,
   }
 }
 
 const small_words = Set.of(words.split("a an and at by for from in of on the to with"))
 
-fn words_outside_title(key: Str, authors: Authors, date: Date) -> Set<Text> {
-  var text = "{key} {date.text()}"
-  for author in authors {
-    text.add(" {author.surname} {author.given} {author.initials()}")
-  }
+fn words_in(phrases: [List<Text>]) -> Set<Text> { Set.of(phrases.flat_map(phrase => phrase)) }
 
+// The words of the date and the given names, and those that join the authors.
+fn literal_words(authors: Authors, date: Date) -> Set<Text> {
+  var text = date.text()
   if authors.size >= 2 { text.add(" and") }
   if authors.size >= 3 { text.add(" et al") }
-  Set.of(words.split(text))
+  Set.of(words.split(text) + authors.flat_map(author => given_words(author)))
+}
+
+// Any word of an organization's name may be one, as in "Us Epa".
+fn abbreviations(authors: Authors, title: Str) -> Set<Text> {
+  var found = Set.of(words.abbreviations(title))
+  for author in authors {
+    found.extend(words.abbreviations(author.surname))
+    if author.given.is_empty() { found.extend(words.split(author.surname)) }
+  }
+
+  found
 }
 
 // The words that a citation may hold without meaning the first author.
 fn other_words(in_title: Set<Text>, co_authors: [Author]) -> Set<Text> {
-  names = co_authors.map(author => "{author.surname} {author.given}")
-  in_title.union(small_words).union(Set.of(words.split("et al {names.join(" ")}")))
+  names = co_authors.flat_map(author => words.phrases(author.surname) + [words.split(author.given)])
+  in_title.union(small_words).union(words_in(names + [["et", "al"]]))
 }
 
-fn doubtful_words(key: Str, authors: Authors, date: Date, title: Str) -> Map<Text, Set<Text>> {
-  var own = Set.of(words.split(authors[0].surname) + given_words(authors[0]))
+fn doubtful_words(
+  key: Str,
+  authors: Authors,
+  date: Date,
+  title_phrases: [List<Text>],
+) -> Map<Text, Set<Text>> {
+  var own = words_in(words.phrases(authors[0].surname) + [given_words(authors[0])])
   if date is :year(_) { own.add(date.text()) }
 
   // A co-author's given name goes with her surname.
   var doubtful = Map<Text, Set<Text>>()
   phrases = [key, date.text()].map(text => words.split(text))
-    + words.title_phrases(title)
-    + authors[1..].map(author => words.split(author.surname))
+    + title_phrases
+    + authors[1..].flat_map(author => words.phrases(author.surname))
   for author in authors[1..] {
-    surname = words.split(author.surname).last_items(1).filter(word => not own.has(word))
+    surname = words.phrases(author.surname)[0].last_items(1).filter(word => not own.has(word))
     for word in given_words(author) {
       if not own.has(word) { doubtful.get_or_insert(word, Set()).extend(surname) }
     }
@@ -194,10 +235,6 @@ fn doubtful_words(key: Str, authors: Authors, date: Date, title: Str) -> Map<Tex
 }
 
 fn given_words(author: Author) -> List<Text> { words.split("{author.given} {author.initials()}") }
-
-fn is_initial(word: Str) -> Bool {
-  word.char_count() == 1 and word.chars.all(c => unicode.is_lower(c))
-}
 
 fn is_year(word: Str) -> Bool { word.size == 4 and word.bytes.all(c => c.is_digit()) }
 

@@ -1,6 +1,6 @@
 // Finds the sources that a rough citation's words fit.
 import ./source { Source, SourceId }
-import ./words
+import ./words { Term }
 
 pub type WordIndex { holders: Map<Text, Set<SourceId>> = Map() }
 
@@ -10,8 +10,17 @@ pub spec fn WordIndex.lists(self, word: Text, id: SourceId) -> Bool {
   @holders.get(word) is some(ids) and ids.has(id)
 }
 
-pub spec fn WordIndex.lists_all(self, wanted: [Text], id: SourceId) -> Bool {
-  wanted.size > 0 and every word in wanted { @lists(word, id) }
+// It has these sources' words, and no others.
+pub spec fn WordIndex.is_of(self, sources: [Source]) -> Bool {
+  every word: Text {
+    every id: SourceId {
+      @lists(word, id) == (sources.get(id) is some(source) and source.words.has(word))
+    }
+  }
+}
+
+pub spec fn fits(rough: [Term], source: Source) -> Bool {
+  rough.size > 0 and every term in rough { source.has(term) }
 }
 
 pub fn WordIndex.add(edit self, id: SourceId, source: Source) {
@@ -56,49 +65,70 @@ pub fn WordIndex.remove(edit self, id: SourceId, source: Source) {
   }
 }
 
-// Returns the sources that have every one of these words, or the first `limit` of them.
-pub fn WordIndex.with_all(self, wanted: [Text], limit: Int) -> List<SourceId> {
+const no_sources: Set<SourceId> = Set()
+
+// The sources that have a term's word, and those that have its whole in any form.
+type Holders { term: read Term, of_word: read Set<SourceId>, of_whole: read Set<SourceId> }
+
+fn WordIndex.holders_of(self, term: Term) -> Holders {
+  Holders {
+    term,
+    of_word: @holders.get(term.word) else no_sources,
+    of_whole: if term.whole is some(whole) {
+      @holders.get(whole) else no_sources
+    } else {
+      no_sources
+    },
+  }
+}
+
+fn Holders.include(self, sources: [Source], id: SourceId) -> Bool {
+  @of_word.has(id) or (@of_whole.has(id) and sources[id].has_whole(@term))
+}
+
+// Returns the sources that have every one of these terms, or the first `limit` of them.
+pub fn WordIndex.with_all(self, sources: [Source], wanted: [Term], limit: Int) -> List<SourceId> {
+  proved require @is_of(sources)
   claim result.all_distinct(id => id)
-  claim every id in result { @lists_all(wanted, id) }
-  claim every id: SourceId {
-    if @lists_all(wanted, id) { result.has(id) or result.size == limit }
+  claim every id in result { id < sources.size and fits(wanted, sources[id]) }
+  claim every id, source in sources {
+    if fits(wanted, source) { result.has(id) or result.size == limit }
   }
 
-  var sets = List<read Set<SourceId>>(), found = List<SourceId>()
-  for at, word in wanted {
-    invariant sets.size == at
-    invariant every i, set in sets { @holders.get(wanted[i]) is some(ids) and identical(ids, set) }
-
-    sets.push(@holders.get(word) else return [])
-  }
+  var needs = List<Holders>(), found = List<SourceId>()
+  for term in wanted { needs.push(@holders_of(term)) }
 
   // The rarest words rule out the most sources.
-  sets.sort_by_int(set => set.size)
-  rarest = sets.first() else return []
-  for id in rarest {
-    invariant found.all_distinct(it => it)
-    invariant every any_id: SourceId {
-      found.has(any_id) == (@lists_all(wanted, any_id) and not _rest.has(any_id))
-    }
-
+  needs.sort_by_int(need => need.of_word.size + need.of_whole.size)
+  rarest = needs.first() else return []
+  for id in rarest.of_word {
     if found.size == limit { break }
-    if sets.all(set => set.has(id)) { found.push(id) }
+    if needs.all(need => need.include(sources, id)) { found.push(id) }
+  }
+
+  for id in rarest.of_whole {
+    if found.size == limit { break }
+    if not rarest.of_word.has(id) and needs.all(need => need.include(sources, id)) {
+      found.push(id)
+    }
   }
 
   found
 }
 
-// Scores the sources that have any of these words: 2 for each that's exact, and 1 for a near miss.
-pub fn WordIndex.scores(self, wanted: [Text]) -> Map<SourceId, Int> {
+// Scores the sources that have any of these terms: 2 for each that's exact, and 1 for a near miss.
+pub fn WordIndex.scores(self, sources: [Source], wanted: [Term]) -> Map<SourceId, Int> {
   var scores = Map<SourceId, Int>()
-  for typed in wanted {
-    var near = Set<SourceId>()
+  for term in wanted {
+    holders = @holders_of(term)
+    exact = holders.of_word.union(holders.of_whole).filter(id => holders.include(sources, id))
+    var near = copy exact
     for word, ids in @holders {
-      if words.is_near(typed, word) { near.add_all(ids) }
+      if words.is_near(term.word, word) { near.add_all(ids) }
     }
 
     for id in near { scores.increment(id) }
-    for id in @holders.get(typed) else continue { scores.increment(id) }
+    for id in exact { scores.increment(id) }
   }
 
   scores

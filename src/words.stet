@@ -9,21 +9,6 @@ pub fn spaced(text: Str) -> Text {
   folded(text, mark => if mark == '\'' { "" } else { " " })
 }
 
-// The words that a title may be cited by, some of them twice.
-pub fn of_title(title: Str) -> List<Text> { title_phrases(title).flat_map(phrase => phrase) }
-
-// A title's words in order, once as they're written and once cut at their apostrophes.
-pub fn title_phrases(title: Str) -> List<List<Text>> {
-  written = folded(title, mark => if mark == '\'' { "'" } else { " " })
-  [split(title), written.words().list().flat_map(word => apostrophe_parts(word))]
-}
-
-// The "l" of "l'été" and the "s" of "Darwin's" aren't words.
-fn apostrophe_parts(word: Str) -> List<Text> {
-  if not word.has('\'') { return [copy word] }
-  word.split('\'').filter(part => part.char_count() >= 2).map(part => copy part)
-}
-
 // Drops case and accents, and rewrites each character that isn't part of a word.
 fn folded(text: Str, rewrite: fn(Char) -> Str) -> Text {
   var plain = ""
@@ -69,6 +54,117 @@ fn is_in_word(c: Char) -> Bool {
 expect split("O’Brien & MÜLLER-Voß, 2019") == ["obrien", "muller", "voss", "2019"]
 expect split("हिन्दी 潮汐") == ["हिन्दी", "潮汐"]
 expect split(" … ").is_empty()
+
+// ## Abbreviations and apostrophes
+
+// One word, or several that may be meant as one: "U.S.", "U. S.", "U S", "Ph.D." or "Node.js".
+data Run { parts: List<Text>, has_dots: Bool = false }
+
+fn Run.whole(self) -> Text { @parts.join("") }
+
+// Its parts aren't words by themselves, as those of "Node.js" or "vitamins A B" are.
+fn Run.is_abbreviation(self) -> Bool { @has_dots and @parts.all(part => is_letters(part, 2)) }
+
+// Numbers aren't joined, and "U.S.Navy" is "U.S. Navy".
+fn Run.goes_on_with(self, part: Str) -> Bool {
+  not (@parts[0].chars.any(c => unicode.is_digit(c))
+    or part.chars.any(c => unicode.is_digit(c))
+    or (part.char_count() > 2 and @is_abbreviation()))
+}
+
+// Only letters that have capitals count, since in Chinese two make a whole word.
+fn is_letters(word: Str, most: Int) -> Bool {
+  1 <= word.char_count() <= most and word.chars.all(c => unicode.is_lower(c))
+}
+
+pub fn is_initial(word: Str) -> Bool { is_letters(word, 1) }
+
+// Groups the words that `split` finds.
+fn runs(text: Str) -> List<Run> {
+  dotted = folded(text, mark => match mark {
+    '\'' => ""
+    '.' => "."
+    ' ' | '-' => " "
+    else => " . "
+  })
+
+  var found = List<Run>(), previous: Str = ""
+  for chunk in dotted.words() {
+    // Letters with a space between them are joined if both have dots, or neither has.
+    var is_joined = chunk.ends_with(".") == previous.ends_with(".")
+      and is_initial(chunk.trim_suffix("."))
+      and is_initial(previous.trim_suffix("."))
+    for part in chunk.split('.') {
+      if is_joined and not part.is_empty() and found[found.size - 1].goes_on_with(part) {
+        edit run = found[found.size - 1]
+        run.parts.push(part)
+        run.has_dots = chunk.has('.')
+      } else if not part.is_empty() {
+        found.push(Run { parts: [part] })
+      }
+
+      is_joined = not part.is_empty()
+    }
+
+    previous = chunk
+  }
+
+  found
+}
+
+// A word of a citation. The "u" and the "s" of "U.S." each have "us" as their whole.
+pub data Term { word: Text, whole: Text? = none }
+
+pub fn terms(rough: Str) -> List<Term> {
+  runs(rough).flat_map(run => {
+    whole: Text? = if run.parts.size > 1 { run.whole() } else { none }
+    run.parts.map(word => Term { word, whole })
+  })
+}
+
+test "a citation's terms are its words" (rough: Text) {
+  expect terms(rough).map(term => term.word) == split(rough)
+}
+
+// A name's words in order, read in two ways. "U.S." is "us" in both, and "Node.js" is two words in
+// the first and one in the second.
+pub fn phrases(name: Str) -> List<List<Text>> { phrases_of(runs(name)) }
+
+fn phrases_of(found: [Run]) -> List<List<Text>> {
+  [
+    found.flat_map(run => if run.is_abbreviation() { [run.whole()] } else { copy run.parts }),
+    found.map(run => run.whole()),
+  ]
+}
+
+// A title is also read with its words cut at their apostrophes.
+pub fn title_phrases(title: Str) -> List<List<Text>> {
+  uncut = phrases(title)
+  marked = with_plain_marks(title)
+  if not marked.has('\'') { return uncut }
+
+  // The "s a" of "it's a" isn't an abbreviation.
+  cut = phrases_of(runs(marked.replace("'", ",")).flat_map(run => {
+    if run.has_dots { [run] } else { run.parts.map(part => Run { parts: [part] }) }
+  }))
+
+  // A letter has to stand alone both ways, unlike the "l" of "l'été" or the "N" of "l'O.N.U.".
+  in_both = Set.of(uncut[0]).intersection(Set.of(cut[0]))
+  (uncut + cut).map(phrase => phrase.filter(word => word.char_count() > 1 or in_both.has(word)))
+}
+
+// The words that are written as abbreviations, with dots or with two capitals or more.
+pub fn abbreviations(text: Str) -> List<Text> {
+  marked = with_plain_marks(text)
+  both_ways = "{marked.replace("'", "")}, {marked.replace("'", ",")}"
+  runs(both_ways).filter(run => run.is_abbreviation()).map(run => run.whole())
+    + unicode
+      .split_where(both_ways, c => not is_in_word(c))
+      .filter(word => word.char_list().count(c => unicode.is_upper(c)) >= 2)
+      .flat_map(word => split(word))
+}
+
+// ## Near misses
 
 // Whether `typed` is this word, the start of it, or one typo away. A short word has to be exact.
 pub fn is_near(typed: Str, word: Str) -> Bool {
