@@ -436,6 +436,48 @@ test "a damaged file is refused and left alone, and its holder's next change men
   })
 }
 
+// Saves five chapters and stops the server. Returns the code and the file.
+fn five_saved_chapters() -> (Text, List<u8>) {
+  code = save_code("ann")
+  for number in 1..=5 {
+    expect is_ok(send("ann", "CHAPTER {number}\nChapter {number} text.\n."))
+  }
+
+  kill()
+  (code, read_file_bytes(file_of(code)) else panic("it's saved"))
+}
+
+fn middle_of_chapter(number: Int, file: [u8]) -> Int {
+  file.find_bytes("r {number} text") else panic("the chapter is in the file")
+}
+
+test "a file with more than its last change damaged is refused and left alone" {
+  with_server(() => {
+    (code, good) = five_saved_chapters()
+    var file = copy good
+    if each(true, false) {
+      for number in each(4, 1)..=5 { file[middle_of_chapter(number, good)] = 'x' }
+    } else {
+      for at in middle_of_chapter(3, good)..file.size { file[at] = 0 }
+    }
+
+    write_file(file_of(code), file)
+    start([])
+    expect send("back", "OPEN {code}") == "ERR storage the thesis couldn't be read\n"
+    expect read_file_bytes(file_of(code)) == file
+  })
+}
+
+test "a file with just its last change damaged or cut short opens without it" {
+  with_server(() => {
+    (code, good) = five_saved_chapters()
+    at = middle_of_chapter(5, good)
+    write_file(file_of(code), each(concat([good[..at], "x", good[at + 1..]]), copy good[..at]))
+    start([])
+    expect send("back", "OPEN {code}") == "THESIS apa | 0 | 1 2 3 4\nOK 0 open\n"
+  })
+}
+
 test "a file doesn't keep growing as a chapter is sent again" {
   with_server(() => {
     code = save_code("ann")
