@@ -17,6 +17,10 @@ None.
    told.
 10. A work has the same authors, initials and year letter in a sentence as in parentheses.
 11. A `+` never changes how a citation is matched, or whether I'm asked about it.
+12. When two sources fit my citation, I'm asked, whichever was sent first.
+13. `OPEN` never drops a change that got `OK` if the file shows that it wasn't the last, and a crash
+    never stops `OPEN`.
+14. A thesis that an earlier version saved still opens, with all its sources, chapters and answers.
 
 ## Other rules
 - A citation names a first author by the whole surname, or by a word of it that isn't "et", "al"
@@ -66,8 +70,8 @@ None.
 - A change that can't be saved gets `BYE`, and `OPEN` then finds it wholly done or not done.
 - A `SAVE`, `OPEN` or `FORGET` that the disk fails gets `ERR storage`, and the connection goes on.
   After such a `FORGET` the file may be gone, until the next change or `SAVE` writes it again.
-- A damaged file gets `ERR storage` and is left alone. Damage to just its last change looks like a
-  crash while that was being saved, so the thesis opens without it.
+- Damage that shortens the size in the last change's header, and alters more of that change too,
+  looks like two damaged changes, and gets `ERR storage`.
 - A refused `OPEN` doesn't end the earlier connection. After an accepted one, even a malformed
   request or `QUIT` gets `BYE opened elsewhere` there.
 - A lost code can't be recovered, since the folder holds only its hash.

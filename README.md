@@ -104,8 +104,12 @@ The latest `OPEN` wins. The earlier connection's next request changes nothing, a
 
 A change that can't be saved gets `BYE`. After that or a crash, `OPEN` finds the last request wholly done or not done. Each thesis has one file, which only the server's user can read. It's written afresh at each `SAVE` and `OPEN`, and whenever it would grow past twice its size at the last such writing, plus 64 KiB.
 
+If the file shows that anything before its last change is damaged, `OPEN` gets `ERR storage` and leaves it alone.
+
 ### Limits
 A thesis has chapters 0 to 99, of 4 MiB each and 16 MiB in all. It may have 3,000 sources in 1 MiB, and 20,000 citations that come to 16 MiB when finished. A command has up to 8,192 bytes, and a rough citation 500 bytes and 40 words. The server says `BYE` and closes after two hours of silence, five minutes of it partway through a request, or a command of over 4 MiB. Read each reply as it comes, since a connection that has been too full to write to for a minute is reset.
+
+Some damage to a saved file can't be told from a crash: damage to just its last change, a file that's cut short, or the loss of the header that begins a change along with every later header. `OPEN` then gives the thesis as it was before that point, with no warning, and writes the file afresh. So check the `THESIS` line, and keep a backup of the folder.
 
 `LOST` lines are given once, in the reply to `CHAPTER`, and `OPEN` doesn't repeat them. If that reply is cut off, check the chapter's citations, since a match that you had overruled may apply again.
 

@@ -99,3 +99,7 @@ test "a power cut may lose any of the last change's disk blocks, wherever they b
     expect decode(encode(first) + torn[..size]) == first
   }
 }
+
+test "every record begins in a way that's recognized, however many entries it has" {
+  expect begins_record(encode(List.filled(each(0, 1, 23, 24, 300, 70_000), Entry.style(:apa))))
+}
