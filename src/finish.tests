@@ -200,6 +200,42 @@ test "no two works read alike in a sentence, and each has its names and letter t
   }
 }
 
+// ## Notes and capitals in given names
+
+test "a note in brackets is in the entry, and nowhere else" {
+  var session = session_with([
+    "kelp | Smith, John (Ed.) | 2019 | Kelp",
+    "tides | Smith, John | 2019 | Tides",
+    "sand | Smith, Kate | 2019 | Sand",
+    "reefs | Lee, Ann; Park, Min (Eds.) | 2020 | Reefs",
+  ])
+  _ = send(edit session, "CHAPTER 1\n[@kelp] [@tides] [@sand] [@reefs]\n")
+  expect send(edit session, "FINISH").lines()[1..7] == [
+    "(J. Smith, 2019a) (J. Smith, 2019b) (K. Smith, 2019) (Lee & Park, 2020)",
+    "BIBLIOGRAPHY 4",
+    "Lee, A., & Park, M. (Eds.). (2020). Reefs.",
+    "Smith, J. (Ed.). (2019a). Kelp.",
+    "Smith, J. (2019b). Tides.",
+    "Smith, K. (2019). Sand.",
+  ]
+  _ = send(edit session, "STYLE harvard")
+  expect send(edit session, "FINISH").lines()[3] == "Lee, A. and Park, M. (Eds.) (2020) Reefs."
+  _ = send(edit session, "STYLE chicago")
+  expect send(edit session, "FINISH").lines()[3] == "Lee, Ann, and Min Park (Eds.). 2020. Reefs."
+}
+
+test "two or three capitals are initials, unless the surname is in capitals too" {
+  var session = session_with(["rings | Tolkien, JRR | 1954 | Rings", "fog | WU, ANN | 2001 | Fog"])
+  expect send(edit session, "CHAPTER 1\n[@JRR Tolkien] [@J. R. R. Tolkien] [@wu]\n")
+    == "OK 0 open\n"
+  expect send(edit session, "FINISH").lines()[1..5] == [
+    "(Tolkien, 1954) (Tolkien, 1954) (WU, 2001)",
+    "BIBLIOGRAPHY 2",
+    "Tolkien, J. R. R. (1954). Rings.",
+    "WU, A. (2001). Fog.",
+  ]
+}
+
 // ## References that were copied from different places
 
 table Credit | text: Str {
