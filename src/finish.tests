@@ -236,6 +236,85 @@ test "two or three capitals are initials, unless the surname is in capitals too"
   ]
 }
 
+// `typed` means just what `plain` does. A note may go at its "_".
+table Given | typed: Str     | plain: Str {
+  john      | "John_"        | "John"
+  before    | "_ John"       | "John"
+  between   | "John_ Ronald" | "John Ronald"
+  jane      | "Jane_"        | "Jane"
+  barrelled | "Jean-Paul_"   | "Jean-Paul"
+  dotted    | "J. R._"       | "J. R."
+  two       | "JR_"          | "J. R."
+  three     | "ÉRR_"         | "É. R. R."
+  missing   | "_"            | ""
+}
+
+table Note | text: Str {
+  no_note  | ""
+  editor   | "(Ed.)"
+  pasted   | "(Eds.)."
+  nickname | "(Jack)"
+  letters  | "[R.J.]"
+  nested   | "(née (Van) Dam)"
+  wide     | "（編）"
+  several  | "(Jack) \{trans.}"
+}
+
+type Noted = (Given, Note)
+type Bylines = List<(Noted, Noted?)> where it.size <= 5
+
+// Cites each work in parentheses and in a sentence, and returns the reply to FINISH.
+fn finished_with(style: Style, bylines: Bylines, name: fn(Noted) -> Text) -> List<Text> {
+  var session = session_with([]), text = "Text"
+  _ = send(edit session, "STYLE {style.name}")
+  for at, (first, second) in bylines {
+    co_author = if second is some(noted) { "; Lee, {name(noted)}" } else { "" }
+    _ = send(edit session, "SOURCE k{at} | Smith, {name(first)}{co_author} | 2019 | Part {at}")
+    text += " [@k{at}] [@+k{at}]"
+  }
+
+  _ = send(edit session, "CHAPTER 1\n{text}\n")
+  send(edit session, "FINISH").lines().map(line => copy line)
+}
+
+test "notes and missing dots change no citation, and an entry only by its notes" (
+  style: Style,
+  bylines: Bylines,
+) {
+  plain = finished_with(style, bylines, ((given, _)) => given.plain)
+  typed = finished_with(style, bylines, ((given, note)) => given.typed.replace("_", " {note.text}"))
+  expect typed.size == plain.size and typed[..3] == plain[..3]
+
+  for at, (first, second) in bylines {
+    line = plain.find_where(it => it.ends_with("Part {at}.")) else panic("it has an entry")
+    var entry = copy typed[line]
+    for note in [first.1, second?.1 else :no_note] {
+      if note is :no_note { continue }
+      (before, after) = entry.cut_text(" {note.text}")
+      entry = before + (after else panic("the entry keeps the note"))
+    }
+
+    // The list of authors may have got a full stop, or had one already.
+    expect entry.replace(".", "") == plain[line].replace(".", "")
+  }
+}
+
+test "only two or three capitals alone are initials" {
+  (name, listed) = each(
+    ("Smith, JOHN", "Smith, J."),
+    ("Smith, Jo", "Smith, J."),
+    ("Smith, JO Ann", "Smith, J. A."),
+    ("O'DEA-WU, JO", "O'DEA-WU, J."),
+    ("McDEA, JO", "McDEA, J. O."),
+    ("Smith, John (Ed.", "Smith, J. (Ed."),
+    ("Smith, John \"J.J.\"", "Smith, J. J. J."),
+    ("Acme (U.K.), Ann", "Acme (U.K.), A."),
+  )
+  var session = session_with(["k | {name} | 2019 | Kelp"])
+  _ = send(edit session, "CHAPTER 1\n[@k]\n")
+  expect send(edit session, "FINISH").lines()[3] == "{listed} (2019). Kelp."
+}
+
 // ## References that were copied from different places
 
 table Credit | text: Str {

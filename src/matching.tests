@@ -349,3 +349,27 @@ test "initials that happen to spell a word don't cite another person's work" {
   )
   expect outcome(rough, ["k | {line}"]) == expected
 }
+
+// ## Given names
+
+test "a marker may use a note or capitals as they were typed, but a note gives no initial" {
+  sources: List<Text> = [
+    "john | Smith, John (Jack) (Ed.) | 2019 | Kelp",
+    "eva | Smith, Eva | 2019 | Sand",
+    "both | Wu, Li; Tolkien, JRR | 2019 | Ice",
+  ]
+  expect outcome(each("Jack Smith", "Smith (Ed.)", "J. Smith"), sources) == "john"
+  expect outcome("E. Smith", sources) == "eva"
+  expect outcome(each("Wu and JRR Tolkien", "Wu and J. R. R. Tolkien"), sources) == "both"
+}
+
+test "initials that were typed without dots don't choose between one author's works" {
+  sources: List<Text> = [
+    "hobbit | Tolkien, J. R. R. | 1937 | Hobbit",
+    "rings | Tolkien, JRR | 1954 | Rings",
+    "maps | Tolkien, Christopher | 1977 | Maps",
+  ]
+  expect outcome(each("JRR Tolkien", "J.R.R. Tolkien"), sources) == "? hobbit rings"
+  expect outcome("JRR Tolkien", sources[1..]) == "rings"
+  expect outcome("Al Smith", ["a | Smith, AL | 1 | Kelp", "b | Smith, Al | 2 | Ice"]) == "? a b"
+}

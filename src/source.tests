@@ -41,3 +41,17 @@ test "initials" {
   expect source.authors.map(author => author.initials())
     == ["J. R.", "J. R.", "J.-P.", "J.-P.", "É. M.", ""]
 }
+
+// A saved thesis may have any pair that was once accepted, and has to open.
+test "duplicates go by the given name as it was typed" {
+  (one, other, is_same) = each(
+    ("John (Ed.)", "John", true),
+    ("John (Ed.)", "John (Trans.)", false),
+    ("(Jack) John", "John", false),
+    ("JRR", "J. R. R.", true),
+    ("JRR", "John Ronald Reuel", false),
+    ("JRR", "Jrr", true),
+  )
+  a = parse("a | Smith, {one} | 2019 | Kelp")
+  expect a.is_same_work(parse("b | Smith, {other} | 2019 | Kelp")) == is_same
+}
