@@ -41,6 +41,10 @@ None.
 - In short forms, "Smith, J." and "Smith, John" are two people.
 - Case, dots, and the shape of a dash, an apostrophe or a quote don't make a name or a title
   different, but accents do. A hyphen counts as a space. "U.S." is "US", except in a given name.
+- Brackets of any shape make a note. It includes a dot just after them, and if they aren't closed it
+  runs to the end of the given name. Brackets in a surname or an organization's name aren't a note.
+- If "JRR" in a citation fits a source's given name, a work by "J. R. R." is offered too. Without
+  such a source it's only a word, as "Al" is.
 - An author has at most one comma, so a suffix goes with the surname: "King Jr., Martin Luther".
 - APA uses "et al." from three authors, and Harvard and Chicago from four. It never stands for one.
 - APA and Chicago give initials to all first authors who share a surname. Harvard does so only when

@@ -66,6 +66,12 @@ A reply ends with `OK n open`, which counts the open questions, or is one line o
 - `LOST 3.2 | words | key`: an answer wasn't carried over to the chapter's new text. This is its old place. All are listed, in their old order.
 - `ASK 3.2 | line | words | why`, and up to 10 `OPTION` lines: a new question. A reply has at most 20.
 
+### Given names
+- Anything in brackets in a given name, even a nickname, is a note. It gives no initial, never shows in a citation, and doesn't make another person. The entry keeps it as typed, after that author's whole name, so `Smith, John (Ed.)` is listed as `Smith, J. (Ed.).`
+- A given name of just two or three capitals, after a surname that isn't all capitals, is initials, as if you had typed the dots. So `Tolkien, JRR` is listed as `Tolkien, J. R. R.`, and `WU, ANN` as `WU, A.`
+
+A marker may still use those words as you typed them. `OPTION` lines and the check for duplicates also go by what you typed.
+
 ### Markers
 A marker is `[@words]`. Its words may be authors' names or initials, the year, words of the title, or the key, in any order and with any case or accents. `;` separates works, and `|` begins a page or another locator. `\[@` isn't a marker, and keeps its backslash.
 

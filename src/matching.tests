@@ -360,7 +360,7 @@ test "a marker may use a note or capitals as they were typed, but a note gives n
   ]
   expect outcome(each("Jack Smith", "Smith (Ed.)", "J. Smith"), sources) == "john"
   expect outcome("E. Smith", sources) == "eva"
-  expect outcome(each("Wu and JRR Tolkien", "Wu and J. R. R. Tolkien"), sources) == "both"
+  expect outcome(each("Wu and JRR Tolkien", "Wu and R. Tolkien"), sources) == "both"
 }
 
 test "initials that were typed without dots don't choose between one author's works" {

@@ -95,8 +95,8 @@ pub fn References.certain_match(self, rough: [Term]) -> SourceId? {
 
   [id] = @index.with_all(@sources, rough, 2)[..] else return none
   source = @sources[id]
-  if rough.any(term => source.weak_words.has(source.sense(term)))
-      and @index.with_all(@sources, loosened(rough, source), 2).size > 1 {
+  if rough.any(term => is_loose(term, source))
+      and @index.with_all(@sources, loosened(rough, source), 2).any(other => other != id) {
     return none
   }
 
@@ -112,10 +112,12 @@ pub spec fn is_certain(sources: [Source], rough: [Term], id: SourceId) -> Bool {
       or is_key(rough, sources[id]))
 }
 
-// `other` lacks nothing but small words that `source` has only in its title.
+// `other` lacks nothing but small words that `source` has only in its title, and it may have the
+// dots of initials that `source` has without.
 spec fn is_rival(rough: [Term], source: Source, other: Source) -> Bool {
-  (any term in rough { not source.weak_words.has(source.sense(term)) })
-    and every term in rough { other.has(term) or source.weak_words.has(source.sense(term)) }
+  (any term in rough { not source.weak_words.has(source.sense(term)) }) and every term in rough {
+    other.has(source.widened(term)) or source.weak_words.has(source.sense(term))
+  }
 }
 
 spec fn has_first_author(rough: [Term], source: Source) -> Bool {
@@ -141,7 +143,14 @@ fn is_key(rough: [Term], source: Source) -> Bool {
 
 // What another source needs, to be offered beside this one that has all the words.
 fn loosened(rough: [Term], source: Source) -> List<Term> {
-  rough.filter(term => not source.weak_words.has(source.sense(term)))
+  rough
+    .filter(term => not source.weak_words.has(source.sense(term)))
+    .map(term => source.widened(term))
+}
+
+// Whether `loosened` may drop or change this term.
+fn is_loose(term: Term, source: Source) -> Bool {
+  source.weak_words.has(source.sense(term)) or source.undotted_initials.has(term.word)
 }
 
 // "berg" names van der Berg, but the "of" in "origin of species" doesn't name the Museum of Kent.

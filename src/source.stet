@@ -1,5 +1,6 @@
 // One work in the reference list, and the line that describes it.
 import unicode
+import ./given_name { initial, max_initials }
 import ./refusal { Refusal }
 import ./words { is_initial, Term }
 
@@ -15,7 +16,6 @@ fn is_key(text: Str) -> Bool {
 pub type SourceId = Size
 
 const max_year = 9999
-const max_initials = 3
 
 pub type Date = undated | year(Int) | in_press
 
@@ -30,25 +30,24 @@ pub fn Date.text(self) -> Text {
 // An organization has only a surname.
 pub data Author {
   surname: Text,
-  given: Text,
+  given: Text,        // Without any note, and with dots if it's initials.
+  note: Text,         // What the given name had in brackets, which only the bibliography shows.
+  typed: Text,        // The given name and its note, as the writer typed them.
   surname_key: Text,  // From `comparable`.
   given_key: Text,    // From `simplified`.
+  typed_key: Text,    // Likewise.
 }
 
 // Authors are cited as one person if this is the same.
 pub fn Author.person(self) -> (Text, Text) { (@surname_key, @given_key) }
 
-// "John Ronald" gives "J. R.", and "Jean-Paul" gives "J.-P.".
-pub fn Author.initials(self) -> Text {
-  names = unicode.nfkc(words.with_plain_marks(@given)).replace(".", " ")
-  parts = names.split('-').filter(part => not part.is_blank())
-  parts.map(part => part.words().map(name => dotted_initial(name)).join(" ")).join("-")
-}
+pub fn Author.initials(self) -> Text { given_name.initials(@given) }
 
-// A nickname's brackets or quotes aren't its initial.
-fn dotted_initial(name: Str) -> Text {
-  letters = unicode.split_prefix_where(name, c => not unicode.is_letter(c)).1
-  if letters.is_empty() { name } else { "{initial(letters)}." }
+// Two initials or more, as in "j r r". A source has this among its words, where only `widened` can
+// reach it, since no typed word has a space.
+fn Author.spaced_initials(self) -> Text? {
+  spaced = letters(@initials())
+  if spaced.has(' ') { spaced } else { none }
 }
 
 pub fn Author.surname_first(self, given: Str) -> Text {
@@ -69,10 +68,11 @@ pub data Source {
   title_key: Text,
   details: Text,  // The publisher or the journal, which may be empty.
   order: Order,
-  words: Set<Text>,          // All that a writer might cite it by.
-  weak_words: Set<Text>,     // The small words that it has only in its title.
+  words: Set<Text>,  // All that a writer might cite it by.
+  weak_words: Set<Text>,  // The small words that it has only in its title.
   literal_words: Set<Text>,  // Those that can't be typed with dots, such as the given name "Al".
   abbreviations: Set<Text>,  // Those that a few letters with dots wouldn't just spell by chance.
+  undotted_initials: Map<Text, Text>,  // "jrr" has "j r r", if the given name was typed as "JRR".
   // The words of the first author's surname, and those of them that could mean nothing else here.
   surname_words: Set<Text>,
   telling_words: Set<Text>,
@@ -98,6 +98,15 @@ pub fn Source.sense(self, term: Term) -> read Text {
   }
 
   term.word
+}
+
+// If this source has "JRR" as a given name, that word also fits one that has "J. R. R.".
+pub fn Source.widened(self, term: Term) -> Term {
+  if term.whole is none and @undotted_initials.get(term.word) is some(spaced) {
+    return Term { word: term.word, whole: spaced }
+  }
+
+  term
 }
 
 // Where a work goes in the bibliography. No two sources tie, so it doesn't matter which came first.
@@ -156,10 +165,11 @@ pub fn parse(line: Str) -> Source {
     title_key: comparable(title),
     details,
     order,
-    words: in_title.union(elsewhere),
+    words: in_title.union(elsewhere).union(Set.of(authors.filter_map(it => it.spaced_initials()))),
     weak_words: small_words.intersection(in_title).difference(elsewhere),
     literal_words: literal.difference(in_title).difference(in_surnames),
     abbreviations: abbreviations(authors, title),
+    undotted_initials: undotted_initials(authors),
     surname_words: Set.of(surname[0]),
     telling_words: words_in(surname).difference(other_words(in_title, authors[1..])),
     doubtful_words: doubtful_words(key, authors, date, title_phrases),
@@ -190,9 +200,16 @@ fn abbreviations(authors: Authors, title: Str) -> Set<Text> {
   found
 }
 
+fn undotted_initials(authors: Authors) -> Map<Text, Text> {
+  Map.of_pairs(authors.filter_map(author => {
+    name = given_name.split_note(author.typed).name
+    if name == author.given { none } else { (letters(name), try author.spaced_initials()) }
+  }))
+}
+
 // The words that a citation may hold without meaning the first author.
 fn other_words(in_title: Set<Text>, co_authors: [Author]) -> Set<Text> {
-  names = co_authors.flat_map(author => words.phrases(author.surname) + [words.split(author.given)])
+  names = co_authors.flat_map(author => words.phrases(author.surname) + [words.split(author.typed)])
   in_title.union(small_words).union(words_in(names + [["et", "al"]]))
 }
 
@@ -234,7 +251,7 @@ fn doubtful_words(
   doubtful
 }
 
-fn given_words(author: Author) -> List<Text> { words.split("{author.given} {author.initials()}") }
+fn given_words(author: Author) -> List<Text> { words.split("{author.typed} {author.initials()}") }
 
 fn is_year(word: Str) -> Bool { word.size == 4 and word.bytes.all(c => c.is_digit()) }
 
@@ -283,12 +300,23 @@ pub fn comparable(text: Str) -> Text {
 fn parse_author(name: Str) -> Author {
   (before, after) = name.cut(',')
   surname = before.trim()
-  given = (after else "").trim()
-  if surname.is_empty() or given.has(',') {
+  typed = (after else "").trim()
+  if surname.is_empty() or typed.has(',') {
     fail Refusal(:bad, "authors are: Surname, Given; Surname, Given")
   }
 
-  Author { surname, given, surname_key: comparable(surname), given_key: simplified(given) }
+  noted = given_name.split_note(typed)
+  is_initials = given_name.is_undotted_initials(noted.name, surname)
+  given = if is_initials { given_name.with_dots(noted.name) } else { copy noted.name }
+  Author {
+    surname,
+    given,
+    note: noted.note,
+    typed,
+    surname_key: comparable(surname),
+    given_key: simplified(given),
+    typed_key: simplified(typed),
+  }
 }
 
 fn parse_date(text: Str) -> Date {
@@ -311,11 +339,12 @@ pub proof fn same_work_is_mutual(a: Source, b: Source) {
   claim a.is_same_work(b) == b.is_same_work(a)
 }
 
-// "J. Smith" may be "John R. Smith", but "Jane Smith" isn't.
+// "J. Smith" may be "John R. Smith", but "Jane Smith" isn't. This goes by what was typed, since a
+// saved thesis may have both "John (Ed.)" and "John (Trans.)", and has to open.
 fn Author.may_be(self, other: Author) -> Bool {
   if @surname_key != other.surname_key { return false }
-  other_names = other.given_key.words().list()
-  for i, name in @given_key.words().list() {
+  other_names = other.typed_key.words().list()
+  for i, name in @typed_key.words().list() {
     other_name = other_names.get(i) else break
     if name != other_name and name != initial(other_name) and initial(name) != other_name {
       return false
@@ -324,5 +353,3 @@ fn Author.may_be(self, other: Author) -> Bool {
 
   true
 }
-
-fn initial(name: Str) -> Str { unicode.first_graphemes(name, 1) }

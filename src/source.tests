@@ -39,7 +39,7 @@ test "a work is recognized however it's spelled" {
 test "initials" {
   source = parse("k | A, John Ronald; A, J.R.; A, Jean-Paul; A, J.-P.; A, Émile (Milo); A | 1 | T")
   expect source.authors.map(author => author.initials())
-    == ["J. R.", "J. R.", "J.-P.", "J.-P.", "É. M.", ""]
+    == ["J. R.", "J. R.", "J.-P.", "J.-P.", "É.", ""]
 }
 
 // A saved thesis may have any pair that was once accepted, and has to open.

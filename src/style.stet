@@ -64,7 +64,8 @@ pub fn Style.entry(self, source: Source, details: [Detail], letter: Str) -> Text
     is_full = self is :chicago or details.get(at) == :full_name
     given = given_name(author, if is_full { :full_name } else { :initials })
     is_inverted = at == 0 or self is not :chicago
-    names.push(if is_inverted { author.surname_first(given) } else { author.surname_last(given) })
+    name = if is_inverted { author.surname_first(given) } else { author.surname_last(given) }
+    names.push(if author.note.is_empty() { name } else { "{name} {author.note}" })
   }
 
   authors = list(names, @serial_comma, @conjunction)
