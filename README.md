@@ -130,9 +130,9 @@ These are the parts of the rules in NOTES.md that are proved, and the parts that
 2. **The bibliography** has one entry for each cited source and no others. Each is written from that source and its year letter. The reference list never has a key twice, or two sources that count as one work. Deciding what counts as one work is only tested, and so is that a reader can get from a citation to its entry.
 3. **Your text.** Every marker is found, and nothing else is taken for one. Each part of a marker becomes a citation, without the `+` of `[@+`. Only `CHAPTER` changes a chapter's text, and `FINISH` returns every chapter with just its markers replaced.
 4. **Upload order.** Citations depend on what the thesis holds now, and not on how it got there. Two chapters with different numbers, sent one after the other, give the same finished thesis and keep the same answers in either order, if both orders are accepted. If both chapters are new, the limits accept both orders or neither. Orders with sources and answers in between are only tested.
-5. **No guessing.** A citation means the source that you answered, or else its certain match. Otherwise it's an open question. An answer stands until you answer again or change that chapter. `FINISH` is refused while a question is open, and otherwise only for its size. A certain match rests on steps that are only tested: finding the words of a citation and a source, and deciding which of them name the first author or might be another work's.
+5. **No guessing.** A citation means the source that you answered, or else its certain match. Otherwise it's an open question. An answer stands until you answer again or change that chapter. `FINISH` is refused while a question is open, and otherwise only for its size. A match is never certain if another source has all the words, or lacks only small words that the matched one has just in its title. That rests on steps that are only tested: finding the words of a citation and a source, reading their apostrophes, abbreviations and initials, and deciding which words are small, name the first author or might be another work's.
 6. **Reports.** When a work's form in parentheses changes, a `REVISED` line gives both forms and just the chapters whose citations were revised, apart from a chapter that you've just sent. After `SOURCE` or `CORRECT`, `AFFECTED` lists every chapter where such a form or a match changed. Finding the chapters where only a sentence changed is only tested, and so is `AFFECTED` after `CHAPTER` or `ANSWER`.
-7. **Coming back.** A change to a saved thesis gets `OK` only after a write has been synced to the disk. `OPEN` replaces only an empty thesis. A connection that's saving a thesis checks that it hasn't been opened elsewhere before it saves a change or obeys `FORGET`. The rest is only tested: what's written, reading it back, surviving a crash, connections taking turns, and all that `SAVE` and `OPEN` do on the disk. That includes whether they could overwrite or delete saved work.
+7. **Coming back.** A change to a saved thesis gets `OK` only after a write has been synced to the disk. `OPEN` replaces only an empty thesis. A connection that's saving a thesis checks that it hasn't been opened elsewhere before it saves a change or obeys `FORGET`. The rest is only tested: what's written, reading it back, telling damage from a crash, surviving a crash, connections taking turns, and all that `SAVE` and `OPEN` do on the disk. That includes whether they could overwrite or delete saved work.
 8. **Your code.** No request but `SAVE` or `OPEN` saves anything from a connection whose thesis is unsaved. It's only tested that a saved thesis is found by its code alone, and that the code is never written to the disk or logged.
 9. **Edits.** A chapter keeps all its answers if it's sent again unchanged, or with only the `+` of `[@+` changed. After any other edit, an answer is carried over just when exactly one citation in each text has its setting, and only to that citation. Every answer that isn't carried over gets a `LOST` line. A setting holds the citation's own words, but finding the words around it is only tested.
 
@@ -140,7 +140,7 @@ A refused request is also proved to leave the connection's thesis as it was.
 
 The proofs don't cover a panic, or a request that runs past its time or memory. Either ends that connection. And these are only tested, for all the rules:
 
-- **Reading requests.** That means finding where one ends, parsing it, splitting a citation into its words and locator, accepting every valid request, and storing the style and sources that you sent.
+- **Reading requests.** That means finding where one ends, parsing it, splitting a citation into its words and locator, reading a given name's notes and initials, accepting every valid request, and storing the style and sources that you sent.
 - **Wording.** That means how a short form, an entry or a line of a reply is written, the order of the entries and the `LOST` lines, which `ASK` and `OPTION` lines you get, and that a reply has no extra `REVISED`, `AFFECTED` or `LOST` lines.
 - **Connections.** That means carrying text over the socket, keeping your thesis from one request to the next, and the limits' values.
 

@@ -95,13 +95,23 @@ pub fn References.certain_match(self, rough: [Term]) -> SourceId? {
 
   [id] = @index.with_all(@sources, rough, 2)[..] else return none
   source = @sources[id]
-  if rough.any(term => is_loose(term, source))
-      and @index.with_all(@sources, loosened(rough, source), 2).any(other => other != id) {
-    return none
-  }
+  if rough.any(term => is_loose(term, source)) and @has_rival(rough, id) { return none }
 
   is_named = names_first_author(rough, source) and stray_word(rough, source) is none
-  if is_named or is_key(rough, source) { id } else { none }
+  if is_named or words.split(source.key) == rough.map(term => term.word) { id } else { none }
+}
+
+fn References.has_rival(self, rough: [Term], id: SourceId) -> Bool {
+  require id < @sources.size
+  claim result == any at, other in @sources { at != id and is_rival(rough, @sources[id], other) }
+
+  found = @index.with_all(@sources, loosened(rough, @sources[id]), 2)
+  prove if found.size == 2 { found[0] != found[1] }
+  prove every at in found {
+    at < @sources.size and is_rival(rough, @sources[id], @sources[at])
+  }
+
+  found.any(other => other != id)
 }
 
 pub spec fn is_certain(sources: [Source], rough: [Term], id: SourceId) -> Bool {
@@ -109,7 +119,7 @@ pub spec fn is_certain(sources: [Source], rough: [Term], id: SourceId) -> Bool {
     and (every at, source in sources { fits(rough, source) == (at == id) })
     and (every at, source in sources { at == id or not is_rival(rough, sources[id], source) })
     and ((has_first_author(rough, sources[id]) and has_no_stray(rough, sources[id]))
-      or is_key(rough, sources[id]))
+      or words.split(sources[id].key) == rough.map(term => term.word))
 }
 
 // `other` lacks nothing but small words that `source` has only in its title, and it may have the
@@ -137,12 +147,10 @@ spec fn has_no_stray(rough: [Term], source: Source) -> Bool {
   }
 }
 
-fn is_key(rough: [Term], source: Source) -> Bool {
-  words.split(source.key) == rough.map(term => term.word)
-}
-
 // What another source needs, to be offered beside this one that has all the words.
 fn loosened(rough: [Term], source: Source) -> List<Term> {
+  claim every other: Source { fits(result, other) == is_rival(rough, source, other) }
+
   rough
     .filter(term => not source.weak_words.has(source.sense(term)))
     .map(term => source.widened(term))
@@ -165,7 +173,10 @@ fn names_first_author(rough: [Term], source: Source) -> Bool {
 pub fn stray_word(rough: [Term], source: Source) -> read Term? {
   rough.first_where(term => {
     word = source.sense(term)
-    if not source.words.has(word) { return true }  // "A. N." only fits by spelling "an".
+
+    // "A. N." may fit only by spelling "an".
+    if term.whole is not none and not source.words.has(word) { return true }
+
     companions = source.doubtful_words.get(word) else return false
     rough.count(other => source.sense(other) == word) != 1
       or not rough.any(other => companions.has(source.sense(other)))

@@ -70,6 +70,20 @@ const no_sources: Set<SourceId> = Set()
 // The sources that have a term's word, and those that have its whole in any form.
 type Holders { term: read Term, of_word: read Set<SourceId>, of_whole: read Set<SourceId> }
 
+spec fn Holders.is_right(self, sources: [Source]) -> Bool {
+  every id: SourceId {
+    @of_word.has(id) == (sources.get(id) is some(source) and source.words.has(@term.word))
+      and @of_whole.has(id)
+        == (sources.get(id) is some(source)
+          and @term.whole is some(whole)
+          and source.words.has(whole))
+  }
+}
+
+spec fn fits_at(rough: [Term], sources: [Source], id: SourceId) -> Bool {
+  sources.get(id) is some(source) and fits(rough, source)
+}
+
 fn WordIndex.holders_of(self, term: Term) -> Holders {
   Holders {
     term,
@@ -96,17 +110,37 @@ pub fn WordIndex.with_all(self, sources: [Source], wanted: [Term], limit: Int) -
   }
 
   var needs = List<Holders>(), found = List<SourceId>()
-  for term in wanted { needs.push(@holders_of(term)) }
+  for at, term in wanted {
+    invariant needs.size == at
+    invariant every i, need in needs { need.term == wanted[i] and need.is_right(sources) }
+
+    needs.push(@holders_of(term))
+  }
 
   // The rarest words rule out the most sources.
   needs.sort_by_int(need => need.of_word.size + need.of_whole.size)
   rarest = needs.first() else return []
   for id in rarest.of_word {
-    if found.size == limit { break }
+    invariant found.all_distinct(it => it)
+    invariant every any_id: SourceId {
+      found.has(any_id)
+        == (fits_at(wanted, sources, any_id)
+          and rarest.of_word.has(any_id)
+          and not _rest.has(any_id))
+    }
+
+    if found.size == limit { return found }
     if needs.all(need => need.include(sources, id)) { found.push(id) }
   }
 
   for id in rarest.of_whole {
+    invariant found.all_distinct(it => it)
+    invariant every any_id: SourceId {
+      found.has(any_id)
+        == (fits_at(wanted, sources, any_id)
+          and (rarest.of_word.has(any_id) or not _rest.has(any_id)))
+    }
+
     if found.size == limit { break }
     if not rarest.of_word.has(id) and needs.all(need => need.include(sources, id)) {
       found.push(id)
