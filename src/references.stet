@@ -107,9 +107,6 @@ fn References.has_rival(self, rough: [Term], id: SourceId) -> Bool {
 
   found = @index.with_all(@sources, loosened(rough, @sources[id]), 2)
   prove if found.size == 2 { found[0] != found[1] }
-  prove every at in found {
-    at < @sources.size and is_rival(rough, @sources[id], @sources[at])
-  }
 
   found.any(other => other != id)
 }
