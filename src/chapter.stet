@@ -17,11 +17,12 @@ pub data Citation {
   marker: Size,  // Its marker's position in the layout.
   line: Int,     // The line on which its marker begins.
   rough: Text,
-  words: List<Text>,
-  terms: List<Term>,         // The same words, as they're matched with sources.
+  terms: List<Term>,
   locator: Text,             // A page or a section, which may be empty.
   answer: SourceId? = none,  // The work that the writer says it means.
 }
+
+pub fn Citation.words(self) -> List<Text> { @terms.map(term => term.word) }
 
 // Where a citation is. The writer counts from 1, so "3.1" is the first one in chapter 3.
 pub data Place { chapter: ChapterNumber, index: Size }
@@ -139,18 +140,11 @@ fn parse_citation(text: Str, marker: Size, line: Int) -> Citation {
   }
 
   (rough, locator) = tidied.cut('|')
-  rough_words = words.split(rough)
-  if rough_words.is_empty() { fail Refusal(:bad, "a citation on line {line} has no words") }
-  if rough_words.size > max_words {
+  terms = words.terms(rough)
+  if terms.is_empty() { fail Refusal(:bad, "a citation on line {line} has no words") }
+  if terms.size > max_words {
     fail Refusal(:limit, "a citation on line {line} has over {max_words} words")
   }
 
-  Citation {
-    marker,
-    line,
-    rough: rough.trim(),
-    words: rough_words,
-    terms: words.terms(rough),
-    locator: (locator else "").trim(),
-  }
+  Citation { marker, line, rough: rough.trim(), terms, locator: (locator else "").trim() }
 }

@@ -105,7 +105,7 @@ pub fn carry_answers(stored: Chapter?, sent: Chapter) -> Edited {
       if citation.answer is some(work) {
         result.lost.has(Lost { index: from, rough: citation.rough, work })
           or any later in result.chapter.citations {
-            later.answer == work and later.words == citation.words
+            later.answer == work and later.words() == citation.words()
           }
       }
     }

@@ -12,8 +12,8 @@ pub data Settings { earlier: List<Setting>, later: List<Setting> }
 
 pub fn Settings.new(earlier: Chapter, later: Chapter) -> Settings {
   claim result.earlier.size == earlier.citations.size and result.later.size == later.citations.size
-  claim every at, citation in earlier.citations { result.earlier[at].own == citation.words }
-  claim every at, citation in later.citations { result.later[at].own == citation.words }
+  claim every at, citation in earlier.citations { result.earlier[at].own == citation.words() }
+  claim every at, citation in later.citations { result.later[at].own == citation.words() }
 
   var numbers = Map<Text, Int>()
   Settings { earlier: settings_in(earlier, edit numbers), later: settings_in(later, edit numbers) }
@@ -34,7 +34,7 @@ fn settings_in(chapter: Chapter, edit numbers: Map<Text, Int>) -> List<Setting> 
     at = gap_ends[citation.marker]
     Setting {
       before: text[..at].last_items(words_on_each_side),
-      own: citation.words,
+      own: citation.words(),
       after: text[at..].first_items(words_on_each_side),
     }
   })

@@ -103,7 +103,7 @@ pub fn Source.sense(self, term: Term) -> read Text {
 // If this source has "JRR" as a given name, that word also fits one that has "J. R. R.".
 pub fn Source.widened(self, term: Term) -> Term {
   if term.whole is none and @undotted_initials.get(term.word) is some(spaced) {
-    return Term { word: term.word, whole: spaced }
+    return Term { word: term.word, whole: Frozen.of(spaced) }
   }
 
   term

@@ -112,12 +112,13 @@ fn runs(text: Str) -> List<Run> {
   found
 }
 
-// A word of a citation. The "u" and the "s" of "U.S." each have "us" as their whole.
-pub data Term { word: Text, whole: Text? = none }
+// A word of a citation. The "u" and the "s" of "U.S." each have "us" as their whole, which they
+// share, since it may be 40 times as long.
+pub data Term { word: Text, whole: Frozen<Text>? = none }
 
 pub fn terms(rough: Str) -> List<Term> {
   runs(rough).flat_map(run => {
-    whole: Text? = if run.parts.size > 1 { run.whole() } else { none }
+    whole: Frozen<Text>? = if run.parts.size > 1 { Frozen.of(run.whole()) } else { none }
     run.parts.map(word => Term { word, whole })
   })
 }

@@ -114,6 +114,15 @@ def many_questions_about_many_words():
     client.expect(chapter(2, "[@smith]" * 3_000), "OK 20000 open")
 
 
+def longest_dotted_citations():
+    """Each of a citation's 40 words is part of one dotted run, which mustn't be kept 40 times."""
+    client = Client()
+    marker = "[@" + ".".join(["abcdefghijk"] * 40) + "]"
+    for number in range(4):
+        client.expect(chapter(number, marker * (CITATIONS // 4)), "OK")
+    come_back(client).expect("STYLE harvard", f"OK {CITATIONS} open")
+
+
 def longest_author_lists():
     client = Client()
     for n in range(130):
@@ -181,6 +190,7 @@ try:
         many_new_sources_at_once,
         most_lookalikes_in_sentences,
         many_questions_about_many_words,
+        longest_dotted_citations,
         longest_author_lists,
         largest_chapter,
         largest_edits,
