@@ -1,5 +1,6 @@
 #!/usr/bin/env python3
 """Sends the built server the largest thesis that it allows, and some requests that are too large."""
+import hashlib
 import os
 import socket
 import subprocess
@@ -114,6 +115,36 @@ def many_questions_about_many_words():
     client.expect(chapter(2, "[@smith]" * 3_000), "OK 20000 open")
 
 
+def most_rivals():
+    """Every work fits every citation, though only one has its small word."""
+    client = Client()
+    for n in range(SOURCES):
+        author = ["U.S. EPA", "US E.P.A.", "US EPA"][n % 3]
+        client.expect(f"SOURCE k{n} | {author} | 2019 | {'' if n else 'The '}L'air {n}", "OK")
+    lines = client.expect(chapter(1, "[@the U.S. EPA air]" * CITATIONS), f"OK {CITATIONS} open")
+    assert lines[0].endswith(f"| {SOURCES} sources fit")
+    come_back(client)
+
+
+def largest_damage():
+    """The last two changes are as large as can be, and have lost their headers' sizes."""
+    client = Client()
+    for number in range(3):
+        client.expect(chapter(number, "x" * ((4 << 20) - 1)), "OK")
+    code = client.expect("SAVE", "OK")[0].split()[1]
+    path = os.path.join(folder.name, hashlib.sha256(code.encode()).hexdigest())
+    starts = []
+    for letter in "yz":
+        starts.append(os.path.getsize(path))
+        client.expect(chapter(3, letter * ((4 << 20) - 1)), "OK")
+
+    with open(path, "r+b") as file:
+        for start in starts:
+            file.seek(start + 4)
+            file.write(bytes(8))
+    Client().expect(f"OPEN {code}", "ERR storage")
+
+
 def longest_dotted_citations():
     """Each of a citation's 40 words is part of one dotted run, which mustn't be kept 40 times."""
     client = Client()
@@ -190,6 +221,8 @@ try:
         many_new_sources_at_once,
         most_lookalikes_in_sentences,
         many_questions_about_many_words,
+        most_rivals,
+        largest_damage,
         longest_dotted_citations,
         longest_author_lists,
         largest_chapter,
