@@ -1,7 +1,11 @@
 # Notes
 
 ## Open questions
-None.
+- **Should "O'Brien's" in a title have the word "O'Brien"?** It counts whole and as each part, which
+  gives only "O'Brien's" and "Brien". So `[@Smith O'Brien]` takes "Life of O'Brien" over "O'Brien's
+  war", with no question.
+- **Should "U.S.E.P.A." fit "US EPA"?** Without its dots it's the one word "USEPA", and so is
+  "U. S. E. P. A.". A citation in one of those spellings doesn't fit a source in the other.
 
 ## Rules that must always hold
 1. Two different works never share a finished short citation.

@@ -121,7 +121,7 @@ Some damage to a saved file can't be told from a crash: damage to just its last 
 
 A source is new when it's first cited, since only cited works are told apart. Works that look alike only in a sentence, such as those by "Lee; Park" and "Lee and Park" in APA, get year letters once either is cited in one. Look-alike letters from different alphabets, such as a Cyrillic "С" and a Latin "C", make different names, so two citations can look the same. Titles that are punctuated differently, such as "Kelp: a history" and "Kelp. A history", are different works.
 
-The server is for trusted writers, and has no quotas. Within the limits, 1 MiB of contrived sources holds 120 MB, and a contrived thesis takes 5 s of CPU for each change. `OPEN` takes under a second on the largest thesis of ordinary sources, but about 18 s if 3,000 of them share a title, a year and a long list of names. Once memory is full, a writer who adds more may lose her connection.
+The server is for trusted writers, and has no quotas. Within the limits, 1 MiB of contrived sources holds 170 MB, and a contrived thesis takes 10 s of CPU for each change, or 30 s if its citations are all abbreviations. `OPEN` takes under a second on the largest thesis of ordinary sources, but about 18 s if 3,000 of them share a title, a year and a long list of names. Once memory is full, a writer who adds more may lose her connection.
 
 ## What's proved
 These are the parts of the rules in NOTES.md that are proved, and the parts that are only tested.

@@ -1,4 +1,5 @@
 # Reviews
+Since these reviews, bugs 1 and 2 of each have been fixed. So have the small word that chose between two works, and the initials of `Tolkien, JRR`. README.md now gives the limit for a file that's cut short. The rest are still open.
 
 ## 2027-01-09, at ca91a39
 I tried the built server with odd names and titles in all three styles, odd spaces in commands, requests cut off, a stranger, and `FINISH` sent back as input. I damaged, cut, replaced, deleted and linked saved files, and had four connections race to `OPEN` one thesis. About 3,400 random dialogues, a fifth of them with a kill and a restart, showed no unreported change to a chapter, no shared short form and no question raised by a `+`. The largest thesis finished the same in two upload orders. Nothing panicked, and I found no bug in the `[@+` markers.
