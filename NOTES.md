@@ -1,30 +1,21 @@
 # Notes
 
-## Open questions
-- **Should "O'Brien's" in a title have the word "O'Brien"?** It counts whole and as each part, which
-  gives only "O'Brien's" and "Brien". So `[@Smith O'Brien]` takes "Life of O'Brien" over "O'Brien's
-  war", with no question.
-- **Should "U.S.E.P.A." fit "US EPA"?** Without its dots it's the one word "USEPA", and so is
-  "U. S. E. P. A.". A citation in one of those spellings doesn't fit a source in the other.
-
 ## Rules that must always hold
-1. Two different works never share a finished short citation.
+1. Two different works never share a finished short citation, and a work has the same authors,
+   initials and year letter in a sentence as in parentheses.
 2. The bibliography lists every work that I cited exactly once, and nothing else.
 3. My text outside the markers comes back unchanged, byte for byte.
 4. I get the same thesis whatever order I uploaded the chapters in.
-5. The server never guesses which work I meant. It asks, and won't finish until I've answered.
+5. The server never guesses between two sources that fit my citation, whichever was sent first, and
+   whether or not the marker has a `+`. It asks about any match that isn't certain, and won't finish
+   until I've answered.
 6. If a new source changes a citation in a chapter that I've already sent, I'm told which chapter.
-7. Once a change to my saved thesis gets `OK`, I can come back, even after a crash, and everything
-   goes on as if I had never left.
+7. Once a change to my saved thesis gets `OK`, I can come back, even after a crash or to a later
+   version, and everything goes on as if I had never left. `OPEN` refuses a damaged file rather than
+   drop a change that the file shows wasn't the last.
 8. Nobody can read or change my thesis without its code.
 9. An answer never passes to a citation with another setting, and is never lost without my being
    told.
-10. A work has the same authors, initials and year letter in a sentence as in parentheses.
-11. A `+` never changes how a citation is matched, or whether I'm asked about it.
-12. When two sources fit my citation, I'm asked, whichever was sent first.
-13. `OPEN` never drops a change that got `OK` if the file shows that it wasn't the last, and a crash
-    never stops `OPEN`.
-14. A thesis that an earlier version saved still opens, with all its sources, chapters and answers.
 
 ## Other rules
 - A citation names a first author by the whole surname, or by a word of it that isn't "et", "al"

@@ -119,6 +119,8 @@ Some damage to a saved file can't be told from a crash: damage to just its last 
 
 `LOST` lines are given once, in the reply to `CHAPTER`, and `OPEN` doesn't repeat them. If that reply is cut off, check the chapter's citations, since a match that you had overruled may apply again.
 
+Two spellings can pick a work without a question. "O'Brien's" in a title doesn't have the word "O'Brien", so `[@Smith O'Brien]` takes "Life of O'Brien" over "O'Brien's war". And "U.S.E.P.A." is the one word "USEPA", so it doesn't fit "US EPA".
+
 A source is new when it's first cited, since only cited works are told apart. Works that look alike only in a sentence, such as those by "Lee; Park" and "Lee and Park" in APA, get year letters once either is cited in one. Look-alike letters from different alphabets, such as a Cyrillic "С" and a Latin "C", make different names, so two citations can look the same. Titles that are punctuated differently, such as "Kelp: a history" and "Kelp. A history", are different works.
 
 The server is for trusted writers, and has no quotas. Within the limits, 1 MiB of contrived sources holds 170 MB, and a contrived thesis takes 10 s of CPU for each change, or 30 s if its citations are all abbreviations. `OPEN` takes under a second on the largest thesis of ordinary sources, but about 18 s if 3,000 of them share a title, a year and a long list of names. Once memory is full, a writer who adds more may lose her connection.
