@@ -111,6 +111,15 @@ test "a word before an apostrophe is as doubtful as it is alone" {
   expect outcome(rough, ["k | {line.replace("_", each("", "'s"))}"]) == expected
 }
 
+test "a title's word isn't counted without just its last part" {
+  sources: List<Text> = [
+    "life | Smith | 2019 | Life of O'Brien",
+    "war | Smith | 2020 | O'Brien's war",
+  ]
+  expect outcome("Smith O'Brien", sources) == "life"
+  expect outcome("Smith Brien", sources) == "? life war"
+}
+
 // ## Small words
 
 test "a small word in one title doesn't choose that work" {
@@ -312,6 +321,26 @@ test "abbreviations are found beside each other, and beside other words and init
   }
 }
 
+test "letters with dots all the way are one abbreviation, and not two" {
+  sources: List<Text> = ["one | U.S.E.P.A. | 2019 | Air", "two | US EPA | 2019 | Water"]
+  expect outcome(each("U.S.E.P.A.", "U. S. E. P. A.", "USEPA"), sources) == "one"
+  expect outcome("US EPA", sources) == "two"
+}
+
+test "a corrected title loses its old abbreviations, and is matched by its new ones" {
+  var session = session_with(["a | Smith, Jo | 2019 | The U.S. Navy's kelp"])
+  expect send(edit session, "CHAPTER 1\n[@Smith US navy]\n") == "OK 0 open\n"
+  expect send(edit session, "CORRECT a | Smith, Jo | 2019 | Kelp") == """
+    AFFECTED a | 1
+    ASK 1.1 | line 1 | Smith US navy | no source fits exactly
+    OPTION a | Smith, Jo | 2019 | Kelp
+    OK 1 open
+
+    """
+  expect send(edit session, "CORRECT a | Smith, Jo | 2019 | L'US Navy")
+    == "AFFECTED a | 1\nOK 0 open\n"
+}
+
 test "a small word beside a single letter is still small" {
   sources: List<Text> = ["k1 | Smith | 2019 | A K-selected kelp", "k2 | Smith | 2019 | K-selected"]
   expect outcome("Smith a K-selected", sources) == "? k1 k2"
@@ -372,4 +401,9 @@ test "initials that were typed without dots don't choose between one author's wo
   expect outcome(each("JRR Tolkien", "J.R.R. Tolkien"), sources) == "? hobbit rings"
   expect outcome("JRR Tolkien", sources[1..]) == "rings"
   expect outcome("Al Smith", ["a | Smith, AL | 1 | Kelp", "b | Smith, Al | 2 | Ice"]) == "? a b"
+}
+
+test "when nothing fits, a word that's one typo from an author's initials offers the work" {
+  expect outcome("jar", ["k | Smith, John Ronald | 2019 | Kelp"]) == "~ k"
+  expect outcome("jar", ["k | Smith, John | 2019 | Kelp"]) == "~ "
 }

@@ -436,10 +436,10 @@ test "a damaged file is refused and left alone, and its holder's next change men
   })
 }
 
-// Saves five chapters and stops the server. Returns the code and the file.
-fn five_saved_chapters() -> (Text, List<u8>) {
+// Saves some chapters and stops the server. Returns the code and the file.
+fn saved_chapters(count: Int) -> (Text, List<u8>) {
   code = save_code("ann")
-  for number in 1..=5 {
+  for number in 1..=count {
     expect is_ok(send("ann", "CHAPTER {number}\nChapter {number} text.\n."))
   }
 
@@ -453,7 +453,7 @@ fn middle_of_chapter(number: Int, file: [u8]) -> Int {
 
 test "a file with more than its last change damaged is refused and left alone" {
   with_server(() => {
-    (code, good) = five_saved_chapters()
+    (code, good) = saved_chapters(5)
     var file = copy good
     if each(true, false) {
       for number in each(4, 1)..=5 { file[middle_of_chapter(number, good)] = 'x' }
@@ -470,11 +470,46 @@ test "a file with more than its last change damaged is refused and left alone" {
 
 test "a file with just its last change damaged or cut short opens without it" {
   with_server(() => {
-    (code, good) = five_saved_chapters()
+    (code, good) = saved_chapters(5)
     at = middle_of_chapter(5, good)
     write_file(file_of(code), each(concat([good[..at], "x", good[at + 1..]]), copy good[..at]))
     start([])
     expect send("back", "OPEN {code}") == "THESIS apa | 0 | 1 2 3 4\nOK 0 open\n"
+  })
+}
+
+test "zeros after the last change don't stop OPEN, or hide the changes that follow" {
+  with_server(() => {
+    (code, good) = saved_chapters(3)
+    write_file(file_of(code), good + List.filled(4_096, u8(0)))
+    start([])
+    expect send("back", "OPEN {code}") == "THESIS apa | 0 | 1 2 3\nOK 0 open\n"
+    expect send("back", "CHAPTER 4\nChapter 4 text.\n.") == "OK 0 open\n"
+    kill()
+    start([])
+    expect send("again", "OPEN {code}") == "THESIS apa | 0 | 1 2 3 4\nOK 0 open\n"
+  })
+}
+
+// An earlier version wrote this file, so never write it afresh. It was saved with three sources and
+// a chapter, and then got an ANSWER and a STYLE.
+const earlier_file: [u8] = embed "golden/notes_and_initials.thesis"
+const earlier_code = "67add72dfefaad983ee999a759c76f76"
+
+test "a thesis that an earlier version saved still opens" {
+  with_server(() => {
+    write_file(file_of(earlier_code), earlier_file)
+    expect send("ann", "OPEN {earlier_code}") == "THESIS harvard | 3 | 1\nOK 0 open\n"
+    expect send("ann", "FINISH") == """
+      CHAPTER 1 1
+      (Smith, 2019a) (Smith, 2019b) Tolkien (1954)
+      BIBLIOGRAPHY 3
+      Smith, J. (Ed.) (2019a) Kelp.
+      Smith, J. (Trans.) (2019b) Kelp.
+      Tolkien, J. R. R. (1954) Rings.
+      OK 0 open
+
+      """
   })
 }
 

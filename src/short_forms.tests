@@ -1,3 +1,5 @@
+import ./dialogue { send, session_with }
+
 // Each work is "authors | year".
 fn forms_of(style: Style, lines: [Str]) -> List<Text> {
   works = lines.map(line => source.parse("k | {line} | Title"))
@@ -66,6 +68,19 @@ test "letters follow a date in words, and go on past z" {
     == ["A, n.d.-a", "A, n.d.-b", "A, in press-a", "A, in press-b"]
   lines: List<Str> = List.filled(28, "A | 2019")
   expect forms_of(:apa, lines)[25..] == ["A, 2019z", "A, 2019aa", "A, 2019ab"]
+}
+
+test "a sentence has the letters past z too" {
+  var session = session_with([])
+  for n in 1..=27 {
+    _ = send(edit session, "SOURCE k{n} | Lee, Ann; Park, Min | n.d. | Part {n.zero_pad(2)}")
+  }
+
+  _ = send(edit session, "CHAPTER 1\n{List.filled_by(26, at => "[@k{at + 1}]").join(" ")}\n")
+  expect send(edit session, "CHAPTER 2\n[@+k27 | p. 3; k26]\n") == "OK 0 open\n"
+  finished = send(edit session, "FINISH")
+  expect finished.lines()[3] == "Lee and Park (n.d.-aa, p. 3) and Lee and Park (n.d.-z)"
+  expect finished.ends_with("\nLee, A., & Park, M. (n.d.-aa). Part 27.\nOK 0 open\n")
 }
 
 table Person | name: Str {
