@@ -2,6 +2,7 @@
 import ./markers { Layout }
 import ./refusal { Refusal }
 import ./source { SourceId }
+import ./spelling
 import ./words { Term }
 
 pub const max_chapter_size = 4 << 20
@@ -134,7 +135,7 @@ fn parse_citation(text: Str, marker: Size, line: Int) -> Citation {
     fail Refusal(:limit, "a citation on line {line} is over {max_citation_size} bytes")
   }
 
-  tidied = source.tidy(text)
+  tidied = spelling.tidy(text)
   if tidied.char_list().any(c => c.is_unsafe_to_print()) {
     fail Refusal(:bad, "a citation on line {line} holds a control character")
   }

@@ -1,6 +1,6 @@
 // Reads a given name as it's typed in a reference.
 import unicode
-import ./words
+import ./spelling
 
 // "John (Ed.)" is the name "John" and the note "(Ed.)".
 pub data Noted { name: Text, note: Text }
@@ -43,7 +43,7 @@ pub fn with_dots(capitals: Str) -> Text { capitals.char_list().map(c => "{c}.").
 // "John Ronald" gives "J. R.", and "Jean-Paul" gives "J.-P.".
 pub fn initials(name: Str) -> Text {
   // The quote that ends "J.J." isn't one more name.
-  plain = unicode.nfkc(words.with_plain_marks(name)).replace(".\"", ".").replace(".'", ".")
+  plain = unicode.nfkc(spelling.with_plain_marks(name)).replace(".\"", ".").replace(".'", ".")
   parts = plain.replace(".", " ").split('-').filter(part => not part.is_blank())
   parts.map(part => part.words().map(word => dotted_initial(word)).join(" ")).join("-")
 }

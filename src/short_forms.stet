@@ -2,6 +2,7 @@
 // letters.
 import graph { UnionFind }
 import ./source { Author, Date, Source }
+import ./spelling { comparable }
 import ./style { Detail, Style }
 
 pub data ShortForm {
@@ -44,13 +45,11 @@ pub fn assign(style: Style, works: [read Source], in_sentence: [Bool]) -> List<S
     if in_sentence[at] { style.cite_in_sentence(works[at], details[at]) } else { none }
   })
 
-  keys = stems.map(stem => source.comparable(stem))
+  keys = stems.map(stem => comparable(stem))
   if not in_sentence.has(true) { return add_letters(stems, sentence_stems, details, keys) }
 
-  sentence_keys = List.filled_by(
-    works.size,
-    at => source.comparable(style.cite_in_sentence(works[at], details[at])),
-  )
+  sentence_keys =
+    List.filled_by(works.size, at => comparable(style.cite_in_sentence(works[at], details[at])))
   add_letters(stems, sentence_stems, details, join_keys(keys, sentence_keys, in_sentence))
 }
 
@@ -135,7 +134,7 @@ fn Census.detail_for(self, author: Author) -> Detail {
 }
 
 fn with_initials(author: Author) -> (Text, Text) {
-  (author.surname_key, source.comparable(author.initials()))
+  (author.surname_key, comparable(author.initials()))
 }
 
 // ## Letters

@@ -1,7 +1,7 @@
 // One work in the reference list, and the line that describes it.
-import unicode
 import ./given_name { initial, max_initials }
 import ./refusal { Refusal }
+import ./spelling { comparable, simplified, tidy }
 import ./words { is_initial, Term }
 
 // The writer's own name for a source.
@@ -257,44 +257,6 @@ fn is_year(word: Str) -> Bool { word.size == 4 and word.bytes.all(c => c.is_digi
 
 pub fn parse_key(text: Str) -> SourceKey {
   SourceKey.of(text) else fail Refusal(:bad, "a key is 1 to 64 ASCII letters, digits or -_:.")
-}
-
-// Leaves one space between words, and gives each accented letter one spelling.
-pub fn tidy(text: Str) -> Text { unicode.nfc(unicode.words(text).join(" ")) }
-
-// Drops the differences that a reader wouldn't notice or couldn't rely on: case, dots, hyphens, the
-// shapes of quotes, and invisible characters. Accents still count.
-fn simplified(text: Str) -> Text {
-  var plain = ""
-  for c in unicode.name_key(unicode.nfkc(words.with_plain_marks(text))).chars {
-    if c is '.' | '-' {
-      plain.push(' ')
-    } else if not unicode.is_default_ignorable(c) {
-      plain.push_char(if c is '"' { '\'' } else { c })
-    }
-  }
-
-  tidy(plain)
-}
-
-// As well as being simplified, "Inc., 2019" is "Inc, 2019" and "U.S." is "US". That wouldn't do for
-// a given name, since "A. L." isn't "Al".
-pub fn comparable(text: Str) -> Text {
-  var spaced = ""
-  for c in simplified(text).chars {
-    is_mark = c != '\'' and unicode.is_punctuation_or_symbol(c)
-    if is_mark { spaced.add(" {c} ") } else { spaced.push_char(c) }
-  }
-
-  var key = "", was_letter = false
-  for word in spaced.words() {
-    is_letter = word.char_count() == 1 and word.chars.all(c => unicode.is_letter(c))
-    if not key.is_empty() and not (was_letter and is_letter) { key.push(' ') }
-    key.add(word)
-    was_letter = is_letter
-  }
-
-  key
 }
 
 fn parse_author(name: Str) -> Author {

@@ -1,5 +1,6 @@
 // The words by which a marker is matched with a source.
 import unicode
+import ./spelling { with_plain_marks }
 
 // Splits text at anything that isn't part of a word, ignoring case, accents and apostrophes.
 pub fn split(text: Str) -> List<Text> { spaced(text).words().map(word => copy word) }
@@ -15,21 +16,6 @@ fn folded(text: Str, rewrite: fn(Char) -> Str) -> Text {
   for c in unicode.fold_full(unicode.nfkd(with_plain_marks(text))).chars {
     if c is '\u{300}'..='\u{36f}' or unicode.is_default_ignorable(c) { continue }
     if is_in_word(c) { plain.push_char(without_stroke(c)) } else { plain.add(rewrite(c)) }
-  }
-
-  plain
-}
-
-// Writes each kind of dash, apostrophe and double quote as the one on a keyboard.
-pub fn with_plain_marks(text: Str) -> Text {
-  var plain = ""
-  for c in text.chars {
-    plain.push_char(match c {
-      '‘' | '’' | '‚' | '‛' | 'ʻ' | 'ʼ' | 'ʹ' | '′' | '´' | '`' => '\''
-      '“' | '”' | '„' | '\u{201f}' => '"'
-      '\u{2212}' => '-'
-      else => if unicode.category(c) is :dash_punctuation { '-' } else { c }
-    })
   }
 
   plain
@@ -58,6 +44,7 @@ expect split(" … ").is_empty()
 // ## Abbreviations and apostrophes
 
 // One word, or several that may be meant as one: "U.S.", "U. S.", "U S", "Ph.D." or "Node.js".
+// Duplicates and year letters go by a narrower rule, and spelling.stet says why.
 data Run { parts: List<Text>, has_dots: Bool = false }
 
 fn Run.whole(self) -> Text { @parts.join("") }
