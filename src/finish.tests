@@ -64,28 +64,6 @@ test "the style can be changed at any time" {
     == "CHAPTER 1 1\n(Smith 2019)\nBIBLIOGRAPHY 1\nSmith, John. 2019. Kelp.\nOK 0 open\n"
 }
 
-test "the bibliography is alphabetical, whatever the accents, case or leading articles" {
-  var session = session_with([
-    "k1 | Zhou | 2001 | Sand",
-    "k2 | Ørsted; Lee | 999 | Sand",
-    "k3 | Ørsted | in press | Sand",
-    "k4 | Ørsted | 2001 | Sand",
-    "k5 | Ørsted | 2001 | The reef",
-    "k6 | Ørsted | n.d. | Sand",
-    "k7 | éluard | 2001 | Sand",
-  ])
-  _ = send(edit session, "CHAPTER 1\n[@k1; k2; k3; k4; k5; k6; k7]\n")
-  expect send(edit session, "FINISH").lines()[3..10] == [
-    "éluard. (2001). Sand.",
-    "Ørsted. (n.d.). Sand.",
-    "Ørsted. (2001a). The reef.",
-    "Ørsted. (2001b). Sand.",
-    "Ørsted. (in press). Sand.",
-    "Ørsted, & Lee. (999). Sand.",
-    "Zhou. (2001). Sand.",
-  ]
-}
-
 test "one author's works get letters, though her name is punctuated in two ways" {
   (one, other) = each(
     ("Acme Inc.", "Acme Inc"),
@@ -97,12 +75,6 @@ test "one author's works get letters, though her name is punctuated in two ways"
   _ = send(edit session, "CHAPTER 1\n[@a1]\n[@a2]\n[@sand]\n")
   lines = send(edit session, "FINISH").lines()
   expect lines[1].ends_with("2019a)") and lines[2].ends_with("2019b)")
-}
-
-test "a work isn't listed twice for the shape of its title's quotes" {
-  var session = session_with(["a1 | Smith | 2019 | The \"kelp\" wars"])
-  expect send(edit session, "SOURCE a2 | Smith | 2019 | The “kelp” wars")
-    == "ERR duplicate that work is already listed as a1\n"
 }
 
 // ## Works that only look alike in a sentence

@@ -1,6 +1,7 @@
 // The reference list, which holds each work once, and the rules for matching a citation with it.
+import ./duplicates { is_same_work, same_work_is_mutual }
 import ./refusal { Refusal }
-import ./source { same_work_is_mutual, Source, SourceId }
+import ./source { Source, SourceId }
 import ./word_index { fits, WordIndex }
 import ./words { Term }
 
@@ -10,7 +11,7 @@ const max_list_size = 1 << 20
 pub type References { pub readonly sources: List<Source> = [], index: WordIndex = WordIndex() }
   // No key is listed twice, and nor is a work.
   claim every i, a in @sources {
-    every j, b in @sources { i == j or (a.key != b.key and not a.is_same_work(b)) }
+    every j, b in @sources { i == j or (a.key != b.key and not is_same_work(a, b)) }
   }
   // The index is never stale.
   claim @index.is_of(@sources)
@@ -58,14 +59,14 @@ pub fn References.correct(edit self, take source: Source) -> SourceId {
 fn References.check_fits(self, source: Source) {
   claim if succeeds {
     every other in @sources {
-      other.key == source.key or not (other.is_same_work(source) or source.is_same_work(other))
+      other.key == source.key or not (is_same_work(other, source) or is_same_work(source, other))
     }
   }
 
   var size = source.line.size
   for other in @sources {
     if other.key == source.key { continue }
-    if other.is_same_work(source) {
+    if is_same_work(other, source) {
       fail Refusal(:duplicate, "that work is already listed as {other.key}")
     }
 

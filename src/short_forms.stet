@@ -1,7 +1,9 @@
 // Tells the cited works apart, first by initials, then by further authors, and last by year
 // letters.
 import graph { UnionFind }
-import ./source { Author, Date, Source }
+import ./author { Author }
+import ./date { Date }
+import ./source { Source }
 import ./spelling { comparable }
 import ./style { Detail, Style }
 

@@ -1,7 +1,10 @@
 // One work in the reference list, and the line that describes it.
-import ./given_name { initial, max_initials }
+import ./author { Author, Authors }
+import ./date { Date }
+import ./given_name { max_initials }
+import ./order { Order }
 import ./refusal { Refusal }
-import ./spelling { comparable, simplified, tidy }
+import ./spelling { comparable, tidy }
 import ./words { is_initial, Term }
 
 // The writer's own name for a source.
@@ -15,50 +18,12 @@ fn is_key(text: Str) -> Bool {
 // A source's position in the reference list, which never changes.
 pub type SourceId = Size
 
-const max_year = 9999
-
-pub type Date = undated | year(Int) | in_press
-
-pub fn Date.text(self) -> Text {
-  match self {
-    :undated => "n.d."
-    :year(year) => "{year}"
-    :in_press => "in press"
-  }
-}
-
-// An organization has only a surname.
-pub data Author {
-  surname: Text,
-  given: Text,        // Without any note, and with dots if it's initials.
-  note: Text,         // What the given name had in brackets, which only the bibliography shows.
-  typed: Text,        // The given name and its note, as the writer typed them.
-  surname_key: Text,  // From `comparable`.
-  given_key: Text,    // From `simplified`.
-  typed_key: Text,    // Likewise.
-}
-
-// Authors are cited as one person if this is the same.
-pub fn Author.person(self) -> (Text, Text) { (@surname_key, @given_key) }
-
-pub fn Author.initials(self) -> Text { given_name.initials(@given) }
-
 // Two initials or more, as in "j r r". A source has this among its words, where only `widened` can
 // reach it, since no typed word has a space.
-fn Author.spaced_initials(self) -> Text? {
-  spaced = letters(@initials())
+fn spaced_initials(author: Author) -> Text? {
+  spaced = letters(author.initials())
   if spaced.has(' ') { spaced } else { none }
 }
-
-pub fn Author.surname_first(self, given: Str) -> Text {
-  if given.is_empty() { @surname } else { "{@surname}, {given}" }
-}
-
-pub fn Author.surname_last(self, given: Str) -> Text {
-  if given.is_empty() { @surname } else { "{given} {@surname}" }
-}
-
-pub type Authors = List<Author> where it.size >= 1
 
 pub data Source {
   key: SourceKey,
@@ -109,30 +74,6 @@ pub fn Source.widened(self, term: Term) -> Term {
   term
 }
 
-// Where a work goes in the bibliography. No two sources tie, so it doesn't matter which came first.
-pub data Order { authors: List<(Text, Text, Text)>, year: Int, title: Text, key: Text }
-
-pub Order is Ordered
-
-fn Order.new(key: Str, authors: [Author], date: Date, title: Str) -> Order {
-  var title_words = words.split(title)
-  if title_words.size > 1 and title_words[0] is "a" | "an" | "the" { _ = title_words.remove(0) }
-
-  Order {
-    // The last part keeps Müller's works from being mixed with Muller's.
-    authors: authors.map(
-      author => (letters(author.surname_key), letters(author.given_key), author.surname_key)
-    ),
-    year: match date {
-      :undated => 0
-      :year(year) => year
-      :in_press => max_year + 1
-    },
-    title: title_words.join(" "),
-    key,
-  }
-}
-
 fn letters(name: Str) -> Text { words.split(name).join(" ") }
 
 // Reads "key | Surname, Given; Surname, Given | year | title | details".
@@ -148,8 +89,8 @@ pub fn parse(line: Str) -> Source {
   if title.is_empty() { fail Refusal(:bad, "a source needs a title") }
 
   key = parse_key(name)
-  authors = names.split(';').map(author => parse_author(author))
-  date = parse_date(year)
+  authors = names.split(';').map(it => author.parse(it))
+  date = date.parse(year)
   order = Order(key, authors, date, title)
   surname = words.phrases(authors[0].surname)
   title_phrases = words.title_phrases(title)
@@ -165,7 +106,7 @@ pub fn parse(line: Str) -> Source {
     title_key: comparable(title),
     details,
     order,
-    words: in_title.union(elsewhere).union(Set.of(authors.filter_map(it => it.spaced_initials()))),
+    words: in_title.union(elsewhere).union(Set.of(authors.filter_map(it => spaced_initials(it)))),
     weak_words: small_words.intersection(in_title).difference(elsewhere),
     literal_words: literal.difference(in_title).difference(in_surnames),
     abbreviations: abbreviations(authors, title),
@@ -203,7 +144,7 @@ fn abbreviations(authors: Authors, title: Str) -> Set<Text> {
 fn undotted_initials(authors: Authors) -> Map<Text, Text> {
   Map.of_pairs(authors.filter_map(author => {
     name = given_name.split_note(author.typed).name
-    if name == author.given { none } else { (letters(name), try author.spaced_initials()) }
+    if name == author.given { none } else { (letters(name), try spaced_initials(author)) }
   }))
 }
 
@@ -257,61 +198,4 @@ fn is_year(word: Str) -> Bool { word.size == 4 and word.bytes.all(c => c.is_digi
 
 pub fn parse_key(text: Str) -> SourceKey {
   SourceKey.of(text) else fail Refusal(:bad, "a key is 1 to 64 ASCII letters, digits or -_:.")
-}
-
-fn parse_author(name: Str) -> Author {
-  (before, after) = name.cut(',')
-  surname = before.trim()
-  typed = (after else "").trim()
-  if surname.is_empty() or typed.has(',') {
-    fail Refusal(:bad, "authors are: Surname, Given; Surname, Given")
-  }
-
-  noted = given_name.split_note(typed)
-  is_initials = given_name.is_undotted_initials(noted.name, surname)
-  given = if is_initials { given_name.with_dots(noted.name) } else { copy noted.name }
-  Author {
-    surname,
-    given,
-    note: noted.note,
-    typed,
-    surname_key: comparable(surname),
-    given_key: simplified(given),
-    typed_key: simplified(typed),
-  }
-}
-
-fn parse_date(text: Str) -> Date {
-  if text == "n.d." { return :undated }
-  if text == "in press" { return :in_press }
-  if text.parse_digits(10) is some(year) and 1 <= year <= max_year { return :year(year) }
-  fail Refusal(:bad, "a year is 1 to {max_year}, n.d. or in press")
-}
-
-// Details don't count, since one work's publisher is often spelled in two ways.
-pub fn Source.is_same_work(self, other: Source) -> Bool {
-  @title_key == other.title_key
-    and @date == other.date
-    and @authors.size == other.authors.size
-    and every i in 0..@authors.size { @authors[i].may_be(other.authors[i]) }
-}
-
-// It doesn't matter which of two sources was submitted first.
-pub proof fn same_work_is_mutual(a: Source, b: Source) {
-  claim a.is_same_work(b) == b.is_same_work(a)
-}
-
-// "J. Smith" may be "John R. Smith", but "Jane Smith" isn't. This goes by what was typed, since a
-// saved thesis may have both "John (Ed.)" and "John (Trans.)", and has to open.
-fn Author.may_be(self, other: Author) -> Bool {
-  if @surname_key != other.surname_key { return false }
-  other_names = other.typed_key.words().list()
-  for i, name in @typed_key.words().list() {
-    other_name = other_names.get(i) else break
-    if name != other_name and name != initial(other_name) and initial(name) != other_name {
-      return false
-    }
-  }
-
-  true
 }

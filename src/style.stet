@@ -1,5 +1,6 @@
 // The citation styles, and how each one writes a citation and an entry in the bibliography.
-import ./source { Author, Source }
+import ./author { Author }
+import ./source { Source }
 
 // max_named: a work with more authors than this is cited with "et al.".
 // always_initials: first authors who share a surname get initials even in different years.
