@@ -1,7 +1,8 @@
 // What a thesis's citations come to. It's worked out afresh from the thesis after each change, so
 // it can't depend on the order of the changes.
 import ./chapter { Chapter, ChapterNumber, Citation, Place }
-import ./references { is_certain, References }
+import ./matching { certain_match, is_certain }
+import ./references { References }
 import ./short_forms { differ_in_sentences, ShortForm }
 import ./source { Source, SourceId }
 import ./thesis { Thesis }
@@ -144,7 +145,7 @@ fn resolve(place: Chapter?, references: References) -> List<SourceId?> {
   claim are_meant(result, place, references.sources)
 
   some(chapter) = place else return []
-  chapter.citations.map(citation => citation.answer else references.certain_match(citation.terms))
+  chapter.citations.map(citation => citation.answer else certain_match(references, citation.terms))
 }
 
 pub fn Draft.open_questions(self) -> List<Place> {

@@ -1,9 +1,7 @@
 // Words the questions about uncertain citations.
 import ./chapter { Place }
-import ./references
-import ./source { Source }
+import ./matching { Question }
 import ./thesis { Thesis }
-import ./words { Term }
 
 // A reply shows no more than this, and its last line counts all the open questions.
 const max_questions_shown = 20
@@ -15,25 +13,21 @@ pub fn ask(thesis: Thesis, places: [Place]) -> Text {
 
 fn question(thesis: Thesis, place: Place) -> Text {
   citation = thesis.citation_at(place) else panic("a question is about a citation")
-  candidates = thesis.references.candidates(citation.terms)
-  doubt: Text = match (candidates.do_fit, candidates.ids.size) {
-    (_, 0) => "no source fits"
-    (false, _) => "no source fits exactly"
-    (true, 1) => why_not_certain(citation.terms, thesis.references.sources[candidates.ids[0]])
-    (true, count) => "{count} sources fit"
+  Question { doubt, options } = matching.question(thesis.references, citation.terms)
+  why: Text = match doubt {
+    :nothing_fits => "no source fits"
+    :nothing_fits_exactly => "no source fits exactly"
+    :several_fit => "{options.size} sources fit"
+    :stray(word) => "\"{word}\" may mean another work"
+    :first_author_unnamed => "the first author isn't named"
   }
 
-  var text = "ASK {place.text()} | line {citation.line} | {citation.rough} | {doubt}\n"
-  for id in candidates.ids.first_items(max_options_shown) {
+  var text = "ASK {place.text()} | line {citation.line} | {citation.rough} | {why}\n"
+  for id in options.first_items(max_options_shown) {
     source = thesis.references.sources[id]
     authors = source.authors.map(author => author.surname_first(author.typed)).join("; ")
     text.add("OPTION {source.key} | {authors} | {source.date.text()} | {source.title}\n")
   }
 
   text
-}
-
-fn why_not_certain(rough: [Term], source: Source) -> Text {
-  stray = references.stray_word(rough, source) else return "the first author isn't named"
-  "\"{stray.word}\" may mean another work"
 }

@@ -1,3 +1,6 @@
+import ./matching { certain_match, question }
+import ./words
+
 fn shelf() -> References {
   var references = References()
   for line in [
@@ -14,12 +17,12 @@ fn shelf() -> References {
 
 fn matched_key(rough: Str) -> Text {
   references = shelf()
-  references.sources[references.certain_match(words.terms(rough)) else return "?"].key
+  references.sources[certain_match(references, words.terms(rough)) else return "?"].key
 }
 
 fn offered_keys(rough: Str) -> Text {
   references = shelf()
-  references.candidates(words.terms(rough)).ids.map(id => references.sources[id].key).join(" ")
+  question(references, words.terms(rough)).options.map(id => references.sources[id].key).join(" ")
 }
 
 test "a citation that fits one source, and names its first author or key, is certain" {
@@ -50,7 +53,7 @@ test "any other citation is uncertain, and the closest sources are offered" {
 fn is_certain(rough: Str, line: Str) -> Bool {
   var references = References()
   _ = references.add(source.parse("k | {line}"))
-  references.certain_match(words.terms(rough)) is not none
+  certain_match(references, words.terms(rough)) is not none
 }
 
 test "part of a surname doesn't name its author if the title or a co-author has that word too" {

@@ -14,27 +14,27 @@ pub spec fn WordIndex.lists(self, word: Text, id: SourceId) -> Bool {
 pub spec fn WordIndex.is_of(self, sources: [Source]) -> Bool {
   every word: Text {
     every id: SourceId {
-      @lists(word, id) == (sources.get(id) is some(source) and source.words.has(word))
+      @lists(word, id) == (sources.get(id) is some(source) and source.vocabulary.words.has(word))
     }
   }
 }
 
 pub spec fn fits(rough: [Term], source: Source) -> Bool {
-  rough.size > 0 and every term in rough { source.has(term) }
+  rough.size > 0 and every term in rough { source.vocabulary.has(term) }
 }
 
 pub fn WordIndex.add(edit self, id: SourceId, source: Source) {
   claim every word: Text {
     every any_id: SourceId {
       @lists(word, any_id)
-        == ((old self).lists(word, any_id) or (any_id == id and source.words.has(word)))
+        == ((old self).lists(word, any_id) or (any_id == id and source.vocabulary.words.has(word)))
     }
   }
 
-  for word in source.words {
+  for word in source.vocabulary.words {
     invariant every any_word: Text {
       every any_id: SourceId {
-        is_done = any_id == id and source.words.has(any_word) and not _rest.has(any_word)
+        is_done = any_id == id and source.vocabulary.words.has(any_word) and not _rest.has(any_word)
         @lists(any_word, any_id) == ((old self).lists(any_word, any_id) or is_done)
       }
     }
@@ -47,14 +47,15 @@ pub fn WordIndex.remove(edit self, id: SourceId, source: Source) {
   claim every word: Text {
     every any_id: SourceId {
       @lists(word, any_id)
-        == ((old self).lists(word, any_id) and not (any_id == id and source.words.has(word)))
+        == ((old self).lists(word, any_id)
+          and not (any_id == id and source.vocabulary.words.has(word)))
     }
   }
 
-  for word in source.words {
+  for word in source.vocabulary.words {
     invariant every any_word: Text {
       every any_id: SourceId {
-        is_done = any_id == id and source.words.has(any_word) and not _rest.has(any_word)
+        is_done = any_id == id and source.vocabulary.words.has(any_word) and not _rest.has(any_word)
         @lists(any_word, any_id) == ((old self).lists(any_word, any_id) and not is_done)
       }
     }
@@ -72,11 +73,12 @@ type Holders { term: read Term, of_word: read Set<SourceId>, of_whole: read Set<
 
 spec fn Holders.is_right(self, sources: [Source]) -> Bool {
   every id: SourceId {
-    @of_word.has(id) == (sources.get(id) is some(source) and source.words.has(@term.word))
+    @of_word.has(id)
+        == (sources.get(id) is some(source) and source.vocabulary.words.has(@term.word))
       and @of_whole.has(id)
         == (sources.get(id) is some(source)
           and @term.whole is some(whole)
-          and source.words.has(whole))
+          and source.vocabulary.words.has(whole))
   }
 }
 
@@ -97,7 +99,7 @@ fn WordIndex.holders_of(self, term: Term) -> Holders {
 }
 
 fn Holders.include(self, sources: [Source], id: SourceId) -> Bool {
-  @of_word.has(id) or (@of_whole.has(id) and sources[id].has_whole(@term))
+  @of_word.has(id) or (@of_whole.has(id) and sources[id].vocabulary.has_whole(@term))
 }
 
 // Returns the sources that have every one of these terms, or the first `limit` of them.
