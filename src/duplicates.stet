@@ -21,8 +21,8 @@ pub proof fn same_work_is_mutual(a: Source, b: Source) {
 // saved thesis may have both "John (Ed.)" and "John (Trans.)".
 fn may_be_same_author(a: Author, b: Author) -> Bool {
   if a.surname_key != b.surname_key { return false }
-  other_names = b.typed_key.words().list()
-  for i, name in a.typed_key.words().list() {
+  other_names = b.given.typed_key.words().list()
+  for i, name in a.given.typed_key.words().list() {
     other_name = other_names.get(i) else break
     if name != other_name and name != initial(other_name) and initial(name) != other_name {
       return false

@@ -1,13 +1,37 @@
 // Reads a given name as it's typed in a reference.
 import unicode
-import ./spelling
+import ./spelling { simplified, with_plain_marks }
+
+pub data GivenName {
+  typed: Text,        // "JRR (Ed.)"
+  plain: Text,        // "JRR"
+  note: Text,         // "(Ed.)", which only the bibliography shows.
+  is_undotted: Bool,  // Whether it's initials that were typed without their dots.
+  key: Text,          // Its `text`, simplified.
+  typed_key: Text,    // What was typed, simplified.
+}
+
+pub fn parse(typed: Str, surname: Str) -> GivenName {
+  Noted { name: plain, note } = split_note(typed)
+  is_undotted = is_undotted_initials(plain, surname)
+  key = simplified(spelled_out(plain, is_undotted))
+  GivenName { typed, plain, note, is_undotted, key, typed_key: simplified(typed) }
+}
+
+// The name as a citation or an entry gives it in full.
+pub fn GivenName.text(self) -> Text { spelled_out(@plain, @is_undotted) }
+
+// "JRR" is "J. R. R.".
+fn spelled_out(plain: Str, is_undotted: Bool) -> Text {
+  if is_undotted { plain.char_list().map(c => "{c}.").join(" ") } else { plain }
+}
 
 // "John (Ed.)" is the name "John" and the note "(Ed.)".
-pub data Noted { name: Text, note: Text }
+data Noted { name: Text, note: Text }
 
 // Anything in brackets is a note. So is a dot just after them, and all that follows a bracket that
 // isn't closed.
-pub fn split_note(typed: Str) -> Noted {
+fn split_note(typed: Str) -> Noted {
   var name = "", note = "", depth = 0, was_closing = false
   for c in typed.chars {
     is_closing = depth > 0 and unicode.category(c) is :close_punctuation
@@ -32,18 +56,16 @@ fn is_opening(c: Char) -> Bool {
 pub const max_initials = 3
 
 // "JRR" is initials after "Tolkien", but "ANN" is a name after "WU".
-pub fn is_undotted_initials(name: Str, surname: Str) -> Bool {
+fn is_undotted_initials(name: Str, surname: Str) -> Bool {
   2 <= name.char_count() <= max_initials
     and name.chars.all(c => unicode.is_upper(c))
     and surname.chars.any(c => unicode.is_letter(c) and not unicode.is_upper(c))
 }
 
-pub fn with_dots(capitals: Str) -> Text { capitals.char_list().map(c => "{c}.").join(" ") }
-
 // "John Ronald" gives "J. R.", and "Jean-Paul" gives "J.-P.".
-pub fn initials(name: Str) -> Text {
+pub fn GivenName.initials(self) -> Text {
   // The quote that ends "J.J." isn't one more name.
-  plain = unicode.nfkc(spelling.with_plain_marks(name)).replace(".\"", ".").replace(".'", ".")
+  plain = unicode.nfkc(with_plain_marks(@text())).replace(".\"", ".").replace(".'", ".")
   parts = plain.replace(".", " ").split('-').filter(part => not part.is_blank())
   parts.map(part => part.words().map(word => dotted_initial(word)).join(" ")).join("-")
 }

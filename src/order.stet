@@ -17,7 +17,7 @@ pub fn Order.new(key: Str, authors: [Author], date: Date, title: Str) -> Order {
     authors: authors.map(
       author => (
         alphabetized(author.surname_key),
-        alphabetized(author.given_key),
+        alphabetized(author.given.key),
         author.surname_key,
       )
     ),

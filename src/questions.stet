@@ -25,7 +25,7 @@ fn question(thesis: Thesis, place: Place) -> Text {
   var text = "ASK {place.text()} | line {citation.line} | {citation.rough} | {why}\n"
   for id in options.first_items(max_options_shown) {
     source = thesis.references.sources[id]
-    authors = source.authors.map(author => author.surname_first(author.typed)).join("; ")
+    authors = source.authors.map(author => author.surname_first(author.given.typed)).join("; ")
     text.add("OPTION {source.key} | {authors} | {source.date.text()} | {source.title}\n")
   }
 

@@ -73,7 +73,7 @@ pub fn outline(style: Style, work: Source) -> Outline {
 pub fn are_namesakes(style: Style, a: Source, b: Source) -> Bool {
   style.always_initials
     and a.authors[0].surname_key == b.authors[0].surname_key
-    and a.authors[0].given_key != b.authors[0].given_key
+    and a.authors[0].given.key != b.authors[0].given.key
 }
 
 fn choose_details(style: Style, works: [read Source]) -> List<List<Detail>> {
@@ -136,7 +136,7 @@ fn Census.detail_for(self, author: Author) -> Detail {
 }
 
 fn with_initials(author: Author) -> (Text, Text) {
-  (author.surname_key, comparable(author.initials()))
+  (author.surname_key, comparable(author.given.initials()))
 }
 
 // ## Letters

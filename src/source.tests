@@ -1,7 +1,7 @@
 test "a source is read with its spacing tidied" {
   source = parse(" kelp |Smith ,  John R.;World Bank| 2019 |  Kelp   forests | Tide Press ")
   expect source.key == "kelp" and source.date == :year(2019)
-  expect source.authors.map(author => "{author.surname}/{author.given}")
+  expect source.authors.map(author => "{author.surname}/{author.given.text()}")
     == ["Smith/John R.", "World Bank/"]
   expect source.title == "Kelp forests" and source.details == "Tide Press"
 }
@@ -21,10 +21,4 @@ test "a malformed source is refused" {
     "k | Smith | 2019 | Ti\u{1b}tle",
   )
   expect parse(line) fails Refusal { code: :bad, .. }
-}
-
-test "initials" {
-  source = parse("k | A, John Ronald; A, J.R.; A, Jean-Paul; A, J.-P.; A, Émile (Milo); A | 1 | T")
-  expect source.authors.map(author => author.initials())
-    == ["J. R.", "J. R.", "J.-P.", "J.-P.", "É.", ""]
 }

@@ -66,7 +66,7 @@ pub fn Style.entry(self, source: Source, details: [Detail], letter: Str) -> Text
     given = given_name(author, if is_full { :full_name } else { :initials })
     is_inverted = at == 0 or self is not :chicago
     name = if is_inverted { author.surname_first(given) } else { author.surname_last(given) }
-    names.push(if author.note.is_empty() { name } else { "{name} {author.note}" })
+    names.push(if author.given.note.is_empty() { name } else { "{name} {author.given.note}" })
   }
 
   authors = list(names, @serial_comma, @conjunction)
@@ -84,8 +84,8 @@ pub fn Style.entry(self, source: Source, details: [Detail], letter: Str) -> Text
 fn given_name(author: Author, detail: Detail) -> Text {
   match detail {
     :surname => ""
-    :initials => author.initials()
-    :full_name => author.given
+    :initials => author.given.initials()
+    :full_name => author.given.text()
   }
 }
 

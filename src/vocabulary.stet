@@ -75,14 +75,16 @@ fn words_around_surnames(authors: Authors, date: Date) -> Set<Text> {
   Set.of(words.split(text) + authors.flat_map(author => given_words(author)))
 }
 
-fn given_words(author: Author) -> List<Text> { words.split("{author.typed} {author.initials()}") }
+fn given_words(author: Author) -> List<Text> {
+  words.split("{author.given.typed} {author.given.initials()}")
+}
 
 // Any word of an organization's name may be one, as in "Us Epa".
 fn abbreviations(authors: Authors, title: Str) -> Set<Text> {
   var found = Set.of(words.abbreviations(title))
   for author in authors {
     found.extend(words.abbreviations(author.surname))
-    if author.given.is_empty() { found.extend(words.split(author.surname)) }
+    if author.given.plain.is_empty() { found.extend(words.split(author.surname)) }
   }
 
   found
@@ -99,7 +101,8 @@ pub fn Vocabulary.is_first_author_in(self, rough: [Term]) -> Bool {
 
 // A citation may hold any of these without meaning the first author.
 fn untelling_words(in_title: Set<Text>, co_authors: [Author]) -> Set<Text> {
-  names = co_authors.flat_map(author => words.phrases(author.surname) + [words.split(author.typed)])
+  names =
+    co_authors.flat_map(author => words.phrases(author.surname) + [words.split(author.given.typed)])
   in_title.union(small_words).union(words_in(names + [["et", "al"]]))
 }
 
@@ -186,14 +189,14 @@ pub fn Vocabulary.widened(self, term: Term) -> Term {
 // Two initials or more, as in "j r r". A source has this among its words, where only `widened` can
 // reach it, since no typed word has a space.
 fn spaced_initials(author: Author) -> Text? {
-  spaced = letters(author.initials())
+  spaced = letters(author.given.initials())
   if spaced.has(' ') { spaced } else { none }
 }
 
 fn undotted_initials(authors: Authors) -> Map<Text, Text> {
   Map.of_pairs(authors.filter_map(author => {
-    name = given_name.split_note(author.typed).name
-    if name == author.given { none } else { (letters(name), try spaced_initials(author)) }
+    if not author.given.is_undotted { return none }
+    (letters(author.given.plain), try spaced_initials(author))
   }))
 }
 
