@@ -9,14 +9,14 @@
 // Words that are the source's key needn't meet the last two. vocabulary.stet has the rule for each.
 import ./references { max_sources, References }
 import ./source { Source, SourceId }
-import ./vocabulary { Vocabulary }
-import ./word_index { fits }
+import ./vocabulary { Need, Vocabulary }
+import ./word_index { meets_all }
 import ./words { Term }
 
 pub fn certain_match(references: References, rough: [Term]) -> SourceId? {
   claim every id: SourceId { (result == id) == is_certain(references.sources, rough, id) }
 
-  [id] = references.index.with_all(references.sources, rough, 2)[..] else return none
+  [id] = references.index.with_all(references.sources, needs_of(rough), 2)[..] else return none
   if has_rival(references, rough, id) { return none }
 
   Source { key, vocabulary, .. } = references.sources[id]
@@ -24,15 +24,32 @@ pub fn certain_match(references: References, rough: [Term]) -> SourceId? {
   if is_named or words.split(key) == rough.map(term => term.word) { id } else { none }
 }
 
-// `id` is the only source that has all the words.
-fn has_rival(references: References, rough: [Term], id: SourceId) -> Bool {
-  vocabulary = references.sources[id].vocabulary
-  if not rough.any(term => vocabulary.is_loose(term)) { return false }
+fn needs_of(rough: [Term]) -> List<Need> {
+  claim every source: Vocabulary { meets_all(source, result) == fits(rough, source) }
 
-  found = references.index.with_all(references.sources, vocabulary.loosened(rough), 2)
+  rough.map(term => Need { term })
+}
+
+// `id` is the only source that has all the words, so it has a rival only if it loosens one.
+fn has_rival(references: References, rough: [Term], id: SourceId) -> Bool {
+  proved require fits_just(references.sources, rough, id)
+  claim result == any at, other in references.sources {
+    at != id and is_rival(rough, references.sources[id].vocabulary, other.vocabulary)
+  }
+
+  vocabulary = references.sources[id].vocabulary
+  if rough.all(term => vocabulary.loosen(Need { term }) == Need { term }) { return false }
+
+  found = references.index.with_all(references.sources, rival_needs(rough, vocabulary), 2)
   prove if found.size == 2 { found[0] != found[1] }
 
   found.any(other => other != id)
+}
+
+fn rival_needs(rough: [Term], source: Vocabulary) -> List<Need> {
+  claim every other: Vocabulary { meets_all(other, result) == is_rival(rough, source, other) }
+
+  rough.filter_map(term => source.loosen(Need { term }))
 }
 
 // ## Asking
@@ -63,14 +80,16 @@ pub fn question(references: References, rough: [Term]) -> Question {
 }
 
 fn fitting_and_rivals(references: References, rough: [Term]) -> List<SourceId> {
-  fitting = references.index.with_all(references.sources, rough, max_sources)
+  var needs = needs_of(rough)
+  fitting = references.index.with_all(references.sources, needs, max_sources)
   if fitting.is_empty() { return [] }
 
-  var needed = copy rough
-  for id in fitting { needed = references.sources[id].vocabulary.loosened(needed) }
+  for id in fitting {
+    needs = needs.filter_map(need => references.sources[id].vocabulary.loosen(need))
+  }
 
-  if needed.is_empty() { return fitting }
-  references.index.with_all(references.sources, needed, max_sources)
+  if needs.is_empty() { return fitting }
+  references.index.with_all(references.sources, needs, max_sources)
 }
 
 fn closest(references: References, rough: [Term]) -> List<SourceId> {
@@ -83,7 +102,7 @@ fn closest(references: References, rough: [Term]) -> List<SourceId> {
 
 pub spec fn is_certain(sources: [Source], rough: [Term], id: SourceId) -> Bool {
   some(matched) = sources.get(id) else return false
-  (every at, source in sources { fits(rough, source) == (at == id) })
+  fits_just(sources, rough, id)
     and (every at, source in sources {
       at == id or not is_rival(rough, matched.vocabulary, source.vocabulary)
     })
@@ -91,12 +110,28 @@ pub spec fn is_certain(sources: [Source], rough: [Term], id: SourceId) -> Bool {
       or words.split(matched.key) == rough.map(term => term.word))
 }
 
+spec fn has_term(source: Vocabulary, term: Term) -> Bool {
+  source.words.has(term.word) or source.has_whole(term)
+}
+
+spec fn fits(rough: [Term], source: Vocabulary) -> Bool {
+  rough.size > 0 and every term in rough { has_term(source, term) }
+}
+
+spec fn fits_just(sources: [Source], rough: [Term], id: SourceId) -> Bool {
+  id < sources.size and every at, source in sources { fits(rough, source.vocabulary) == (at == id) }
+}
+
 // `other` lacks nothing but small words that `source` has only in its title, and it may have the
 // dots of initials that `source` has without.
 spec fn is_rival(rough: [Term], source: Vocabulary, other: Vocabulary) -> Bool {
   (any term in rough { not source.small_title_words.has(source.sense(term)) })
     and every term in rough {
-      other.has(source.widened(term)) or source.small_title_words.has(source.sense(term))
+      has_term(other, term)
+        or source.small_title_words.has(source.sense(term))
+        or (term.whole is none
+          and source.undotted_initials.get(term.word) is some(initials)
+          and other.initials.has(initials))
     }
 }
 

@@ -21,7 +21,9 @@ pub data Vocabulary {
   doubtful_words: Map<Text, Set<Text>>,
   // The small words that it has only in its title.
   small_title_words: Set<Text>,
-  // "jrr" has "j r r", if a given name was typed as "JRR".
+  // The initials of each author who has several, as in "j r r".
+  initials: Set<Text>,
+  // Those that were typed without dots, by the word that they make: "jrr" has "j r r".
   undotted_initials: Map<Text, Text>,
 }
 
@@ -32,15 +34,15 @@ pub fn Vocabulary.new(key: Str, authors: Authors, date: Date, title: Str) -> Voc
   in_surnames = words_in(authors.flat_map(author => words.phrases(author.surname)))
   around_surnames = words_around_surnames(authors, date)
   outside_title = in_surnames.union(around_surnames).union(Set.of(words.split(key)))
-  initials = Set.of(authors.filter_map(author => spaced_initials(author)))
   Vocabulary {
-    words: in_title.union(outside_title).union(initials),
+    words: in_title.union(outside_title),
     abbreviations: abbreviations(authors, title),
     never_abbreviations: around_surnames.difference(in_title).difference(in_surnames),
     surname_words: Set.of(surname[0]),
     telling_words: words_in(surname).difference(untelling_words(in_title, authors[1..])),
     doubtful_words: doubtful_words(key, authors, date, title_phrases),
     small_title_words: small_words.intersection(in_title).difference(outside_title),
+    initials: Set.of(authors.filter_map(author => spaced_initials(author))),
     undotted_initials: undotted_initials(authors),
   }
 }
@@ -49,11 +51,14 @@ fn words_in(phrases: [List<Text>]) -> Set<Text> { Set.of(phrases.flat_map(phrase
 
 // ## Having a word
 
-// Whether it has this word of a citation, or the abbreviation that the word is part of.
-pub fn Vocabulary.has(self, term: Term) -> Bool { @words.has(term.word) or @has_whole(term) }
-
+// A source has a word of a citation if that's among its words, or if this holds: it has the whole
+// abbreviation that the word is part of.
 pub fn Vocabulary.has_whole(self, term: Term) -> Bool {
-  term.whole is some(whole) and @words.has(whole) and not @never_abbreviations.has(whole)
+  term.whole is some(whole) and @words.has(whole) and not @refuses_dots(term)
+}
+
+pub fn Vocabulary.refuses_dots(self, term: Term) -> Bool {
+  term.whole is some(whole) and @never_abbreviations.has(whole)
 }
 
 // What a term stands for here. That's "us" for the "u" of "U.S.", but the letters of "A. N." stay
@@ -167,37 +172,26 @@ fn is_year(word: Str) -> Bool { word.size == 4 and word.bytes.all(c => c.is_digi
 
 const small_words = Set.of(words.split("a an and at by for from in of on the to with"))
 
-// What another source needs, to be offered beside this one that has all the words.
-pub fn Vocabulary.loosened(self, rough: [Term]) -> List<Term> {
-  rough.filter(term => not @small_title_words.has(@sense(term))).map(term => @widened(term))
+// What a source needs for one word of a citation: that term, or else an author with these initials.
+pub data Need { term: read Term, initials: read Text? = none }
+
+// What's left of a need that this source meets, for another source to be offered beside it. A small
+// word of its title rules out nothing, and its "JRR" doesn't rule out "J. R. R.".
+pub fn Vocabulary.loosen(self, need: Need) -> Need? {
+  term = need.term
+  if @small_title_words.has(@sense(term)) { return none }
+  if term.whole is not none or need.initials is not none { return need }
+  Need { term, initials: @undotted_initials.get(term.word) }
 }
 
-// Whether `loosened` may drop or change this term.
-pub fn Vocabulary.is_loose(self, term: Term) -> Bool {
-  @small_title_words.has(@sense(term)) or @undotted_initials.has(term.word)
-}
-
-// If this source has "JRR" as a given name, that word also fits one that has "J. R. R.".
-pub fn Vocabulary.widened(self, term: Term) -> Term {
-  if term.whole is none and @undotted_initials.get(term.word) is some(spaced) {
-    return Term { word: term.word, whole: Frozen.of(spaced) }
-  }
-
-  term
-}
-
-// Two initials or more, as in "j r r". A source has this among its words, where only `widened` can
-// reach it, since no typed word has a space.
 fn spaced_initials(author: Author) -> Text? {
-  spaced = letters(author.given.initials())
-  if spaced.has(' ') { spaced } else { none }
+  letters = words.split(author.given.initials())
+  if letters.size >= 2 { letters.join(" ") } else { none }
 }
 
 fn undotted_initials(authors: Authors) -> Map<Text, Text> {
   Map.of_pairs(authors.filter_map(author => {
     if not author.given.is_undotted { return none }
-    (letters(author.given.plain), try spaced_initials(author))
+    (words.split(author.given.plain).join(" "), try spaced_initials(author))
   }))
 }
-
-fn letters(name: Str) -> Text { words.split(name).join(" ") }
