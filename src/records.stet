@@ -2,91 +2,138 @@
 // the entries of one request, so that a crash can't leave part of a request.
 import bytes { Bytes }
 import crc
+import cursor
 import ./entries { Entry }
 
 data Record { entries: List<Entry> }
 Record is Bytes { is_saved = true }
 
+// ## A record's parts
+
 // A record is this mark, its payload's size and checksum, and then the payload.
-const mark: u32 = 0xff544353
+const mark: [u8; 4] = [0xff, 'T', 'C', 'S']
 const header_size = 12
 
-// Every payload begins with these bytes, and then a list's tag.
+// Stet's binary format (`stet doc BYTES`) begins every payload in the same way. 0x81 is the tag of
+// a record with one field, and the next two bytes are the hash of that field's name, "entries".
 const opening: [u8; 3] = [0x81, 0xab, 0xed]
+
+// The field is a list, so one of the format's tags for a list comes next.
+fn is_list_tag(byte: u8) -> Bool { byte is 0x60..=0x7f }
 
 pub fn encode(take entries: List<Entry>) -> List<u8> {
   payload = bytes.encode(Record { entries })
-  concat([
-    mark.be_bytes(),
-    u32(payload.size).be_bytes(),
-    crc.crc32c(0, payload).be_bytes(),
-    payload,
-  ])
+  concat([mark, u32(payload.size).be_bytes(), checksum(payload).be_bytes(), payload])
+}
+
+fn checksum(payload: [u8]) -> u32 { crc.crc32c(0, payload) }
+
+// What a file holds where a header should be, any of which may be wrong, and all that follows it.
+data Header { mark: [u8], size: u32, checksum: u32, after: [u8] }
+
+fn read_header(data: [u8]) -> Header? {
+  var reader = cursor.new(data)
+  Header {
+    mark: reader.bytes(mark.size),
+    size: reader.be32(),
+    checksum: reader.be32(),
+    after: reader.rest,
+  } catch cursor.Error(_) {
+    none
+  }
+}
+
+// The payload, if the whole record is undamaged.
+fn Header.payload(self) -> [u8]? {
+  // Zeros where a header was torn would pass for an empty payload and its checksum.
+  if @mark != mark or @size == 0 { return none }
+  payload = try @after.slice(0, @size)
+  if checksum(payload) == @checksum { payload } else { none }
 }
 
 // Returns none if the file is damaged. A crash can only tear the last record, which never got OK
 // and is left out. It can't tear the first, since the file appears with that one whole.
 pub fn decode(file: [u8]) -> List<Entry>? {
   var found = List<Entry>(), end = 0
-  while payload_at(file, end) is some(payload) {
+  while read_header(file[end..])?.payload() is some(payload) {
     record = try bytes.try_decode<Record>(payload)
     found.append(take record.entries)
     end += header_size + payload.size
   }
 
-  if end == 0 or shows_second_record(file[end..]) { return none }
-  found
+  if end > 0 and remains_in(file[end..]).may_be_crash { found } else { none }
 }
 
-// Whether there's more here than the one record that a crash may have torn.
-fn shows_second_record(rest: [u8]) -> Bool {
-  if size_by_payload(rest) is some(size) { return size < rest.size }
-  if largest_size_by_header(rest) is some(size) and size <= rest.size { return size < rest.size }
-  any later in 1..rest.size { begins_record(rest[later..]) }
+// ## Telling damage from a crash
+
+// What a file has after its undamaged records. README.md gives the same kinds of damage.
+table Remains    | may_be_crash: Bool {
+  cut_short      | true   // There's less than the next record may have taken, or nothing at all.
+  last_change    | true   // A damaged record ends where the file does.
+  headers_lost   | true   // Nothing shows where a damaged record ends, or that another begins.
+  earlier_change | false  // The file goes on past the end of a damaged record.
+  later_header   | false  // Its end isn't known, but another record begins after it.
 }
 
-// A record's size, if its payload is whole and only its header's mark or size is damaged.
-fn size_by_payload(record: [u8]) -> Int? {
-  if record.size < header_size { return none }
-  var end = header_size
-  _ = try bytes.try_decode_at<Record>(record, edit end)
-  if record.be32(8) == crc.crc32c(0, record[header_size..end]) { end } else { none }
+fn remains_in(rest: [u8]) -> Remains {
+  header = read_header(rest) else return :cut_short
+  size = header.size_by_payload() else header.largest_size()
+  if size is some(known) and known <= header.after.size {
+    return if known == header.after.size { :last_change } else { :earlier_change }
+  }
+
+  if any later in 1..rest.size { begins_record(rest[later..]) } { return :later_header }
+  if size is none { :headers_lost } else { :cut_short }
 }
 
-// A crash can leave zeros or older bytes in any stretch of a record, which may include part of its
-// size. So the size is only believed as far as the bytes on each side of it bear it out.
-fn largest_size_by_header(record: [u8]) -> Int? {
-  found = record[..min(4, record.size)] + try record.slice(header_size, header_size + opening.size)
-  expected = concat([mark.be_bytes(), opening])
-  var foreign = 0
+// The payload's size, if the payload is whole and only the mark or the size is damaged.
+fn Header.size_by_payload(self) -> Int? {
+  var end = 0
+  _ = try bytes.try_decode_at<Record>(@after, edit end)
+  if checksum(@after[..end]) == @checksum { end } else { none }
+}
+
+// One wrong byte is damage, which leaves the size worth believing. But older bytes that a crash
+// left over the size come in a stretch, which also covers the whole mark or the whole opening.
+const max_wrong_bytes = 1
+
+// The largest size that the payload can have, by its header. A crash can leave zeros or older bytes
+// in any stretch of a record, so the size is only believed as far as the bytes on each side of it
+// bear it out.
+fn Header.largest_size(self) -> Int? {
+  found_opening = try @after.slice(0, opening.size)
+  if count_wrong(@mark, mark) + count_wrong(found_opening, opening) > max_wrong_bytes {
+    return none
+  }
+
+  // Zeros that end the mark may run on into the size, and leave it any amount too small.
+  if @mark.last() == 0 { return none }
+
+  // Zeros that end the size and run on into the checksum may have been anything.
+  var size = @size.be_bytes()
+  if @checksum.be_bytes()[0] == 0 {
+    for at in reverse 0..size.size {
+      if size[at] != 0 { break }
+      size[at] = 0xff
+    }
+  }
+
+  Int(try size.be32(0))
+}
+
+// Zeros don't count, since they show for themselves how far they reach.
+fn count_wrong(found: [u8], expected: [u8]) -> Int {
+  var count = 0
   for at, byte in found {
-    if byte != expected[at] and byte != 0 { foreign += 1 }
+    if byte != expected[at] and byte != 0 { count += 1 }
   }
 
-  if foreign > 1 or record[3] == 0 { return none }
-
-  // Zeros that run on into the checksum may have been anything.
-  var size = copy record[4..8]
-  for at in reverse 4..8 {
-    if record[at] != 0 or record[8] != 0 { break }
-    size[at - 4] = 0xff
-  }
-
-  header_size + try size.be32(0)
+  count
 }
 
 // A text's size and first letters can spell the mark, but UTF-8 can't have the opening and a tag.
 fn begins_record(data: [u8]) -> Bool {
-  data.be32(0) == mark
-    and data.slice(header_size, header_size + opening.size) == opening[..]
-    and data.get(header_size + opening.size) is some(0x60..=0x7f)
-}
-
-fn payload_at(file: [u8], at: Int) -> [u8]? {
-  if file.be32(at) != mark { return none }
-  size = try file.be32(at + 4)
-  payload = try file.slice(at + header_size, at + header_size + size)
-
-  // Zeros where a header was torn would pass for an empty payload and its checksum.
-  if size > 0 and file.be32(at + 8) == crc.crc32c(0, payload) { payload } else { none }
+  data.starts_with(mark)
+    and read_header(data)?.after.strip_prefix(opening)?.first() is some(tag)
+    and is_list_tag(tag)
 }

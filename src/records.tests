@@ -48,6 +48,17 @@ fn harmed(record: [u8], harm: Harm) -> List<u8> {
   left
 }
 
+test "each kind of damage is told from the others" {
+  (change, next) = (encode(second), encode(third))
+  damaged = harmed(change, :changed(20, 1))
+  zeroed = List.filled(change.size, u8(0))
+  expect remains_in(change[..each(0, 5, 20)]) is :cut_short
+  expect remains_in(damaged) is :last_change
+  expect remains_in(zeroed + harmed(next, :zeroed(0))) is :headers_lost
+  expect remains_in(damaged + next[..1]) is :earlier_change
+  expect remains_in(zeroed + next) is :later_header
+}
+
 test "a damaged change is never dropped if anything at all is left of a later one" (
   change: Change,
   at: u16,
@@ -85,7 +96,7 @@ test "harm to just the last change loses just that change" (change: Change, harm
 
 test "a power cut may lose any of the last change's disk blocks, wherever they begin" {
   last = encode(awkward() + [:chapter(3, "Kelp. ".repeat(200))])
-  expect last[1..].contains(mark.be_bytes())
+  expect last[1..].contains(mark)
 
   second_block = each(1..=20)
   is_lost = [each(false, true), each(false, true), each(false, true), true]
@@ -102,4 +113,8 @@ test "a power cut may lose any of the last change's disk blocks, wherever they b
 
 test "every record begins in a way that's recognized, however many entries it has" {
   expect begins_record(encode(List.filled(each(0, 1, 23, 24, 300, 70_000), Entry.style(:apa))))
+}
+
+test "the opening has the hash of the field's name" {
+  expect opening.le16(1) == bytes.number_of_name("entries")
 }
