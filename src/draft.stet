@@ -3,7 +3,7 @@
 import ./chapter { Chapter, ChapterNumber, Citation, Place }
 import ./matching { certain_match, is_certain }
 import ./references { References }
-import ./short_forms { differ_in_sentences, ShortForm }
+import ./short_forms { CitedWork, differ_in_sentences, is_lettered, ShortForm }
 import ./source { Source, SourceId }
 import ./thesis { Thesis }
 
@@ -62,27 +62,28 @@ pub fn Draft.new(thesis: Thesis) -> Draft {
 
   // In a sentence, it has the same authors, initials and letter.
   claim every id, form in result.cited {
-    if form.in_sentence is some(opening) {
+    if form.sentence is some(sentence) {
       thesis.references.sources.get(id) is some(source)
-        and opening == thesis.style.cite_in_sentence(source, form.details) + form.letter
+        and is_lettered(sentence, thesis.style.cite_in_sentence(source, form.details), form.letter)
     }
   }
 
   works = thesis.chapters.map(chapter => resolve(chapter, thesis.references))
   ids = cited_ids(works, thesis.references)
-  var sources = List<read Source>(), cited = Map<SourceId, ShortForm>()
+  in_sentences = cited_in_sentences(thesis, works)
+  var cited_works = List<CitedWork>(), cited = Map<SourceId, ShortForm>()
   for at, id in ids {
-    invariant sources.size == at
-    invariant every i, source in sources {
+    invariant cited_works.size == at
+    invariant every i, work in cited_works {
       ids[i] < thesis.references.sources.size
-        and identical(source, thesis.references.sources[ids[i]])
+        and identical(work.source, thesis.references.sources[ids[i]])
     }
 
-    sources.push(thesis.references.sources[id])
+    source = thesis.references.sources[id]
+    cited_works.push(CitedWork { source, is_in_sentence: in_sentences.has(id) })
   }
 
-  in_sentences = cited_in_sentences(thesis, works)
-  forms = short_forms.assign(thesis.style, sources, ids.map(id => in_sentences.has(id)))
+  forms = short_forms.assign(thesis.style, cited_works)
   for at, form in forms {
     invariant every id: SourceId { cited.has(id) == ids[..at].has(id) }
     invariant every _, earlier in cited {
@@ -97,9 +98,13 @@ pub fn Draft.new(thesis: Thesis) -> Draft {
     }
 
     invariant every id, earlier in cited {
-      if earlier.in_sentence is some(opening) {
+      if earlier.sentence is some(sentence) {
         thesis.references.sources.get(id) is some(source)
-          and opening == thesis.style.cite_in_sentence(source, earlier.details) + earlier.letter
+          and is_lettered(
+            sentence,
+            thesis.style.cite_in_sentence(source, earlier.details),
+            earlier.letter,
+          )
       }
     }
 

@@ -16,8 +16,8 @@ spec fn has_plus(chapter: Chapter, marker: Int) -> Bool {
   chapter.layout.markers.get(marker) is some(typed) and typed.bytes.starts_with("[@+".bytes)
 }
 
-// A citation is its own work's short form, and then any locator. In a sentence, it closes its own
-// parentheses.
+// A citation is its own work's short form, and then any locator. In a sentence, its date and
+// locator have parentheses of their own.
 spec fn right_citation(
   chapter: Chapter,
   citation: Citation,
@@ -28,8 +28,8 @@ spec fn right_citation(
   some(form) = draft.cited.get(id) else return []
   locator = if citation.locator.size == 0 { [] } else { ", ".bytes + citation.locator.bytes }
   if not has_plus(chapter, citation.marker) { return form.text.bytes + locator }
-  some(opening) = form.in_sentence else return []
-  opening.bytes + locator + ")".bytes
+  some(sentence) = form.sentence else return []
+  sentence.names.bytes + " (".bytes + sentence.date.bytes + locator + ")".bytes
 }
 
 // Those of a chapter's first `count` citations that are in this marker.
@@ -167,8 +167,8 @@ fn finished_text(style: Style, chapter: Chapter, works: [SourceId?], draft: Draf
 fn finished_citation(chapter: Chapter, citation: Citation, form: ShortForm) -> Text {
   locator: Text = if citation.locator.is_empty() { "" } else { ", {citation.locator}" }
   if not chapter.has_in_sentence(citation) { return form.text + locator }
-  some(opening) = form.in_sentence else panic("a work that's cited in a sentence has that form")
-  "{opening}{locator})"
+  some(sentence) = form.sentence else panic("a work that's cited in a sentence has that form")
+  sentence.text(locator)
 }
 
 fn bibliography(thesis: Thesis, draft: Draft) -> List<Text> {

@@ -154,7 +154,7 @@ fn is_reworded(thesis: Thesis, before: Draft, after: Draft, number: ChapterNumbe
   any at, citation in chapter.citations {
     chapter.has_in_sentence(citation)
       and after.works[number][at] is some(id)
-      and before.cited.get(id)?.in_sentence != after.cited.get(id)?.in_sentence
+      and before.cited.get(id)?.sentence != after.cited.get(id)?.sentence
   }
 }
 
@@ -175,17 +175,17 @@ fn effects_of_newly_cited(
   for position, newcomer in ids {
     if before.cited.has(newcomer) { continue }
 
-    var stems = Set<Text>(), is_affected = List.filled(chapter_count, false)
+    var runs = Set<Text>(), is_affected = List.filled(chapter_count, false)
     for at, id in ids {
       if outlines[at] == outlines[position]
           or short_forms.are_namesakes(thesis.style, sources[id], sources[newcomer]) {
-        if before.cited.get(id) is some(form) { stems.add(form.stem_key) }
-        if after.cited.get(id) is some(form) { stems.add(form.stem_key) }
+        if before.cited.get(id) is some(form) { runs.add(form.run_key) }
+        if after.cited.get(id) is some(form) { runs.add(form.run_key) }
       }
     }
 
     for revision in revisions {
-      if stems.has(revision.from.stem_key) or stems.has(revision.to.stem_key) {
+      if runs.has(revision.from.run_key) or runs.has(revision.to.run_key) {
         for number in revision.chapters { is_affected[number] = true }
       }
     }

@@ -5,18 +5,24 @@ import ./author { Author }
 import ./date { Date }
 import ./source { Source }
 import ./spelling { comparable }
-import ./style { Detail, Style }
+import ./style { Detail, SentenceForm, Style }
+
+pub data CitedWork { source: read Source, is_in_sentence: Bool }
 
 pub data ShortForm {
-  text: Text,             // "J. Smith, 2019a"
-  in_sentence: Text?,     // "J. Smith (2019a", if the work is cited in a sentence.
-  details: List<Detail>,  // One for each author that had to be named.
-  letter: Text,           // What follows the year, which may be nothing.
-  stem_key: Text,         // Works that have the same one share a run of letters.
+  text: Text,               // "J. Smith, 2019a"
+  sentence: SentenceForm?,  // "J. Smith (2019a)", if the work is cited in a sentence.
+  details: List<Detail>,    // One for each author that had to be named.
+  letter: Text,             // What follows the year, which may be nothing.
+  run_key: Text,            // Works that have the same one share a run of letters.
 }
 
 pub spec fn differ_in_sentences(a: ShortForm, b: ShortForm) -> Bool {
-  a.in_sentence is none or a.in_sentence != b.in_sentence
+  a.sentence is none or a.sentence?.text() != b.sentence?.text()
+}
+
+pub spec fn is_lettered(form: SentenceForm, stem: SentenceForm, letter: Text) -> Bool {
+  form.names == stem.names and form.date == stem.date + letter
 }
 
 spec fn are_distinct_in_sentences(forms: [ShortForm]) -> Bool {
@@ -26,33 +32,32 @@ spec fn are_distinct_in_sentences(forms: [ShortForm]) -> Bool {
 }
 
 // Returns a short form for each work. Letters are given in the order of `works`.
-pub fn assign(style: Style, works: [read Source], in_sentence: [Bool]) -> List<ShortForm> {
+pub fn assign(style: Style, works: [CitedWork]) -> List<ShortForm> {
   claim result.size == works.size and result.all_distinct(form => form.text)
   claim every at, form in result {
-    form.text == style.cite(works[at], form.details) + form.letter
+    form.text == style.cite(works[at].source, form.details) + form.letter
   }
 
   // A sentence has the same details and letter, and tells the works apart too.
   claim are_distinct_in_sentences(result)
   claim every at, form in result {
-    (form.in_sentence is not none) == in_sentence[at]
-      and if form.in_sentence is some(opening) {
-        opening == style.cite_in_sentence(works[at], form.details) + form.letter
+    (form.sentence is not none) == works[at].is_in_sentence
+      and if form.sentence is some(sentence) {
+        is_lettered(sentence, style.cite_in_sentence(works[at].source, form.details), form.letter)
       }
   }
 
   details = choose_details(style, works)
-  stems = List.filled_by(works.size, at => style.cite(works[at], details[at]))
-  sentence_stems: List<Text?> = List.filled_by(works.size, at => {
-    if in_sentence[at] { style.cite_in_sentence(works[at], details[at]) } else { none }
-  })
-
-  keys = stems.map(stem => comparable(stem))
-  if not in_sentence.has(true) { return add_letters(stems, sentence_stems, details, keys) }
-
-  sentence_keys =
-    List.filled_by(works.size, at => comparable(style.cite_in_sentence(works[at], details[at])))
-  add_letters(stems, sentence_stems, details, join_keys(keys, sentence_keys, in_sentence))
+  has_sentences = works.any(work => work.is_in_sentence)
+  add_letters(List.filled_by(works.size, at => {
+    CitedWork { source, is_in_sentence } = works[at]
+    Stem {
+      text: style.cite(source, details[at]),
+      sentence: if has_sentences { style.cite_in_sentence(source, details[at]) } else { none },
+      is_in_sentence,
+      details: details[at],
+    }
+  }))
 }
 
 // ## Names
@@ -76,19 +81,21 @@ pub fn are_namesakes(style: Style, a: Source, b: Source) -> Bool {
     and a.authors[0].given.key != b.authors[0].given.key
 }
 
-fn choose_details(style: Style, works: [read Source]) -> List<List<Detail>> {
-  var details = works.map(work => List.filled(style.usual_count(work), Detail.surname))
+fn choose_details(style: Style, works: [CitedWork]) -> List<List<Detail>> {
+  var details = works.map(work => List.filled(style.usual_count(work.source), Detail.surname))
   positions = List.filled_by(works.size, at => at)
   if style.always_initials {
-    for _, namesakes in positions.group_by(at => works[at].authors[0].surname_key) {
+    for _, namesakes in positions.group_by(at => works[at].source.authors[0].surname_key) {
       show_author(edit details, works, namesakes, 0)
     }
   }
 
   // Each group's works look alike, and have the same authors before position `depth`.
-  var groups = positions.group_by(at => outline(style, works[at])).values().map(group => (group, 0))
+  var groups =
+    positions.group_by(at => outline(style, works[at].source)).values().map(group => (group, 0))
   while groups.pop() is some((group, depth)) {
-    branches = group.group_by(at => works[at].authors.get(depth).map(author => author.person()))
+    branches =
+      group.group_by(at => works[at].source.authors.get(depth).map(author => author.person()))
     if branches.size > 1 { show_author(edit details, works, group, depth) }
     for person, branch in branches {
       if person is not none and branch.size > 1 { groups.push((branch, depth + 1)) }
@@ -100,17 +107,14 @@ fn choose_details(style: Style, works: [read Source]) -> List<List<Detail>> {
 
 // Has each work in the group name its authors up to `position`, and show as much of that one's name
 // as sets them apart from the others there.
-fn show_author(
-  edit details: List<List<Detail>>,
-  works: [read Source],
-  group: [Int],
-  position: Int,
-) {
+fn show_author(edit details: List<List<Detail>>, works: [CitedWork], group: [Int], position: Int) {
   var census = Census {}
-  for at in group { census.add(works[at].authors.get(position) else continue) }
+  for at in group {
+    census.add(works[at].source.authors.get(position) else continue)
+  }
 
   for at in group {
-    authors = works[at].authors
+    authors = works[at].source.authors
     details[at].grow_to(min(position + 1, authors.size), :surname)
     needed = census.detail_for(authors.get(position) else continue)
     if Int(needed) > Int(details[at][position]) { details[at][position] = needed }
@@ -141,74 +145,99 @@ fn with_initials(author: Author) -> (Text, Text) {
 
 // ## Letters
 
-// In a sentence, APA's "Smith & Lee" looks like an organization called "Smith and Lee". Once either
-// is cited there, they get one key, and so does any work that had the key of either.
-fn join_keys(keys: [Text], sentence_keys: [Text], in_sentence: [Bool]) -> List<Text> {
-  positions = List.filled_by(keys.size, at => at)
-  lookalikes = positions.group_by(at => keys[at]).values()
-    + positions
-      .group_by(at => sentence_keys[at])
-      .values()
-      .filter(group => group.any(at => in_sentence[at]))
+// A short form before it has its letter.
+data Stem {
+  text: Text,
+  // Once any work is cited in a sentence, every stem has this, since a reader may confuse them.
+  sentence: SentenceForm?,
+  is_in_sentence: Bool,
+  details: List<Detail>,
+}
 
+// The run of letters that a work is in, and its number there, which is 0 if it's alone.
+data Rank { run_key: Text, number: Int }
+
+// Works that look alike share a run. That goes by the text and not by the authors, so it also
+// separates an organization called "Smith & Lee" from the two people. A work that looks like one
+// work in parentheses and another in a sentence joins their runs.
+fn ranks(stems: [Stem]) -> List<Rank> {
+  keys = stems.map(stem => comparable(stem.text))
+  positions = List.filled_by(stems.size, at => at)
   var runs = UnionFind()
-  for group in lookalikes {
+  for group in positions.group_by(at => keys[at]).values() + lookalikes_in_sentences(stems) {
     for at in group { _ = runs.union(group[0], at) }
   }
 
-  positions.map(at => keys[runs.find(at)])
+  members = positions.group_by(at => runs.find(at))
+  positions.map(at => {
+    run = members[runs.find(at)]
+    number = if run.size == 1 { 0 } else { run.partition_point(other => other <= at) }
+    Rank { run_key: keys[run[0]], number }
+  })
 }
 
-// Works that share a key get letters. Keys go by the text and not by the authors, so this also
-// separates an organization called "Smith & Lee" from the two people.
-fn add_letters(
-  stems: [Text],
-  sentence_stems: [Text?],
-  details: [List<Detail>],
-  keys: [Text],
-) -> List<ShortForm> {
+// In a sentence, APA's "Smith & Lee" looks like an organization called "Smith and Lee". That only
+// matters once either is cited there.
+fn lookalikes_in_sentences(stems: [Stem]) -> List<List<Int>> {
+  var groups = Map<Text, List<Int>>()
+  for at, stem in stems {
+    if stem.sentence is some(form) { groups.get_or_insert(comparable(form.text()), []).push(at) }
+  }
+
+  groups.values().filter(group => group.any(at => stems[at].is_in_sentence))
+}
+
+fn add_letters(stems: [Stem]) -> List<ShortForm> {
   claim result.size == stems.size and result.all_distinct(form => form.text)
   claim every at, form in result {
-    form.text == stems[at] + form.letter and form.details == details[at]
+    form.text == stems[at].text + form.letter and form.details == stems[at].details
   }
 
   claim are_distinct_in_sentences(result)
   claim every at, form in result {
-    (form.in_sentence is none) == (sentence_stems[at] is none)
-      and if sentence_stems[at] is some(stem) { form.in_sentence == stem + form.letter }
+    if stems[at].is_in_sentence and stems[at].sentence is some(stem) {
+      form.sentence is some(sentence) and is_lettered(sentence, stem, form.letter)
+    } else {
+      form.sentence is none
+    }
   }
 
-  var totals = Map<Text, Int>(), used = Map<Text, Int>()
-  for key in keys { totals.increment(key) }
-
-  var forms = List<ShortForm>(), taken = Set<Text>(), taken_in_sentences = Set<Text>()
-  for at, stem in stems {
+  var forms = List<ShortForm>(), taken = Set<Text>()
+  for at, rank in ranks(stems) {
     invariant forms.size == at and forms.all_distinct(form => form.text)
-    invariant every form in forms { taken.has(form.text) }
     invariant every form in forms {
-      if form.in_sentence is some(opening) { taken_in_sentences.has(opening) }
+      taken.has(form.text) and if form.sentence is some(sentence) { taken.has(sentence.text()) }
     }
 
-    edit number = used.get_or_insert(keys[at], if totals.get(keys[at]) == 1 { 0 } else { 1 })
-    var letter = suffix(stem, number), text = stem + letter
-
-    // The first letter should always be free. Passing over any that isn't keeps the short forms
+    // A work's own letter should always be free. Passing over any that isn't keeps the short forms
     // distinct however a style writes its stems.
-    while taken.has(text)
-        or (sentence_stems[at] is some(it) and taken_in_sentences.has(it + letter)) {
-      number += 1
-      letter = suffix(stem, number)
-      text = stem + letter
-    }
+    var number = rank.number
+    loop {
+      form = stems[at].lettered(rank.run_key, number)
+      in_sentence = form.sentence?.text()
+      if not taken.has(form.text) and not (in_sentence is some(text) and taken.has(text)) {
+        taken.add(form.text)
+        if in_sentence is some(text) { taken.add(text) }
+        forms.push(form)
+        break
+      }
 
-    number += 1
-    taken.add(text)
-    in_sentence = sentence_stems[at].map(it => it + letter)
-    if in_sentence is some(opening) { taken_in_sentences.add(opening) }
-    forms.push(ShortForm { text, in_sentence, details: details[at], letter, stem_key: keys[at] })
+      number += 1
+    }
   }
 
   forms
+}
+
+fn Stem.lettered(self, run_key: Text, number: Int) -> ShortForm {
+  letter = suffix(@text, number)
+  sentence: SentenceForm? = if @is_in_sentence and @sentence is some(stem) {
+    SentenceForm { ..stem, date: stem.date + letter }
+  } else {
+    none
+  }
+
+  ShortForm { text: @text + letter, sentence, details: @details, letter, run_key }
 }
 
 // 0 has no letter, 1 is "a", 26 is "z" and 27 is "aa". A date in words takes a hyphen: "n.d.-a".

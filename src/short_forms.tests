@@ -2,10 +2,10 @@ import ./dialogue { send, session_with }
 
 // Each work is "authors | year".
 fn forms_of(style: Style, lines: [Str]) -> List<Text> {
-  works = lines.map(line => source.parse("k | {line} | Title"))
-  var borrowed = List<read Source>()
-  for work in works { borrowed.push(work) }
-  assign(style, borrowed, List.filled(works.size, false)).map(form => form.text)
+  sources = lines.map(line => source.parse("k | {line} | Title"))
+  var works = List<CitedWork>()
+  for source in sources { works.push(CitedWork { source, is_in_sentence: false }) }
+  assign(style, works).map(form => form.text)
 }
 
 test "works that already differ are left alone" {

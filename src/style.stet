@@ -24,10 +24,15 @@ pub fn Style.cite(self, source: Source, details: [Detail]) -> Text {
   "{@authors(source, details, @conjunction)}{@before_date}{source.date.text()}"
 }
 
-// Writes "J. Smith and Lee (2019", which any letter, any locator and ")" will follow.
-pub fn Style.cite_in_sentence(self, source: Source, details: [Detail]) -> Text {
-  "{@authors(source, details, "and")} ({source.date.text()}"
+// A citation whose names are part of the sentence, and whose date is in parentheses.
+pub data SentenceForm { names: Text, date: Text }
+
+pub fn Style.cite_in_sentence(self, source: Source, details: [Detail]) -> SentenceForm {
+  SentenceForm { names: @authors(source, details, "and"), date: source.date.text() }
 }
+
+// Writes "J. Smith and Lee (2019a, p. 12)", where `after_date` is ", p. 12".
+pub fn SentenceForm.text(self, after_date: Str = "") -> Text { "{@names} ({@date}{after_date})" }
 
 // Writes "Smith (2019), Lee (2020), and Wu (2021)".
 pub fn Style.list_in_sentence(self, citations: [Text]) -> Text {

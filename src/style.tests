@@ -27,12 +27,14 @@ test "a citation can show initials, given names and further authors" {
 }
 
 test "a sentence has the same names, joined by \"and\"" {
-  expect Style.all.map(style => style.cite_in_sentence(work_by(3), [:initials, :full_name])) == [
-    "J. R. Smith, Ann Lee, and Wu (2019",
-    "J. R. Smith, Ann Lee and Wu (2019",
-    "J. R. Smith, Ann Lee, and Wu (2019",
+  forms = Style.all.map(style => style.cite_in_sentence(work_by(3), [:initials, :full_name]))
+  expect forms.map(form => form.text()) == [
+    "J. R. Smith, Ann Lee, and Wu (2019)",
+    "J. R. Smith, Ann Lee and Wu (2019)",
+    "J. R. Smith, Ann Lee, and Wu (2019)",
   ]
-  expect Style.apa.cite_in_sentence(work_by(4), [:surname, :surname]) == "Smith, Lee, et al. (2019"
+  expect Style.apa.cite_in_sentence(work_by(4), [:surname, :surname]).text(", p. 3")
+    == "Smith, Lee, et al. (2019, p. 3)"
 }
 
 test "each style writes an entry" {
