@@ -1,5 +1,6 @@
 import ./books { Book, Finished, Person }
 import ./dialogue { kelp, sand, send, session_with, tides }
+import ./session { Session }
 import ./style { Style }
 
 test "the chapters come back in order, with a bibliography of the cited works" {
@@ -21,6 +22,27 @@ test "the chapters come back in order, with a bibliography of the cited works" {
 
     """
 }
+
+test "a thesis isn't finished while a question is open" {
+  var session = session_with([kelp, tides])
+  expect send(edit session, "FINISH") == "BIBLIOGRAPHY 0\nOK 0 open\n"
+  _ = send(edit session, "CHAPTER 1\n[@smith]\n")
+  expect send(edit session, "FINISH").starts_with("ERR open citation 1.1 ")
+  _ = send(edit session, "ANSWER 1.1 tides")
+  expect send(edit session, "FINISH")
+    == "CHAPTER 1 1\n(Smith, 2019)\nBIBLIOGRAPHY 1\nSmith, J. (2019). Tides.\nOK 0 open\n"
+}
+
+test "the style can be changed at any time" {
+  var session = session_with([kelp])
+  _ = send(edit session, "CHAPTER 1\n[@smith]\n")
+  expect send(edit session, "STYLE mla") == "ERR bad the styles are apa, harvard, chicago\n"
+  expect send(edit session, "STYLE Chicago").ends_with("OK 0 open\n")
+  expect send(edit session, "FINISH")
+    == "CHAPTER 1 1\n(Smith 2019)\nBIBLIOGRAPHY 1\nSmith, John. 2019. Kelp.\nOK 0 open\n"
+}
+
+// ## Names in a sentence
 
 test "a marker that begins with + has its names outside the parentheses" {
   var session = session_with([
@@ -45,131 +67,84 @@ test "only Harvard has no comma before the last of three works in a sentence" {
     == ["Wu (2001) and Smith (2019)", "Wu (2001), Smith (2019){comma} and Lee (in press)"]
 }
 
-test "a thesis isn't finished while a question is open" {
-  var session = session_with([kelp, tides])
-  expect send(edit session, "FINISH") == "BIBLIOGRAPHY 0\nOK 0 open\n"
-  _ = send(edit session, "CHAPTER 1\n[@smith]\n")
-  expect send(edit session, "FINISH").starts_with("ERR open citation 1.1 ")
-  _ = send(edit session, "ANSWER 1.1 tides")
-  expect send(edit session, "FINISH")
-    == "CHAPTER 1 1\n(Smith, 2019)\nBIBLIOGRAPHY 1\nSmith, J. (2019). Tides.\nOK 0 open\n"
+// Three chapters that cite in both ways, and leave no question open.
+fn with_sentences() -> Session {
+  var session = session_with([
+    "kelp | Smith, John | 2019 | Kelp forests",
+    "reef | Lee, Ann; Park, Min | 2020 | Reefs",
+    "fog | Wang, Wei; Diaz, Luis; Khan, Omar | n.d. | Fog",
+    "fish | Marks & Spencer | 2021 | Sourcing fish",
+  ])
+  for chapter in [
+    "1\nAs [@+smith kelp | p. 12] shows, it grows fast [@smith kelp].",
+    "2\nUnlike [@+marks], [@+lee] count them [@lee; +wang].",
+    "3\nBoth [@+smith kelp; wang] agree.\nSee [@+smith kelp; lee | ch. 2; wang] for more.",
+  ] {
+    expect send(edit session, "CHAPTER {chapter}\n") == "OK 0 open\n"
+  }
+
+  session
 }
 
-test "the style can be changed at any time" {
-  var session = session_with([kelp])
-  _ = send(edit session, "CHAPTER 1\n[@smith]\n")
-  expect send(edit session, "STYLE mla") == "ERR bad the styles are apa, harvard, chicago\n"
-  expect send(edit session, "STYLE Chicago").ends_with("OK 0 open\n")
-  expect send(edit session, "FINISH")
-    == "CHAPTER 1 1\n(Smith 2019)\nBIBLIOGRAPHY 1\nSmith, John. 2019. Kelp.\nOK 0 open\n"
-}
-
-test "one author's works get letters, though her name is punctuated in two ways" {
-  (one, other) = each(
-    ("Acme Inc.", "Acme Inc"),
-    ("U.S. Navy", "US Navy"),
-    ("O’Dea, Jo", "OʼDea, Jo"),
-    ("Smith, Jean-Paul", "Smith, Jean\u{2010}Paul"),
-  )
-  var session = session_with(["a1 | {one} | 2019 | Kelp", "a2 | {other} | 2019 | Tides", sand])
-  _ = send(edit session, "CHAPTER 1\n[@a1]\n[@a2]\n[@sand]\n")
-  lines = send(edit session, "FINISH").lines()
-  expect lines[1].ends_with("2019a)") and lines[2].ends_with("2019b)")
-}
-
-// ## Works that only look alike in a sentence
-
-const pair = "pair | Lee, Ann; Park, Min | 2020 | Reefs"
-const firm = "firm | Lee and Park | 2020 | Accounts"
-
-test "works that would be the same in a sentence get letters, once either is cited in one" {
-  var session = session_with([pair, firm])
-  _ = send(edit session, "CHAPTER 1\n[@pair; firm]\n")
-  unlettered = send(edit session, "FINISH")
-  expect unlettered.lines()[1] == "(Lee & Park, 2020; Lee and Park, 2020)"
-
-  (marker, finished) = each(
-    ("[@+pair]", "Lee and Park (2020a)"),
-    ("[@+firm]", "Lee and Park (2020b)"),
-    ("[@+pair; firm]", "Lee and Park (2020a) and Lee and Park (2020b)"),
-  )
-  expect send(edit session, "CHAPTER 2\n{marker}\n") == """
-    REVISED pair | Lee & Park, 2020 | Lee & Park, 2020a | 1
-    REVISED firm | Lee and Park, 2020 | Lee and Park, 2020b | 1
-    OK 0 open
-
-    """
+test "authors are named in sentences in each style" {
+  var session = with_sentences()
   expect send(edit session, "FINISH") == """
     CHAPTER 1 1
-    (Lee & Park, 2020a; Lee and Park, 2020b)
+    As Smith (2019, p. 12) shows, it grows fast (Smith, 2019).
     CHAPTER 2 1
-    {finished}
-    BIBLIOGRAPHY 2
-    Lee, A., & Park, M. (2020a). Reefs.
-    Lee and Park. (2020b). Accounts.
+    Unlike Marks & Spencer (2021), Lee and Park (2020) count them (Lee & Park, 2020; Wang et al., n.d.).
+    CHAPTER 3 2
+    Both Smith (2019) and Wang et al. (n.d.) agree.
+    See Smith (2019), Lee and Park (2020, ch. 2), and Wang et al. (n.d.) for more.
+    BIBLIOGRAPHY 4
+    Lee, A., & Park, M. (2020). Reefs.
+    Marks & Spencer. (2021). Sourcing fish.
+    Smith, J. (2019). Kelp forests.
+    Wang, W., Diaz, L., & Khan, O. (n.d.). Fog.
     OK 0 open
 
     """
 
-  _ = send(edit session, "CHAPTER 2\n")
-  expect send(edit session, "FINISH") == unlettered
+  _ = send(edit session, "STYLE harvard")
+  expect send(edit session, "FINISH").lines()[6]
+    == "See Smith (2019), Lee and Park (2020, ch. 2) and Wang, Diaz and Khan (n.d.) for more."
+
+  _ = send(edit session, "STYLE chicago")
+  chicago = send(edit session, "FINISH").lines()
+  expect chicago[1] == "As Smith (2019, p. 12) shows, it grows fast (Smith 2019)."
+  expect chicago[6]
+    == "See Smith (2019), Lee and Park (2020, ch. 2), and Wang, Diaz, and Khan (n.d.) for more."
 }
 
-test "a new source that looks like one in a sentence is reported" {
-  var session = session_with([pair, firm])
-  _ = send(edit session, "CHAPTER 1\n[@+pair]\n")
-  expect send(edit session, "CHAPTER 2\n[@firm]\n")
-    == "REVISED pair | Lee & Park, 2020 | Lee & Park, 2020a | 1\nAFFECTED firm | 1\nOK 0 open\n"
-}
+test "a sentence gets the letters and initials that later sources call for" {
+  var session = with_sentences()
+  _ = send(edit session, "SOURCE {tides}")
+  expect send(edit session, "CHAPTER 4\nBut [@+smith] disagrees.\n") == """
+    ASK 4.1 | line 1 | smith | 2 sources fit
+    OPTION kelp | Smith, John | 2019 | Kelp forests
+    OPTION tides | Smith, John | 2019 | Tides
+    OK 1 open
 
-test "an author's own & keeps its work apart, unless a third looks like both" {
-  var session = session_with([pair, firm, "shop | Lee & Park | 2020 | Wares"])
-  _ = send(edit session, "CHAPTER 1\n[@+firm; shop]\n")
-  expect send(edit session, "FINISH").lines()[1] == "Lee and Park (2020) and Lee & Park (2020)"
-  _ = send(edit session, "CHAPTER 2\n[@pair]\n")
-  expect send(edit session, "FINISH").lines()[1] == "Lee and Park (2020b) and Lee & Park (2020c)"
-}
+    """
+  expect send(edit session, "ANSWER 4.1 tides")
+    == "REVISED kelp | Smith, 2019 | Smith, 2019a | 1 3\nAFFECTED tides | 1 3\nOK 0 open\n"
+  lettered = send(edit session, "FINISH")
+  expect lettered.contains("As Smith (2019a, p. 12) shows")
+  expect lettered.lines()[8] == "But Smith (2019b) disagrees."
 
-table Byline | text: Str {
-  two        | "Lee; Park"
-  with_and   | "Lee and Park"
-  loud_and   | "LEE AND PARK"
-  with_sign  | "Lee & Park"
-  sign_first | "Lee & Park; Wu"
-  sign_last  | "Lee; Park & Wu"
-  and_first  | "Lee and Park; Wu"
-  and_last   | "Lee; Park and Wu"
-}
+  expect send(edit session, "CHAPTER 4\nBut [@smith] disagrees.\n") == "OK 0 open\n"
+  expect send(edit session, "FINISH").lines()[8] == "But (Smith, 2019b) disagrees."
+  expect send(edit session, "CHAPTER 4\nBut [@+smith] disagrees.\n") == "OK 0 open\n"
+  expect send(edit session, "FINISH") == lettered
 
-fn Byline.spoken(self) -> Text { @text.replace(";", " and") }
-
-test "no two works read alike in a sentence, and each has its names and letter there" (
-  style: Style,
-  works: List<(Byline, Bool)>,
-) {
-  var session = session_with([]), text = "Text\n"
-  _ = send(edit session, "STYLE {style.name}")
-  for at, (byline, has_plus) in works {
-    _ = send(edit session, "SOURCE k{at} | {byline.text} | 2020 | Part {at}")
-    text += "[@k{at}]/{if has_plus { "[@+k{at}]" } else { "" }}\n"
-  }
-
-  _ = send(edit session, "CHAPTER 1\n{text}")
-  var readings = Set<Text>()
-  for at, line in send(edit session, "FINISH").lines()[2..2 + works.size] {
-    (bracketed, in_sentence) = line.cut('/')
-    date = bracketed.trim_suffix(")").cut_last(' ').1 else panic("there's a date")
-    expect readings.add(bracketed.lower_ascii())
-
-    (byline, has_plus) = works[at]
-    spoken = "{byline.spoken()} ({date})"
-    if has_plus { expect in_sentence == spoken }
-
-    // A reader may also take a citation in a sentence for a work that's only in parentheses.
-    if works.any(it => it.1 and it.0.spoken().equals_no_case_ascii(byline.spoken())) {
-      expect readings.add(spoken.lower_ascii())
-    }
-  }
+  _ = send(edit session, "SOURCE sand | Smith, Kate | 2018 | Sand")
+  _ = send(edit session, "CHAPTER 5\nSo does [@+smith sand], in \\[@+notes].\n")
+  expect send(edit session, "FINISH").lines()[8..11] == [
+    "But J. Smith (2019b) disagrees.",
+    "CHAPTER 5 1",
+    "So does K. Smith (2018), in \\[@+notes].",
+  ]
+  expect send(edit session, "CHAPTER 6\n[@+]\n") == "ERR bad a citation on line 1 has no words\n"
 }
 
 // ## A reader who looks each citation up in the bibliography

@@ -71,72 +71,28 @@ test "a saved thesis comes back after a crash, with the changes since SAVE" {
   })
 }
 
-// Sends a chapter that raises no question, and returns the reply to FINISH.
-fn finish_after(number: Int, text: Str) -> Text {
-  expect send("ann", "CHAPTER {number}\n{text}\n.").ends_with("OK 0 open\n")
-  send("ann", "FINISH")
-}
-
-test "authors are named in sentences, in each style, through revisions and after a restart" {
+test "names in a sentence come back after a restart, with their answers and letters" {
   with_server(() => {
-    _ = send("ann", "SOURCE kelp | Smith, John | 2019 | Kelp forests")
-    _ = send("ann", "SOURCE reef | Lee, Ann; Park, Min | 2020 | Reefs")
-    _ = send("ann", "SOURCE fog | Wang, Wei; Diaz, Luis; Khan, Omar | n.d. | Fog")
-    _ = send("ann", "SOURCE fish | Marks & Spencer | 2021 | Sourcing fish")
-    expect finish_after(1, "As [@+smith kelp | p. 12] shows, it grows fast [@smith kelp].") == """
-      CHAPTER 1 1
-      As Smith (2019, p. 12) shows, it grows fast (Smith, 2019).
-      BIBLIOGRAPHY 1
-      Smith, J. (2019). Kelp forests.
-      OK 0 open
-
-      """
-    expect finish_after(2, "Unlike [@+marks], [@+lee] count them [@lee; +wang].").lines()[3]
-      == "Unlike Marks & Spencer (2021), Lee and Park (2020) count them "
-        + "(Lee & Park, 2020; Wang et al., n.d.)."
-
-    lists = "Both [@+smith kelp; wang] agree.\nSee [@+smith kelp; lee | ch. 2; wang] for more."
-    expect finish_after(3, lists).lines()[5..7] == [
-      "Both Smith (2019) and Wang et al. (n.d.) agree.",
-      "See Smith (2019), Lee and Park (2020, ch. 2), and Wang et al. (n.d.) for more.",
-    ]
-
-    _ = send("ann", "STYLE harvard")
-    expect send("ann", "FINISH").lines()[6]
-      == "See Smith (2019), Lee and Park (2020, ch. 2) and Wang, Diaz and Khan (n.d.) for more."
-    _ = send("ann", "STYLE chicago")
-    chicago = send("ann", "FINISH").lines()
-    expect chicago[1] == "As Smith (2019, p. 12) shows, it grows fast (Smith 2019)."
-    expect chicago[6]
-      == "See Smith (2019), Lee and Park (2020, ch. 2), and Wang, Diaz, and Khan (n.d.) for more."
-    _ = send("ann", "STYLE apa")
-
-    _ = send("ann", "SOURCE tides | Smith, John | 2019 | Tides")
-    expect send("ann", "CHAPTER 4\nBut [@+smith] disagrees.\n.")
-      == "ASK 4.1 | line 1 | smith | 2 sources fit\n{options}\nOK 1 open\n"
-    expect send("ann", "ANSWER 4.1 tides")
-      == "REVISED kelp | Smith, 2019 | Smith, 2019a | 1 3\nAFFECTED tides | 1 3\nOK 0 open\n"
-    lettered = send("ann", "FINISH")
-    expect lettered.contains("As Smith (2019a, p. 12) shows")
-    expect lettered.lines()[8] == "But Smith (2019b) disagrees."
-
-    expect send("ann", "CHAPTER 4\nBut [@smith] disagrees.\n.") == "OK 0 open\n"
-    expect send("ann", "FINISH").lines()[8] == "But (Smith, 2019b) disagrees."
-    expect send("ann", "CHAPTER 4\nBut [@+smith] disagrees.\n.") == "OK 0 open\n"
+    begin("ann")
+    _ = send("ann", "CHAPTER 1\nAs [@+smith kelp | p. 12] shows, but [@+smith] disagrees.\n.")
+    expect send("ann", "ANSWER 1.2 tides")
+      == "REVISED kelp | Smith, 2019 | Smith, 2019a | 1\nAFFECTED tides | 1\nOK 0 open\n"
+    finished = send("ann", "FINISH")
+    expect finished.lines()[1] == "As Smith (2019a, p. 12) shows, but Smith (2019b) disagrees."
     code = save_code("ann")
     close("ann")
     kill()
     start([])
-    expect send("ann", "OPEN {code}") == "THESIS apa | 5 | 1 2 3 4\nOK 0 open\n"
-    expect send("ann", "FINISH") == lettered
+    expect send("ann", "OPEN {code}") == "THESIS apa | 2 | 1\nOK 0 open\n"
+    expect send("ann", "FINISH") == finished
 
     _ = send("ann", "SOURCE sand | Smith, Kate | 2018 | Sand")
-    expect finish_after(5, "So does [@+smith sand], in \\[@+notes].").lines()[8..11] == [
-      "But J. Smith (2019b) disagrees.",
-      "CHAPTER 5 1",
-      "So does K. Smith (2018), in \\[@+notes].",
+    _ = send("ann", "CHAPTER 2\nSo does [@+smith sand].\n.")
+    expect send("ann", "FINISH").lines()[1..4] == [
+      "As J. Smith (2019a, p. 12) shows, but J. Smith (2019b) disagrees.",
+      "CHAPTER 2 1",
+      "So does K. Smith (2018).",
     ]
-    expect send("ann", "CHAPTER 6\n[@+]\n.") == "ERR bad a citation on line 1 has no words\n"
   })
 }
 
