@@ -1,26 +1,18 @@
 // These tests run the real main on a simulated network and clock.
 import tasks
 import server/scenarios { checkpoint, send_sigterm, wait, write_bytes }
+import ./server { send, send_raw, with_server }
 
 with scenarios
 
-fn with_server(scenario: fn()) {
-  scenarios.run(main, settings: ["--listen", "127.0.0.1:8090"], scenario)
-}
-
-// Sends text on the named connection, which stays open, and returns what arrives within a second.
-fn send(connection: Str, text: Str) -> Text {
-  write_bytes(connection, text, 1s).bytes().utf8_lossy()
-}
-
-const kelp = "SOURCE kelp | Smith, John | 2019 | Kelp\n"
+const kelp = "SOURCE kelp | Smith, John | 2019 | Kelp"
 
 test "a key or a work can be listed only once" {
   with_server(() => {
     expect send("ann", kelp) == "OK 0 open\n"
-    expect send("ann", "SOURCE kelp | Lee | 2001 | Sand\n")
+    expect send("ann", "SOURCE kelp | Lee | 2001 | Sand")
       == "ERR exists another source has the key kelp, and CORRECT would replace it\n"
-    expect send("ann", "source again | Smith, J. | 2019 | Kelp\r\n")
+    expect send("ann", "source again | Smith, J. | 2019 | Kelp\r")
       == "ERR duplicate that work is already listed as kelp\n"
     expect send("bea", kelp) == "OK 0 open\n"
   })
@@ -28,13 +20,13 @@ test "a key or a work can be listed only once" {
 
 test "only a first line that isn't a command closes the connection" {
   with_server(() => {
-    reply = write_bytes("stranger", "EHLO there\n{kelp}", 1s)
+    reply = write_bytes("stranger", "EHLO there\n{kelp}\n", 1s)
     expect reply.bytes().starts_with("ERR unknown") and not reply.bytes().contains("OK")
     expect reply.is_closed()
 
     expect send("ann", "\n{kelp}") == "OK 0 open\n"
-    expect send("ann", "SUORCE\n").starts_with("ERR unknown")
-    expect send("ann", "{"x".repeat(9_000)}\n") == "ERR limit at most 8192 bytes in a command\n"
+    expect send("ann", "SUORCE").starts_with("ERR unknown")
+    expect send("ann", "x".repeat(9_000)) == "ERR limit at most 8192 bytes in a command\n"
     goodbye = write_bytes("ann", "QUIT\n", 1s)
     expect goodbye.bytes() == "OK bye\n" and goodbye.is_closed()
   })
@@ -43,7 +35,7 @@ test "only a first line that isn't a command closes the connection" {
 test "a stranger's first line closes the connection even if it's too long or isn't UTF-8" {
   line = each(concat([[0xff, 0xfd, 0x18]]), concat(["x".repeat(9_000)]))
   with_server(() => {
-    reply = write_bytes("stranger", concat([line, "\n{kelp}"]), 1s)
+    reply = write_bytes("stranger", concat([line, "\n{kelp}\n"]), 1s)
     expect reply.bytes().starts_with("ERR ") and not reply.bytes().contains("OK")
     expect reply.is_closed()
   })
@@ -51,10 +43,10 @@ test "a stranger's first line closes the connection even if it's too long or isn
 
 test "a first command isn't taken for HTTP, but a browser's request is still shut out" {
   with_server(() => {
-    expect send("ann", "SOURCE rfc|Fielding|1999|On HTTP/1.1\n") == "OK 0 open\n"
-    expect send("bea", "Answer  HTTP/\n").starts_with("ERR bad")
+    expect send("ann", "SOURCE rfc|Fielding|1999|On HTTP/1.1") == "OK 0 open\n"
+    expect send("bea", "Answer  HTTP/").starts_with("ERR bad")
 
-    reply = write_bytes("browser", "POST / HTTP/1.1\r\nHost: here\r\n\r\n{kelp}", 1s)
+    reply = write_bytes("browser", "POST / HTTP/1.1\r\nHost: here\r\n\r\n{kelp}\n", 1s)
     expect reply.is_closed() and not reply.bytes().contains("OK")
   })
 }
@@ -79,7 +71,7 @@ test "a first line's first word decides whether the connection stays open" (
     expect reply.is_closed() == not word.is_command
 
     // The reply is the one that it would get later in a session, where it never closes.
-    expect send("bea", "STYLE apa\n") == "OK 0 open\n"
+    expect send("bea", "STYLE apa") == "OK 0 open\n"
     later = write_bytes("bea", line, 1s)
     expect reply.bytes() == later.bytes() and not later.is_closed()
     expect reply.bytes().starts_with("ERR ") or (word.is_command and reply.bytes() == "OK 0 open\n")
@@ -88,10 +80,10 @@ test "a first line's first word decides whether the connection stays open" (
 
 test "a chapter's text is never run as commands, even if the chapter is refused" {
   with_server(() => {
-    expect send("ann", "CHAPTER 1\nQUIT\n.\n") == "OK 0 open\n"
-    expect send("ann", "chapter 2 <<END\r\n.\r\nQUIT\r\nEND\r\n") == "OK 0 open\n"
-    expect send("ann", "CHAPTER 100\nQUIT\n.\n") == "ERR bad a chapter's number is 0 to 99\n"
-    expect send("ann", "CHAPTER 3\n[@smith\nQUIT\n.\n")
+    expect send("ann", "CHAPTER 1\nQUIT\n.") == "OK 0 open\n"
+    expect send("ann", "chapter 2 <<END\r\n.\r\nQUIT\r\nEND\r") == "OK 0 open\n"
+    expect send("ann", "CHAPTER 100\nQUIT\n.") == "ERR bad a chapter's number is 0 to 99\n"
+    expect send("ann", "CHAPTER 3\n[@smith\nQUIT\n.")
       == "ERR bad the marker on line 1 isn't closed\n"
     latin_1 = concat(["CHAPTER 4\ncaf", [0xe9], "\nQUIT\n.\n"])
     expect write_bytes("ann", latin_1, 1s).bytes() == "ERR bad a request has to be UTF-8\n"
@@ -100,10 +92,10 @@ test "a chapter's text is never run as commands, even if the chapter is refused"
 
 test "a CHAPTER line that's too long doesn't let its text replace another chapter" {
   with_server(() => {
-    expect send("ann", "CHAPTER 2\nMy work.\n.\n") == "OK 0 open\n"
-    expect send("ann", "CHAPTER 1 {"word ".repeat(2_000)}\nChapter 2\nis next.\n.\n")
+    expect send("ann", "CHAPTER 2\nMy work.\n.") == "OK 0 open\n"
+    expect send("ann", "CHAPTER 1 {"word ".repeat(2_000)}\nChapter 2\nis next.\n.")
       == "ERR limit at most 8192 bytes in a command\n"
-    expect send("ann", "FINISH\n") == "CHAPTER 2 1\nMy work.\nBIBLIOGRAPHY 0\nOK 0 open\n"
+    expect send("ann", "FINISH") == "CHAPTER 2 1\nMy work.\nBIBLIOGRAPHY 0\nOK 0 open\n"
   })
 }
 
@@ -136,8 +128,8 @@ test "a CHAPTER and its text get one reply, whatever is wrong with its line" (he
   }
 
   with_server(() => {
-    expect send("ann", "{line}\n{text}") == ""
-    expect send("ann", "{end}\n") == expected
+    expect send_raw("ann", "{line}\n{text}") == ""
+    expect send("ann", end) == expected
     expect send("ann", kelp) == "OK 0 open\n"
   })
 }
@@ -145,9 +137,9 @@ test "a CHAPTER and its text get one reply, whatever is wrong with its line" (he
 test "a chapter comes back byte for byte, however it was split on the way" {
   with_server(() => {
     expect send("ann", kelp) == "OK 0 open\n"
-    expect send("ann", "CHAPTER 1 <<END\n\u{feff}é \r\n.\n..\n END\n\u{0}[@smi") == ""
-    expect send("ann", "th]\r\r\nEND\n") == "OK 0 open\n"
-    expect send("ann", "FINISH\n").starts_with(
+    expect send_raw("ann", "CHAPTER 1 <<END\n\u{feff}é \r\n.\n..\n END\n\u{0}[@smi") == ""
+    expect send("ann", "th]\r\r\nEND") == "OK 0 open\n"
+    expect send("ann", "FINISH").starts_with(
       "CHAPTER 1 5\n\u{feff}é \r\n.\n..\n END\n\u{0}(Smith, 2019)\r\r\nBIBLIOGRAPHY 1\n"
     )
   })
@@ -176,16 +168,16 @@ test "any text comes back byte for byte, wherever it's split" (pieces: List<Piec
     expect send("ann", kelp) == "OK 0 open\n"
     expect write_bytes("ann", request.bytes[..at], 1s).bytes().is_empty()
     expect write_bytes("ann", request.bytes[at..], 1s).bytes() == "OK 0 open\n"
-    expect send("ann", "FINISH\n").starts_with("CHAPTER 1 {text.count("\n")}\n{text}BIBLIOGRAPHY ")
+    expect send("ann", "FINISH").starts_with("CHAPTER 1 {text.count("\n")}\n{text}BIBLIOGRAPHY ")
   })
 }
 
 test "writers who work at once see only their own theses" {
   with_server(() => {
     replies = simulate(only: [], () => tasks.map_index(3, i => {
-      _ = send("writer-{i}", "SOURCE k | Smith | 200{i} | Kelp\n")
-      _ = send("writer-{i}", "CHAPTER 1\n[@smith]\n.\n")
-      send("writer-{i}", "FINISH\n")
+      _ = send("writer-{i}", "SOURCE k | Smith | 200{i} | Kelp")
+      _ = send("writer-{i}", "CHAPTER 1\n[@smith]\n.")
+      send("writer-{i}", "FINISH")
     }))
 
     for i, reply in replies {
@@ -201,19 +193,19 @@ test "a writer may think for an hour, but not for ever" {
     wait(1h)
     expect send("ann", kelp).starts_with("ERR exists")
     wait(2h)
-    expect send("ann", "") == "BYE silent for too long\n"
+    expect send_raw("ann", "") == "BYE silent for too long\n"
   })
 }
 
 test "a writer may pause within a chapter, but not for five minutes" {
   with_server(() => {
-    expect send("ann", "CHAPTER 1\nOne\n") == ""
+    expect send_raw("ann", "CHAPTER 1\nOne\n") == ""
     wait(4m)
-    expect send("ann", "Two\n") == ""
+    expect send_raw("ann", "Two\n") == ""
     wait(4m)
-    expect send("ann", "") == ""
+    expect send_raw("ann", "") == ""
     wait(1m)
-    expect send("ann", "") == "BYE silent for too long\n"
+    expect send_raw("ann", "") == "BYE silent for too long\n"
   })
 }
 
@@ -224,7 +216,7 @@ test "a shutdown doesn't wait for an idle client" {
     send_sigterm()
     expect since.exit_codes() == [0]
     expect checkpoint().at - since.at < 1000
-    expect send("ann", "") == "BYE the server is stopping\n"
+    expect send_raw("ann", "") == "BYE the server is stopping\n"
   })
 }
 
@@ -233,6 +225,6 @@ test "a server with no folder refuses to save, and keeps the connection" {
     reply = write_bytes("ann", each("SAVE\n", "OPEN abc\n", "FORGET\n"), 1s)
     expect reply.bytes().starts_with("ERR storage ") and not reply.is_closed()
     expect send("ann", kelp) == "OK 0 open\n"
-    expect send("ann", "OPEN abc\n").starts_with("ERR storage ")
+    expect send("ann", "OPEN abc").starts_with("ERR storage ")
   })
 }

@@ -6,18 +6,9 @@ import server/scenarios {
   close, count_files_containing, count_writes_containing, kill, power_loss, read_file,
   read_file_bytes, remove_file, set_disk_fault, start, write_bytes, write_bytes_until, write_file,
 }
-import ./main
+import ./server { send, with_saving_server }
 
 with scenarios
-
-fn with_server(scenario: fn()) {
-  scenarios.run(main.main, settings: ["--listen", "127.0.0.1:8090", "--data", "theses"], scenario)
-}
-
-// Sends a request on the named connection, which stays open, and returns its reply.
-fn send(connection: Str, request: Str) -> Text {
-  write_bytes(connection, "{request}\n", 1m).bytes().utf8_lossy()
-}
 
 const options = """
   OPTION kelp | Smith, John | 2019 | Kelp forests
@@ -40,7 +31,7 @@ fn save_code(connection: Str) -> Text {
 }
 
 test "a saved thesis comes back after a crash, with the changes since SAVE" {
-  with_server(() => {
+  with_saving_server(() => {
     begin("ann")
     code = save_code("ann")
     expect code.size == 32 and code.bytes.all(c => c.is_letter() or c.is_digit())
@@ -72,7 +63,7 @@ test "a saved thesis comes back after a crash, with the changes since SAVE" {
 }
 
 test "names in a sentence come back after a restart, with their answers and letters" {
-  with_server(() => {
+  with_saving_server(() => {
     begin("ann")
     _ = send("ann", "CHAPTER 1\nAs [@+smith kelp | p. 12] shows, but [@+smith] disagrees.\n.")
     expect send("ann", "ANSWER 1.2 tides")
@@ -97,7 +88,7 @@ test "names in a sentence come back after a restart, with their answers and lett
 }
 
 test "OPEN needs a connection with no thesis, and then the exact code" {
-  with_server(() => {
+  with_saving_server(() => {
     expect send("ann", "STYLE chicago") == "OK 0 open\n"
     code = save_code("ann")
     _ = send("bea", each("SOURCE k | Lee | 2001 | Ice", "CHAPTER 0\nText\n.", "SAVE"))
@@ -115,7 +106,7 @@ test "OPEN needs a connection with no thesis, and then the exact code" {
 }
 
 test "an unsaved thesis is never written, and a code never is" {
-  with_server(() => {
+  with_saving_server(() => {
     since = scenarios.checkpoint()
     begin("ann")
     expect count_writes_containing("cold water") == 0
@@ -127,7 +118,7 @@ test "an unsaved thesis is never written, and a code never is" {
 }
 
 test "FORGET deletes the saved thesis for good, and the connection goes on with it" {
-  with_server(() => {
+  with_saving_server(() => {
     begin("first")
     code = save_code("first")
     _ = send("ann", "OPEN {code}")
@@ -151,7 +142,7 @@ test "FORGET deletes the saved thesis for good, and the connection goes on with 
 // ## Several connections
 
 test "the latest OPEN wins, whatever the earlier connection sends next" {
-  with_server(() => {
+  with_saving_server(() => {
     begin("first")
     code = save_code("first")
     opened = "THESIS apa | 2 | 1\nASK 1.1 | line 1 | smith | 2 sources fit\n{options}\nOK 1 open\n"
@@ -176,7 +167,7 @@ test "the latest OPEN wins, whatever the earlier connection sends next" {
 }
 
 test "neither a refused OPEN nor an earlier connection's end takes a thesis from its holder" {
-  with_server(() => {
+  with_saving_server(() => {
     code = save_code("first")
     _ = send("second", "OPEN {code}")
     close("first")
@@ -187,12 +178,15 @@ test "neither a refused OPEN nor an earlier connection's end takes a thesis from
 }
 
 test "a change that races an OPEN either gets OK and is seen, or gets BYE and isn't made" {
-  with_server(() => {
+  with_saving_server(() => {
     code = save_code("first")
     if each(true, false) { set_disk_fault(:slow(20ms)) }
     (changed, opened) = simulate(
       only: [],
-      () => tasks.all(() => send("first", "STYLE harvard"), () => send("second", "OPEN {code}")),
+      () => tasks.all(
+        () => send("first", "STYLE harvard", 1m),
+        () => send("second", "OPEN {code}", 1m),
+      ),
     )
 
     expect changed == "OK 0 open\n" or changed == "BYE opened elsewhere\n"
@@ -204,7 +198,7 @@ test "a change that races an OPEN either gets OK and is seen, or gets BYE and is
 }
 
 test "when several connections open a thesis and add to it at once, every OK is kept" {
-  with_server(() => {
+  with_saving_server(() => {
     code = save_code("first")
     replies = simulate(only: [], () => tasks.map_index(3, i => {
       write_bytes_until("writer-{i}", "OPEN {code}\nCHAPTER {i}\nText\n.\n", 1m, reply => {
@@ -222,7 +216,7 @@ test "when several connections open a thesis and add to it at once, every OK is 
 }
 
 test "writers who save at once get back only their own theses" {
-  with_server(() => {
+  with_saving_server(() => {
     codes = simulate(only: [], () => tasks.map_index(3, i => {
       code = save_code("writer-{i}")
       expect send("writer-{i}", "CHAPTER {i}\nText\n.") == "OK 0 open\n"
@@ -236,12 +230,12 @@ test "writers who save at once get back only their own theses" {
 }
 
 test "of a FORGET and an OPEN at once, just one is accepted" {
-  with_server(() => {
+  with_saving_server(() => {
     code = save_code("first")
     if each(true, false) { set_disk_fault(:slow(20ms)) }
     (forgot, opened) = simulate(
       only: [],
-      () => tasks.all(() => send("first", "FORGET"), () => send("second", "OPEN {code}")),
+      () => tasks.all(() => send("first", "FORGET", 1m), () => send("second", "OPEN {code}", 1m)),
     )
 
     if forgot == "OK 0 open\n" {
@@ -280,7 +274,7 @@ fn finished_after(count: Int) -> Text {
 
 test "whatever fails, every change that got OK is kept, and the next is whole or absent" {
   set_time_limit(120s)
-  with_server(() => {
+  with_saving_server(() => {
     begin("ann")
     code = save_code("ann")
     var accepted = 0
@@ -307,12 +301,12 @@ test "whatever fails, every change that got OK is kept, and the next is whole or
 }
 
 test "whatever fails, a code that SAVE gave works, and OPEN can't harm its thesis" {
-  with_server(() => {
+  with_saving_server(() => {
     begin("ann")
     reply = simulate(() => {
-      saved = send("ann", "SAVE")
+      saved = send("ann", "SAVE", 1m)
       if is_ok(saved) {
-        _ = send("bea", "OPEN {saved.lines()[0].trim_prefix("SAVED ")}")
+        _ = send("bea", "OPEN {saved.lines()[0].trim_prefix("SAVED ")}", 1m)
       }
 
       saved
@@ -329,10 +323,10 @@ test "whatever fails, a code that SAVE gave works, and OPEN can't harm its thesi
 }
 
 test "whatever fails, a FORGET that got OK is for good" {
-  with_server(() => {
+  with_saving_server(() => {
     begin("ann")
     code = save_code("ann")
-    reply = simulate(() => send("ann", "FORGET"))
+    reply = simulate(() => send("ann", "FORGET", 1m))
     power_loss()
     start([])
     opened = send("back", "OPEN {code}")
@@ -345,7 +339,7 @@ test "whatever fails, a FORGET that got OK is for good" {
 }
 
 test "on a bad disk a change gets BYE and SAVE is refused, but a thesis can still be read" {
-  with_server(() => {
+  with_saving_server(() => {
     begin("ann")
     code = save_code("ann")
     begin("bea")
@@ -366,7 +360,7 @@ test "on a bad disk a change gets BYE and SAVE is refused, but a thesis can stil
 }
 
 test "a thesis whose FORGET was refused goes on being saved" {
-  with_server(() => {
+  with_saving_server(() => {
     code = save_code("ann")
     set_disk_fault(:error)
     expect send("ann", "FORGET") == "ERR storage the thesis couldn't be deleted\n"
@@ -379,7 +373,7 @@ test "a thesis whose FORGET was refused goes on being saved" {
 }
 
 test "a damaged file is refused and left alone, and its holder's next change mends it" {
-  with_server(() => {
+  with_saving_server(() => {
     begin("ann")
     code = save_code("ann")
     write_file(file_of(code), "not a thesis")
@@ -408,7 +402,7 @@ fn middle_of_chapter(number: Int, file: [u8]) -> Int {
 }
 
 test "a file with more than its last change damaged is refused and left alone" {
-  with_server(() => {
+  with_saving_server(() => {
     (code, good) = saved_chapters(5)
     var file = copy good
     if each(true, false) {
@@ -425,7 +419,7 @@ test "a file with more than its last change damaged is refused and left alone" {
 }
 
 test "a file with just its last change damaged or cut short opens without it" {
-  with_server(() => {
+  with_saving_server(() => {
     (code, good) = saved_chapters(5)
     at = middle_of_chapter(5, good)
     write_file(file_of(code), each(concat([good[..at], "x", good[at + 1..]]), copy good[..at]))
@@ -435,7 +429,7 @@ test "a file with just its last change damaged or cut short opens without it" {
 }
 
 test "zeros after the last change don't stop OPEN, or hide the changes that follow" {
-  with_server(() => {
+  with_saving_server(() => {
     (code, good) = saved_chapters(3)
     write_file(file_of(code), good + List.filled(4_096, u8(0)))
     start([])
@@ -453,7 +447,7 @@ const earlier_file: [u8] = embed "golden/notes_and_initials.thesis"
 const earlier_code = "67add72dfefaad983ee999a759c76f76"
 
 test "a thesis that an earlier version saved still opens" {
-  with_server(() => {
+  with_saving_server(() => {
     write_file(file_of(earlier_code), earlier_file)
     expect send("ann", "OPEN {earlier_code}") == "THESIS harvard | 3 | 1\nOK 0 open\n"
     expect send("ann", "FINISH") == """
@@ -470,7 +464,7 @@ test "a thesis that an earlier version saved still opens" {
 }
 
 test "a file doesn't keep growing as a chapter is sent again" {
-  with_server(() => {
+  with_saving_server(() => {
     code = save_code("ann")
     for draft in 0..60 {
       expect is_ok(send("ann", "CHAPTER 1\n{"-".repeat(10_000)} draft {draft}\n."))
@@ -483,11 +477,11 @@ test "a file doesn't keep growing as a chapter is sent again" {
 }
 
 test "a saved change's reply isn't held back while a later request waits for the disk" {
-  with_server(() => {
+  with_saving_server(() => {
     begin("ann")
     _ = save_code("ann")
     _ = send("ann", "ANSWER 1.1 kelp")
     set_disk_fault(:slow(10s))
-    expect send("ann", "CHAPTER 1\n.\nSTYLE harvard") == "LOST 1.1 | smith | kelp\nOK 0 open\n"
+    expect send("ann", "CHAPTER 1\n.\nSTYLE harvard", 1m) == "LOST 1.1 | smith | kelp\nOK 0 open\n"
   })
 }
