@@ -1,58 +1,23 @@
 #!/usr/bin/env python3
 """Saves, edits, opens and forgets a thesis on the built server, which is killed along the way."""
 import os
-import socket
 import subprocess
 import tempfile
 
-PORT = int(os.environ["PORT"])
+from built_server import Client, Server, command
+
 OPTIONS = ["OPTION kelp | Smith, John | 2019 | Kelp forests", "OPTION tides | Smith, John | 2019 | Tides"]
 
 
-class Client:
-    def __init__(self):
-        self.stream = socket.create_connection(("127.0.0.1", PORT), timeout=60).makefile("rwb")
-
-    def send(self, request):
-        self.stream.write(request.encode() + b"\n")
-        self.stream.flush()
-        lines = []
-        while not lines or not lines[-1].startswith(("OK ", "ERR ", "BYE ")):
-            line = self.stream.readline().decode()
-            assert line, "the connection was closed"
-            lines.append(line.rstrip("\n"))
-        return lines
-
-    def expect(self, request, *expected):
-        lines = self.send(request)
-        assert lines == list(expected), (request, lines)
-
-    def refuses(self, request, code):
-        lines = self.send(request)
-        assert lines[0].startswith(f"ERR {code} "), (request, lines)
-
-    def send_sources(self):
-        self.expect("SOURCE kelp | Smith, John | 2019 | Kelp forests", "OK 0 open")
-        self.expect("SOURCE tides | Smith, John | 2019 | Tides", "OK 0 open")
+def send_sources(client):
+    client.expect("SOURCE kelp | Smith, John | 2019 | Kelp forests", "OK 0 open")
+    client.expect("SOURCE tides | Smith, John | 2019 | Tides", "OK 0 open")
 
 
-def command(folder):
-    return [os.environ["PROGRAM"], "--listen", f"127.0.0.1:{PORT}", "--data", folder]
-
-
-def restart(folder):
-    global server
-    if server:
-        server.kill()
-        server.wait()
-    server = subprocess.Popen(command(folder), stdout=subprocess.PIPE)
-    assert server.stdout.readline().startswith(b"listening")
-
-
-def run(folder):
-    restart(folder)
+def run(server):
+    folder = server.folder
     first = Client()
-    first.send_sources()
+    send_sources(first)
     text = "The cold water feeds the beds, and kelp grows fast [@smith] in the long days of early summer."
     first.send(f"CHAPTER 1\n{text}\n.")
     saved, status = first.send("SAVE")
@@ -64,7 +29,7 @@ def run(folder):
     [file] = os.scandir(folder)
     assert code not in file.name and file.stat().st_mode & 0o077 == os.stat(folder).st_mode & 0o077 == 0
 
-    restart(folder)
+    server.kill_and_restart()
     first = Client()
     first.expect(f"OPEN {code}", "THESIS apa | 2 | 1", "OK 0 open")
     finished, entry = text.replace("[@smith]", "(Smith, 2019)"), "Smith, J. (2019). Kelp forests."
@@ -94,13 +59,13 @@ def run(folder):
 
     third.expect("FORGET", "OK 1 open")
     third.expect("QUESTIONS", *questions)
-    third.refuses("FORGET", "missing")
-    Client().refuses(f"OPEN {code}", "missing")
-    restart(folder)
-    Client().refuses(f"OPEN {code}", "missing")
+    third.expect_refusal("FORGET", "missing")
+    Client().expect_refusal(f"OPEN {code}", "missing")
+    server.kill_and_restart()
+    Client().expect_refusal(f"OPEN {code}", "missing")
 
     unsaved = Client()
-    unsaved.send_sources()
+    send_sources(unsaved)
     text = "Two studies agree [@smith; smith] on the depth of the beds."
     unsaved.send(f"CHAPTER 1\n{text}\n.")
     unsaved.send("ANSWER 1.1 kelp")
@@ -109,7 +74,7 @@ def run(folder):
     lost = ["LOST 1.1 | smith | kelp", "LOST 1.2 | smith | tides"]
     asked = [line for n in (1, 2) for line in [f"ASK 1.{n} | line 1 | smith | 2 sources fit", *OPTIONS]]
     unsaved.expect(f"CHAPTER 1\n{text}\nMore follows.\n.", *lost, *asked, "OK 2 open")
-    unsaved.refuses(f"OPEN {code}", "exists")
+    unsaved.expect_refusal(f"OPEN {code}", "exists")
     assert os.listdir(folder) == []
 
     # A second server names the folder, so it stopped there and not at the port.
@@ -117,11 +82,5 @@ def run(folder):
     assert second.returncode == 1 and b"theses" in second.stderr, second
 
 
-server = None
-with tempfile.TemporaryDirectory() as parent:
-    try:
-        run(os.path.join(parent, "new", "theses"))
-    finally:
-        if server:
-            server.terminate()
-            server.wait()
+with tempfile.TemporaryDirectory() as parent, Server(os.path.join(parent, "new", "theses")) as server:
+    run(server)

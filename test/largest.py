@@ -2,34 +2,12 @@
 """Sends the built server the largest thesis that it allows, and some requests that are too large."""
 import hashlib
 import os
-import socket
-import subprocess
 import tempfile
 import time
 
-PORT = int(os.environ["PORT"])
+from built_server import Client, Server
+
 SOURCES, CHAPTERS, CITATIONS = 3_000, 100, 20_000
-
-
-class Client:
-    def __init__(self):
-        self.stream = socket.create_connection(("127.0.0.1", PORT), timeout=120).makefile("rwb")
-
-    def send(self, request):
-        """Returns the reply's lines. No text in these tests begins as a last line does."""
-        self.stream.write(request.encode() + b"\n")
-        self.stream.flush()
-        lines = []
-        while not lines or not lines[-1].startswith(("OK ", "ERR ")):
-            line = self.stream.readline().decode()
-            assert line, "the connection was closed"
-            lines.append(line.rstrip("\n"))
-        return lines
-
-    def expect(self, request, last_line):
-        lines = self.send(request)
-        assert lines[-1].startswith(last_line), (request[:60], lines[-1])
-        return lines
 
 
 def chapter(number, text):
@@ -38,16 +16,16 @@ def chapter(number, text):
 
 def come_back(client):
     """Saves the thesis, and returns a new connection that has opened it."""
-    code = client.expect("SAVE", "OK")[0].split()[1]
+    code = client.expect_status("SAVE", "OK")[0].split()[1]
     questions, back = client.send("QUESTIONS"), Client()
     start = time.monotonic()
-    assert back.expect(f"OPEN {code}", "OK")[1:] == questions
+    assert back.expect_status(f"OPEN {code}", "OK")[1:] == questions
     assert time.monotonic() - start < 10
     return back
 
 
 def saved_bytes():
-    return sum(entry.stat().st_size for entry in os.scandir(folder.name))
+    return sum(entry.stat().st_size for entry in os.scandir(folder))
 
 
 def largest_thesis():
@@ -55,18 +33,18 @@ def largest_thesis():
     client = Client()
     for n in range(SOURCES):
         authors = f"Smith, Name{n % 50}; Lee; Other{n % 7}; Wu; Diaz"
-        client.expect(f"SOURCE k{n} | {authors} | 2019 | Topic{n} | {'p' * 275}", "OK")
-    client.expect("SOURCE extra | Lee | 2001 | Extra", "ERR limit")
+        client.expect_status(f"SOURCE k{n} | {authors} | 2019 | Topic{n} | {'p' * 275}", "OK")
+    client.expect_status("SOURCE extra | Lee | 2001 | Extra", "ERR limit")
 
     each, prose = CITATIONS // CHAPTERS, "word " * 163
     for number in range(CHAPTERS):
         works = [(number * 30 + i * 7) % SOURCES for i in range(each)]
         text = "\n".join(f"{n} {prose}[@smith topic{n}]" for n in works)
-        client.expect(chapter(number, text), "OK 0 open")
-    client.expect(chapter(0, "[@k0]" * (each + 1)), "ERR limit at most 20000 citations")
-    client.expect(chapter(0, "x" * (1 << 20)), "ERR limit at most 16777216 bytes in a thesis")
+        client.expect_status(chapter(number, text), "OK 0 open")
+    client.expect_status(chapter(0, "[@k0]" * (each + 1)), "ERR limit at most 20000 citations")
+    client.expect_status(chapter(0, "x" * (1 << 20)), "ERR limit at most 16777216 bytes in a thesis")
 
-    lines = client.expect("FINISH", "OK 0 open")
+    lines = client.expect_status("FINISH", "OK 0 open")
     cited = [line.split(f" {prose}") for line in lines if prose in line]
     assert len(cited) == CITATIONS
     assert len({tuple(pair) for pair in cited}) == len({form for _, form in cited}) == SOURCES
@@ -76,16 +54,16 @@ def largest_thesis():
     client = come_back(client)
     assert client.send("FINISH") == lines
     before = saved_bytes()
-    client.expect("ANSWER 1.1 k0", "OK 0 open")
+    client.expect_status("ANSWER 1.1 k0", "OK 0 open")
     assert 0 < saved_bytes() - before < 100
 
 
 def many_new_sources_at_once():
     client = Client()
     for n in range(SOURCES):
-        client.expect(f"SOURCE k{n} | Smith | 2019 | Topic {n:04}", "OK")
-    client.expect(chapter(1, "".join(f"[@k{n}]" for n in range(1, SOURCES, 2))), "OK 0 open")
-    lines = client.expect(chapter(2, "".join(f"[@k{n}]" for n in range(0, SOURCES, 2))), "OK 0")
+        client.expect_status(f"SOURCE k{n} | Smith | 2019 | Topic {n:04}", "OK")
+    client.expect_status(chapter(1, "".join(f"[@k{n}]" for n in range(1, SOURCES, 2))), "OK 0 open")
+    lines = client.expect_status(chapter(2, "".join(f"[@k{n}]" for n in range(0, SOURCES, 2))), "OK 0")
     assert sum(line.startswith("AFFECTED") for line in lines) == SOURCES // 2
 
 
@@ -94,11 +72,11 @@ def most_lookalikes_in_sentences():
     client = Client()
     for n in range(SOURCES):
         authors = ["Lee; Park", "Lee and Park"][n % 2]
-        client.expect(f"SOURCE k{n} | {authors} | 2019 | Topic {n:04}", "OK")
+        client.expect_status(f"SOURCE k{n} | {authors} | 2019 | Topic {n:04}", "OK")
     keys = ";".join(f"k{n % SOURCES}" for n in range(CITATIONS))
-    client.expect(chapter(1, f"[@{keys}]"), "OK 0 open")
-    client.expect(chapter(1, f"[@+{keys}]"), "OK 0 open")
-    lines = client.expect("FINISH", "OK 0 open")
+    client.expect_status(chapter(1, f"[@{keys}]"), "OK 0 open")
+    client.expect_status(chapter(1, f"[@+{keys}]"), "OK 0 open")
+    lines = client.expect_status("FINISH", "OK 0 open")
     cited = lines[1].replace(", and ", ", ").split(", ")
     assert len(cited) == CITATIONS and len(set(cited)) == SOURCES
     assert all(form.startswith("Lee and Park (2019") for form in cited)
@@ -109,10 +87,10 @@ def many_questions_about_many_words():
     client = Client()
     for n in range(130):
         title = " ".join(f"{n * 1_300 + i:05x}" for i in range(1_300))
-        client.expect(f"SOURCE k{n} | Smith | 2019 | {title}", "OK")
+        client.expect_status(f"SOURCE k{n} | Smith | 2019 | {title}", "OK")
     marker = "[@" + " ".join(f"zz{i:03}" for i in range(40)) + "]"
-    client.expect(chapter(1, marker * (CITATIONS - 3_000)), "OK 17000 open")
-    client.expect(chapter(2, "[@smith]" * 3_000), "OK 20000 open")
+    client.expect_status(chapter(1, marker * (CITATIONS - 3_000)), "OK 17000 open")
+    client.expect_status(chapter(2, "[@smith]" * 3_000), "OK 20000 open")
 
 
 def most_rivals():
@@ -120,8 +98,8 @@ def most_rivals():
     client = Client()
     for n in range(SOURCES):
         author = ["U.S. EPA", "US E.P.A.", "US EPA"][n % 3]
-        client.expect(f"SOURCE k{n} | {author} | 2019 | {'' if n else 'The '}L'air {n}", "OK")
-    lines = client.expect(chapter(1, "[@the U.S. EPA air]" * CITATIONS), f"OK {CITATIONS} open")
+        client.expect_status(f"SOURCE k{n} | {author} | 2019 | {'' if n else 'The '}L'air {n}", "OK")
+    lines = client.expect_status(chapter(1, "[@the U.S. EPA air]" * CITATIONS), f"OK {CITATIONS} open")
     assert lines[0].endswith(f"| {SOURCES} sources fit")
     come_back(client)
 
@@ -130,19 +108,19 @@ def largest_damage():
     """The last two changes are as large as can be, and have lost their headers' sizes."""
     client = Client()
     for number in range(3):
-        client.expect(chapter(number, "x" * ((4 << 20) - 1)), "OK")
-    code = client.expect("SAVE", "OK")[0].split()[1]
-    path = os.path.join(folder.name, hashlib.sha256(code.encode()).hexdigest())
+        client.expect_status(chapter(number, "x" * ((4 << 20) - 1)), "OK")
+    code = client.expect_status("SAVE", "OK")[0].split()[1]
+    path = os.path.join(folder, hashlib.sha256(code.encode()).hexdigest())
     starts = []
     for letter in "yz":
         starts.append(os.path.getsize(path))
-        client.expect(chapter(3, letter * ((4 << 20) - 1)), "OK")
+        client.expect_status(chapter(3, letter * ((4 << 20) - 1)), "OK")
 
     with open(path, "r+b") as file:
         for start in starts:
             file.seek(start + 4)
             file.write(bytes(8))
-    Client().expect(f"OPEN {code}", "ERR storage")
+    Client().expect_status(f"OPEN {code}", "ERR storage")
 
 
 def longest_dotted_citations():
@@ -150,30 +128,30 @@ def longest_dotted_citations():
     client = Client()
     marker = "[@" + ".".join(["abcdefghijk"] * 40) + "]"
     for number in range(4):
-        client.expect(chapter(number, marker * (CITATIONS // 4)), "OK")
-    come_back(client).expect("STYLE harvard", f"OK {CITATIONS} open")
+        client.expect_status(chapter(number, marker * (CITATIONS // 4)), "OK")
+    come_back(client).expect_status("STYLE harvard", f"OK {CITATIONS} open")
 
 
 def longest_author_lists():
     client = Client()
     for n in range(130):
-        client.expect(f"SOURCE k{n} | {'a;' * 4_000}b{n} | 2019 | T{n}", "OK")
-    client.expect(chapter(1, "".join(f"[@k{n % 130}]" for n in range(CITATIONS))), "OK 0 open")
-    client.expect("FINISH", "ERR limit")
+        client.expect_status(f"SOURCE k{n} | {'a;' * 4_000}b{n} | 2019 | T{n}", "OK")
+    client.expect_status(chapter(1, "".join(f"[@k{n % 130}]" for n in range(CITATIONS))), "OK 0 open")
+    client.expect_status("FINISH", "ERR limit")
     client = come_back(client)
-    client.expect("FINISH", "ERR limit")
-    client.expect(chapter(1, "".join(f"[@+k{n % 130}]" for n in range(CITATIONS))), "OK 0 open")
-    client.expect("FINISH", "ERR limit")
+    client.expect_status("FINISH", "ERR limit")
+    client.expect_status(chapter(1, "".join(f"[@+k{n % 130}]" for n in range(CITATIONS))), "OK 0 open")
+    client.expect_status("FINISH", "ERR limit")
 
 
 def largest_chapter():
     client = Client()
-    client.expect(chapter(1, "\n" * ((4 << 20) - 1)), "OK")
-    client.expect(chapter(1, "x" * ((4 << 20) - 1)), "OK")
-    client.expect(chapter(1, "x" * (4 << 20)), "ERR limit")
-    client.expect(chapter(1, "x" * (9 << 20) + "\nQUIT"), "ERR limit")
-    client.expect(chapter(1, "[@a]" * ((1 << 20) - 1)), "ERR limit")
-    assert len(client.expect("FINISH", "OK")[1]) == (4 << 20) - 1
+    client.expect_status(chapter(1, "\n" * ((4 << 20) - 1)), "OK")
+    client.expect_status(chapter(1, "x" * ((4 << 20) - 1)), "OK")
+    client.expect_status(chapter(1, "x" * (4 << 20)), "ERR limit")
+    client.expect_status(chapter(1, "x" * (9 << 20) + "\nQUIT"), "ERR limit")
+    client.expect_status(chapter(1, "[@a]" * ((1 << 20) - 1)), "ERR limit")
+    assert len(client.expect_status("FINISH", "OK")[1]) == (4 << 20) - 1
 
 
 def largest_edits():
@@ -181,41 +159,35 @@ def largest_edits():
     markers = "".join(f"[@lee {n}]" for n in range(CITATIONS))
     for prose in ["a " * 1_980_000, "a" * 3_960_000]:
         client = Client()
-        client.expect("SOURCE k | Lee | 2001 | Ice", "OK")
-        client.expect(chapter(1, prose + markers), "OK")
+        client.expect_status("SOURCE k | Lee | 2001 | Ice", "OK")
+        client.expect_status(chapter(1, prose + markers), "OK")
         for position in range(1, CITATIONS, 1_000):
-            client.expect(f"ANSWER 1.{position} k", "OK")
+            client.expect_status(f"ANSWER 1.{position} k", "OK")
         last_line = client.send("QUESTIONS")[-1]
         client = come_back(client)
-        lines = client.expect(chapter(1, f"{prose}![@new]{markers[:-11]}"), last_line)
+        lines = client.expect_status(chapter(1, f"{prose}![@new]{markers[:-11]}"), last_line)
         assert not any(line.startswith("LOST") for line in lines)
-        lines = client.expect(chapter(1, f"{prose}{markers} more"), "OK")
+        lines = client.expect_status(chapter(1, f"{prose}{markers} more"), "OK")
         assert sum(line.startswith("LOST") for line in lines) == 20
 
 
 def months_of_drafts():
     client, before = Client(), saved_bytes()
-    client.expect("SAVE", "OK")
+    client.expect_status("SAVE", "OK")
     for draft in range(20):
-        client.expect(chapter(1, f"{draft:02}" * (2_000_000)), "OK")
+        client.expect_status(chapter(1, f"{draft:02}" * (2_000_000)), "OK")
         assert saved_bytes() - before < 8_100_000
 
 
 def longest_command():
     client = Client()
-    client.expect(chapter("1".ljust((4 << 20) - len("CHAPTER ")), "QUIT"), "ERR limit")
+    client.expect_status(chapter("1".ljust((4 << 20) - len("CHAPTER ")), "QUIT"), "ERR limit")
     client.stream.write(chapter("1".ljust(4 << 20), "QUIT").encode() + b"\n")
     client.stream.flush()
     assert client.stream.read() == b"BYE that line is far too long\n"
 
 
-folder = tempfile.TemporaryDirectory()
-server = subprocess.Popen(
-    [os.environ["PROGRAM"], "--listen", f"127.0.0.1:{PORT}", "--data", folder.name],
-    stdout=subprocess.PIPE,
-)
-try:
-    assert server.stdout.readline().startswith(b"listening")
+with tempfile.TemporaryDirectory() as folder, Server(folder):
     for case in [
         largest_thesis,
         many_new_sources_at_once,
@@ -233,7 +205,3 @@ try:
         start = time.monotonic()
         case()
         print(f"{case.__name__}: {time.monotonic() - start:.1f} s")
-finally:
-    server.terminate()
-    server.wait()
-    folder.cleanup()
