@@ -33,6 +33,159 @@ fn outcome_of(requests: [Text]) -> Text {
   panic("a finished citation is of some source")
 }
 
+// Whether a citation is matched with the only source, which is "authors | year | title".
+fn cites(rough: Str, line: Str) -> Bool { outcome(rough, ["k | {line}"]) == "k" }
+
+// ## Certain or not
+
+const listed: List<Text> = [
+  "a | Smith, John | 2019 | Kelp forests",
+  "b | Smith, John | 2019 | Tides",
+  "c | Smith, Kate; Lee, Ann; Müller, Eva | 2020 | Tides and sand",
+  "rev-1 | Jones, Mary | n.d. | Reading Darwin",
+]
+
+test "a citation that fits one source, and names its first author or key, is certain" {
+  (rough, key) = each(
+    ("smith kelp", "a"),
+    ("KELP, Smith (2019)", "a"),
+    ("b", "b"),
+    ("smith 2020", "c"),
+    ("K. Smith", "c"),
+    ("Smith et al.", "c"),
+    ("smith & muller", "c"),
+    ("jones", "rev-1"),
+    ("Jones n.d.", "rev-1"),
+    ("rev-1", "rev-1"),
+  )
+  expect outcome(rough, listed) == key
+}
+
+test "any other citation is uncertain, and the closest sources are offered" {
+  (rough, offered) = each(
+    ("smith", "? a b c"),
+    ("smith 2019", "? a b"),
+    ("smith tides", "? b c"),
+    ("darwin", "? rev-1"),
+    ("lee 2020", "? c"),
+    ("smyth kelp", "~ a"),
+    ("smith forest", "~ a"),
+    ("smith 2019a", "~ a b"),
+    ("a", "? a c"),  // It's one source's key, and Ann Lee's initial.
+    ("nobody", "~ "),
+  )
+  expect outcome(rough, listed) == offered
+}
+
+// ## Naming the first author
+
+test "part of a surname doesn't name its author if the title or a co-author has that word too" {
+  expect not cites("darwin origin of species", "Museum of Kent | 2009 | Darwin: Origin of Species")
+  expect not cites("smith and lee", "Food and Sea Office; Smith; Lee | 2019 | Kelp")
+  expect not cites("bank of kent", "Office of Tides; Bank of Kent | 2019 | Kelp")
+  expect not cites("kelp", "??? | 2019 | Kelp")
+
+  expect cites("berg kelp", "van der Berg, Eva | 2019 | Kelp")
+  expect cites("museum of kent", "Museum of Kent | 2009 | A museum of Kent")
+  expect cites("darwin", "Darwin, Charles; Darwin, Francis | 1887 | Life of Darwin")
+}
+
+test "a small word doesn't name an organization, even if the title lacks it" {
+  expect not cites("darwin origin of species", "Museum of Kent | 2009 | Darwin: origin, species")
+  expect not cites("darwin the beagle", "The Royal Society | 2009 | Darwin and his Beagle")
+}
+
+table Body | surname: Str                      | known_as: Str {
+  museum   | "Museum of Kent"                  | "museum"
+  society  | "The Royal Society"               | "royal"
+  center   | "Center For Birds In The Wild"    | "birds"
+  panel    | "Panel on Access to Water at Sea" | "sea"
+  charity  | "A Home by an Oak"                | "oak"
+  friends  | "Friends with Boats from Kent"    | "boats"
+  news     | "BBC News"                        | "bbc"
+}
+
+// A citation of more than 40 words is refused.
+type Joiners = List<Small> where it.size <= 38
+
+test "a title's words never cite a work without its author, whatever joins them" (
+  body: Body,
+  joiners: Joiners,
+) {
+  line = "{body.surname} | 2009 | Darwin: species"
+  expect not cites("darwin {spaced(joiners)} species", line)
+  expect cites("{body.known_as} darwin", line)
+}
+
+// ## Strays
+
+test "another person's initial or name, or another year, isn't found elsewhere in a source" {
+  expect not cites(
+    each("K. Smith 2019", "Kate Smith", "A. Smith 2019"),
+    "Smith, John; Lee, Kate | 2019 | A history of kelp",
+  )
+  expect not cites("K. Smith", "Smith, John; Smith, Kate | 2019 | Kelp")
+  expect not cites("D. Smith", "Smith, John | n.d. | Kelp")
+  expect not cites("Smith 2019", "Smith, John | 2021 | The 2019 floods")
+}
+
+table Writer | surname: Str | given: Str {
+  john       | "Smith"      | "John"
+  kate       | "Smith"      | "Kate Ruth"
+  ann        | "Smith"      | "Ann"
+  dan        | "Smith"      | "Dan"
+  sam        | "Smith"      | "Sam"
+  lee        | "Lee"        | "Kate"
+  berg       | "van Berg"   | "Ann Ruth"
+}
+
+table Topic | title: Str {
+  kelp      | "Kelp"
+  history   | "A history of kelp"
+  floods    | "The 2019 floods"
+  vitamin   | "Vitamin K"
+  policy    | "U.S. policy in 2020"
+}
+
+table When | text: Str {
+  earlier  | "2019"
+  later    | "2020"
+  undated  | "n.d."
+}
+
+type CoAuthors = List<Writer> where it.size <= 4
+
+data Work { first: Writer, others: CoAuthors, when: When, topic: Topic }
+
+fn Work.line(self) -> Text {
+  names = ([@first] + @others).map(writer => "{writer.surname}, {writer.given}")
+  "{names.join("; ")} | {@when.text} | {@topic.title}"
+}
+
+test "a name and a year cite only a work whose first author and year they are" (work: Work) {
+  for writer in Writer.all {
+    for given in [writer.given, writer.given.first_bytes(1)] {
+      name = "{given} {writer.surname}"
+      expect cites(name, work.line()) == (writer == work.first)
+      for when in When.all {
+        expect cites("{name} {when.text}", work.line())
+          == (writer == work.first and when == work.when)
+      }
+    }
+  }
+}
+
+test "a citation may also give the title, and a co-author's name or initial" (work: Work) {
+  name = "{work.first.given} {work.first.surname}"
+  expect cites("{work.topic.title} {name} {work.when.text}", work.line())
+  for other in work.others {
+    if other.surname == work.first.surname { continue }
+    for given in [other.given, other.given.first_bytes(1)] {
+      expect cites("{name} and {given} {other.surname}", work.line())
+    }
+  }
+}
+
 // ## Apostrophes
 
 test "a title's word counts after an apostrophe" {
