@@ -1,19 +1,11 @@
 // Sources to draw in tests. There are few names and years, so that works often look alike.
 import ./dialogue { send }
+import ./people { byline, Namesake, Person }
 import ./session { Session }
 import ./style { Style }
 
-pub table Person | surname: Str      | given: Str {
-  john           | "Smith"           | "John"
-  jane           | "Smith"           | "Jane"
-  kate           | "Smith"           | "Kate"
-  initial        | "Smith"           | "J."
-  only_smith     | "Smith"           | ""
-  ann            | "Lee"             | "Ann"
-  bo             | "Lee"             | "Bo"
-  lookalike      | "Smith et al."    | ""
-  office         | "Office of Tides" | ""
-}
+// The model knows only given names of one word.
+type Author = Person where Namesake.of(it) is not none or it is :bo_lee | :lookalike | :office
 
 pub table Title | text: Str {
   kelp          | "Kelp"
@@ -26,9 +18,9 @@ pub table Title | text: Str {
   edge          | "Kelp's edge"
 }
 
-pub type CoAuthors = List<Person> where it.size <= 4
+pub type CoAuthors = List<Author> where it.size <= 4
 
-pub data Book { first: Person, others: CoAuthors, is_later: Bool, title: Title }
+pub data Book { first: Author, others: CoAuthors, is_later: Bool, title: Title }
 
 pub fn Book.authors(self) -> List<Person> { [@first] + @others }
 
@@ -38,8 +30,7 @@ pub fn Book.year(self) -> Int {
 
 // What follows SOURCE or CORRECT. The details repeat the key, which shows whose entry is whose.
 pub fn Book.line(self, key: Str) -> Text {
-  names = @authors().map(person => "{person.surname}, {person.given}").join("; ")
-  "{key} | {names} | {@year()} | {@title.text} | {key}"
+  "{key} | {byline(@authors())} | {@year()} | {@title.text} | {key}"
 }
 
 // The short form and the entry of each cited work, by its key.

@@ -1,5 +1,6 @@
-import ./books { Book, Finished, Person }
+import ./books { Book, Finished }
 import ./dialogue { kelp, sand, send, session_with, tides }
+import ./people { Person }
 import ./session { Session }
 import ./style { Style }
 

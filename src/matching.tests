@@ -1,5 +1,6 @@
 // Which work a rough citation means, and which are offered, as the writer sees it.
 import ./dialogue { send, session_with }
+import ./people { byline, Person }
 import ./session { Session }
 
 // The key that a citation is matched with, or "?" and the keys that fit, or "~" and the closest. It
@@ -129,15 +130,10 @@ test "another person's initial or name, or another year, isn't found elsewhere i
   expect not cites("Smith 2019", "Smith, John | 2021 | The 2019 floods")
 }
 
-table Writer | surname: Str | given: Str {
-  john       | "Smith"      | "John"
-  kate       | "Smith"      | "Kate Ruth"
-  ann        | "Smith"      | "Ann"
-  dan        | "Smith"      | "Dan"
-  sam        | "Smith"      | "Sam"
-  lee        | "Lee"        | "Kate"
-  berg       | "van Berg"   | "Ann Ruth"
-}
+// No two with one surname share an initial, but each initial may be found elsewhere in a work.
+const writers: List<Person> = [:john, :kate_ruth, :ann, :dan, :sam, :kate_lee, :berg]
+
+type Writer = Person where writers.has(it)
 
 table Topic | title: Str {
   kelp      | "Kelp"
@@ -158,12 +154,11 @@ type CoAuthors = List<Writer> where it.size <= 4
 data Work { first: Writer, others: CoAuthors, when: When, topic: Topic }
 
 fn Work.line(self) -> Text {
-  names = ([@first] + @others).map(writer => "{writer.surname}, {writer.given}")
-  "{names.join("; ")} | {@when.text} | {@topic.title}"
+  "{byline([@first] + @others)} | {@when.text} | {@topic.title}"
 }
 
 test "a name and a year cite only a work whose first author and year they are" (work: Work) {
-  for writer in Writer.all {
+  for writer in writers {
     for given in [writer.given, writer.given.first_bytes(1)] {
       name = "{given} {writer.surname}"
       expect cites(name, work.line()) == (writer == work.first)

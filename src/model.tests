@@ -1,6 +1,7 @@
 // A slow, plain model of a dialogue, written from README.md and NOTES.md. It says which requests
 // are refused and which work each citation means, and shares no code with the server.
-import ./books { Book, Person }
+import ./books { Book }
+import ./people { Person }
 import ./style { Style }
 
 // The writer has a few books on her shelf, which she may cite before she submits them.

@@ -1,4 +1,5 @@
 import ./dialogue { sand, send, session_with }
+import ./people { byline, Namesake }
 
 // Each work is "authors | year".
 fn forms_of(style: Style, lines: [Str]) -> List<Text> {
@@ -96,20 +97,10 @@ test "a sentence has the letters past z too" {
   expect finished.ends_with("\nLee, A., & Park, M. (n.d.-aa). Part 27.\nOK 0 open\n")
 }
 
-table Person | name: Str {
-  john       | "Smith, John"
-  jane       | "Smith, Jane"
-  initial    | "Smith, J."
-  kate       | "Smith, Kate"
-  only_smith | "Smith"
-  lee        | "Lee, Ann"
-}
-
-data Work { first: Person, others: List<Person>, is_later: Bool }
+data Work { first: Namesake, others: List<Namesake>, is_later: Bool }
 
 fn Work.line(self) -> Text {
-  names = [@first.name] + @others.map(person => person.name)
-  "{names.join("; ")} | {if @is_later { 2020 } else { 2019 }}"
+  "{byline([@first] + @others)} | {if @is_later { 2020 } else { 2019 }}"
 }
 
 test "short forms differ, and letters are a last resort" (style: Style, works: List<Work>) {
@@ -175,7 +166,7 @@ test "an author's own & keeps its work apart, unless a third looks like both" {
   expect send(edit session, "FINISH").lines()[1] == "Lee and Park (2020b) and Lee & Park (2020c)"
 }
 
-table Byline | text: Str {
+table Credit | text: Str {
   two        | "Lee; Park"
   with_and   | "Lee and Park"
   loud_and   | "LEE AND PARK"
@@ -186,16 +177,16 @@ table Byline | text: Str {
   and_last   | "Lee; Park and Wu"
 }
 
-fn Byline.spoken(self) -> Text { @text.replace(";", " and") }
+fn Credit.spoken(self) -> Text { @text.replace(";", " and") }
 
 test "no two works read alike in a sentence, and each has its names and letter there" (
   style: Style,
-  works: List<(Byline, Bool)>,
+  works: List<(Credit, Bool)>,
 ) {
   var session = session_with([]), text = "Text\n"
   _ = send(edit session, "STYLE {style.name}")
-  for at, (byline, has_plus) in works {
-    _ = send(edit session, "SOURCE k{at} | {byline.text} | 2020 | Part {at}")
+  for at, (credit, has_plus) in works {
+    _ = send(edit session, "SOURCE k{at} | {credit.text} | 2020 | Part {at}")
     text += "[@k{at}]/{if has_plus { "[@+k{at}]" } else { "" }}\n"
   }
 
@@ -206,12 +197,12 @@ test "no two works read alike in a sentence, and each has its names and letter t
     date = bracketed.trim_suffix(")").cut_last(' ').1 else panic("there's a date")
     expect readings.add(bracketed.lower_ascii())
 
-    (byline, has_plus) = works[at]
-    spoken = "{byline.spoken()} ({date})"
+    (credit, has_plus) = works[at]
+    spoken = "{credit.spoken()} ({date})"
     if has_plus { expect in_sentence == spoken }
 
     // A reader may also take a citation in a sentence for a work that's only in parentheses.
-    if works.any(it => it.1 and it.0.spoken().equals_no_case_ascii(byline.spoken())) {
+    if works.any(it => it.1 and it.0.spoken().equals_no_case_ascii(credit.spoken())) {
       expect readings.add(spoken.lower_ascii())
     }
   }
