@@ -1,12 +1,16 @@
 // The format of a saved thesis's file. Its first record holds the whole thesis, and each later one
-// the entries of one request, so that a crash can't leave part of a request.
+// the items of one request, so that a crash can't leave part of a request.
 import bytes { Bytes }
 import crc
 import cursor
-import ./entries { Entry }
+import ./saved_items { Item }
 
-data Record { entries: List<Entry> }
-Record is Bytes { is_saved = true }
+data Record { items: List<Item> }
+
+Record is Bytes {
+  is_saved = true
+  items as "entries"
+}
 
 // ## A record's parts
 
@@ -15,14 +19,14 @@ const mark: [u8; 4] = [0xff, 'T', 'C', 'S']
 const header_size = 12
 
 // Stet's binary format (`stet doc BYTES`) begins every payload in the same way. 0x81 is the tag of
-// a record with one field, and the next two bytes are the hash of that field's name, "entries".
+// a record with one field, and the next two bytes are the hash of its name in the file, "entries".
 const opening: [u8; 3] = [0x81, 0xab, 0xed]
 
 // The field is a list, so one of the format's tags for a list comes next.
 fn is_list_tag(byte: u8) -> Bool { byte is 0x60..=0x7f }
 
-pub fn encode(take entries: List<Entry>) -> List<u8> {
-  payload = bytes.encode(Record { entries })
+pub fn encode(take items: List<Item>) -> List<u8> {
+  payload = bytes.encode(Record { items })
   concat([mark, u32(payload.size).be_bytes(), checksum(payload).be_bytes(), payload])
 }
 
@@ -53,11 +57,11 @@ fn Header.payload(self) -> [u8]? {
 
 // Returns none if the file is damaged. A crash can only tear the last record, which never got OK
 // and is left out. It can't tear the first, since the file appears with that one whole.
-pub fn decode(file: [u8]) -> List<Entry>? {
-  var found = List<Entry>(), end = 0
+pub fn decode(file: [u8]) -> List<Item>? {
+  var found = List<Item>(), end = 0
   while read_header(file[end..])?.payload() is some(payload) {
     record = try bytes.try_decode<Record>(payload)
-    found.append(take record.entries)
+    found.append(take record.items)
     end += header_size + payload.size
   }
 

@@ -1,10 +1,10 @@
 import ./chapter { Place }
 
-const first: List<Entry> = [:style(:harvard), :source("k", "k | Lee | 2001 | Ice")]
-const second: List<Entry> = [:chapter(1, "[@lee]\n"), :answer(Place { chapter: 1, index: 0 }, "k")]
-const third: List<Entry> = [:style(:chicago)]
+const first: List<Item> = [:style(:harvard), :source("k", "k | Lee | 2001 | Ice")]
+const second: List<Item> = [:chapter(1, "[@lee]\n"), :answer(Place { chapter: 1, index: 0 }, "k")]
+const third: List<Item> = [:style(:chicago)]
 
-test "records read back as they were written" (whole: List<Entry>, changes: List<List<Entry>>) {
+test "records read back as they were written" (whole: List<Item>, changes: List<List<Item>>) {
   file = encode(whole) + changes.flat_map(change => encode(change))
   expect decode(file) == whole + changes.flat_map(change => change)
 }
@@ -31,7 +31,7 @@ test "a file without the whole of its first record is damaged, and not an empty 
 
 // ## Telling damage from a crash
 
-type Change = List<Entry> where not it.is_empty()
+type Change = List<Item> where not it.is_empty()
 
 // What may become of a record. Each position is taken modulo its size.
 type Harm = changed(at: u16, bits: u8) | zeroed(from: u16) | overwritten(from: u16) | cut(at: u16)
@@ -84,7 +84,7 @@ test "zeros from anywhere after a change's size to the end of a later change are
 
 // A text of 255 bytes that begins with "TCS" spells a record's mark. This one goes on as much like
 // a record as UTF-8 can.
-fn awkward() -> List<Entry> {
+fn awkward() -> List<Item> {
   [:chapter(2, "TCS\u{0}\u{0}\u{0}\u{3}123\u{206b}\u{d000}{"-".repeat(239)}")]
 }
 
@@ -111,8 +111,8 @@ test "a power cut may lose any of the last change's disk blocks, wherever they b
   }
 }
 
-test "every record begins in a way that's recognized, however many entries it has" {
-  expect begins_record(encode(List.filled(each(0, 1, 23, 24, 300, 70_000), Entry.style(:apa))))
+test "every record begins in a way that's recognized, however many items it has" {
+  expect begins_record(encode(List.filled(each(0, 1, 23, 24, 300, 70_000), Item.style(:apa))))
 }
 
 test "the opening has the hash of the field's name" {

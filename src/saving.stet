@@ -1,7 +1,7 @@
 // Responds on a server that has a folder for saved theses. A change to a saved thesis is on the
 // disk before its reply is returned.
 import io
-import ./entries
+import ./saved_items
 import ./holds { Hold, Turn }
 import ./protocol { Request }
 import ./refusal { Refusal }
@@ -75,7 +75,7 @@ pub fn respond(
 
   edit held = saved else return session.respond(request)
   reply = session.respond(request)
-  change = entries.of_request(request, session.thesis)
+  change = saved_items.of_request(request, session.thesis)
   if change.is_empty() { return reply }
 
   _turn = held.wait_for_turn()

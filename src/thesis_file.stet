@@ -4,7 +4,7 @@ import file_changes
 import io
 import sha256
 import system
-import ./entries { Entry }
+import ./saved_items { Item }
 import ./records
 import ./refusal { Refusal }
 import ./session { off_core }
@@ -37,7 +37,7 @@ pub fn ThesisFile.read(self, folder: Path) -> Thesis? {
   path: Path = "{folder}/{@name}"
   file = io.read(path) catch io.Error { reason: :missing, .. } { return none }
   found = off_core(() => records.decode(file)) else fail io.error(path, :invalid)
-  off_core(() => entries.restore(found)) catch Refusal(_) { fail io.error(path, :invalid) }
+  off_core(() => saved_items.restore(found)) catch Refusal(_) { fail io.error(path, :invalid) }
 }
 
 // Replaces the file in one step, even if the power fails.
@@ -45,13 +45,13 @@ pub fn ThesisFile.write(edit self, folder: Path, thesis: Thesis) {
   claim if succeeds { io.save returned _ }
 
   @room = 0
-  record = off_core(() => records.encode(entries.of_thesis(thesis)))
+  record = off_core(() => records.encode(saved_items.of_thesis(thesis)))
   io.save("{folder}/{@name}", record)
   (@size, @room) = (record.size, record.size + spare_size)
 }
 
 // Returns once the change is on the disk. `thesis` is as that change left it.
-pub fn ThesisFile.add(edit self, folder: Path, thesis: Thesis, take change: List<Entry>) {
+pub fn ThesisFile.add(edit self, folder: Path, thesis: Thesis, take change: List<Item>) {
   claim if succeeds { io.save returned _ or io.Appender.sync returned _ }
   claim if succeeds {
     after io.Appender.add returned _ { io.Appender.sync returned _ }

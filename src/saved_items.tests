@@ -3,7 +3,7 @@ import ./model { Model, Script }
 import ./session { Session }
 
 test "a session that's restored at any point goes on as if it had never stopped" (script: Script) {
-  var plain = Model { shelf: script.shelf }, unbroken = Session(), history = List<Entry>()
+  var plain = Model { shelf: script.shelf }, unbroken = Session(), history = List<Item>()
   for step in script.steps() {
     request = plain.take_step(step).request
     var from_history = Session.resume(restore(history))
