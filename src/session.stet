@@ -1,10 +1,9 @@
 // One writer's dialogue. Nothing here uses the network.
-import cores
-import server/listener
 import ./chapter { Chapter, ChapterNumber, Place }
 import ./draft { Draft }
 import ./edits
 import ./finish
+import ./helper_thread { off_core }
 import ./protocol { Request }
 import ./questions
 import ./refusal { Refusal }
@@ -161,8 +160,3 @@ pub fn Session.questions(self, number: ChapterNumber?) -> Text {
 }
 
 pub fn Session.status(self) -> Text { "OK {@draft.open_questions().size} open\n" }
-
-// Runs work on a helper thread, so that a large thesis doesn't hold up other writers.
-pub fn off_core<R: Copy + Owned, E: Copy>(work: pure fn() -> R fails E) -> R {
-  cores.compute(() => work()) else fail listener.EndReason.aborted
-}

@@ -1,9 +1,9 @@
 // Handles one connection, which owns its thesis: it reads each request and sends the reply.
-import cores
 import net
 import tasks
 import server/listener
 import ./chapter { max_chapter_size }
+import ./helper_thread { off_core }
 import ./protocol
 import ./refusal { Refusal }
 import ./saving { Goodbye, Saved }
@@ -65,7 +65,7 @@ fn read_request(edit connection: listener.Connection, line: [u8]) -> protocol.Re
     fail Refusal(:limit, "at most {max_line_size} bytes in a command")
   }
 
-  cores.compute(() => protocol.parse(line, text)) else fail listener.EndReason.aborted
+  off_core(() => protocol.parse(line, text))
 }
 
 // Even a line that's too long for a command may say where some text ends. If it's too long to read

@@ -5,9 +5,9 @@ import io
 import sha256
 import system
 import ./saved_items { Item }
+import ./helper_thread { off_core }
 import ./records
 import ./refusal { Refusal }
-import ./session { off_core }
 import ./thesis { Thesis }
 
 // A file is written afresh rather than grow past twice the size it began with, and this much more.
