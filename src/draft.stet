@@ -41,8 +41,8 @@ pub spec fn means(citation: Citation, sources: [Source], id: SourceId) -> Bool {
   }
 }
 
-spec fn are_meant(works: [SourceId?], place: Chapter?, sources: [Source]) -> Bool {
-  some(chapter) = place else return works.size == 0
+spec fn are_meant(works: [SourceId?], stored: Chapter?, sources: [Source]) -> Bool {
+  some(chapter) = stored else return works.size == 0
   works.size == chapter.citations.size and every at, citation in chapter.citations {
     every id: SourceId { (works[at] == id) == means(citation, sources, id) }
   }
@@ -50,8 +50,8 @@ spec fn are_meant(works: [SourceId?], place: Chapter?, sources: [Source]) -> Boo
 
 pub fn Draft.new(thesis: Thesis) -> Draft {
   claim result.works.size == thesis.chapters.size
-  claim every number, place in thesis.chapters {
-    are_meant(result.works[number], place, thesis.references.sources)
+  claim every number, stored in thesis.chapters {
+    are_meant(result.works[number], stored, thesis.references.sources)
   }
 
   // Each short form is written from its own work's authors and date.
@@ -136,8 +136,8 @@ fn cited_ids(works: [List<SourceId?>], references: References) -> List<SourceId>
 
 fn cited_in_sentences(thesis: Thesis, works: [List<SourceId?>]) -> Set<SourceId> {
   var cited = Set<SourceId>()
-  for number, place in thesis.chapters {
-    some(chapter) = place else continue
+  for number, stored in thesis.chapters {
+    some(chapter) = stored else continue
     for at, citation in chapter.citations {
       if chapter.has_in_sentence(citation) and works[number][at] is some(id) { cited.add(id) }
     }
@@ -146,10 +146,10 @@ fn cited_in_sentences(thesis: Thesis, works: [List<SourceId?>]) -> Set<SourceId>
   cited
 }
 
-fn resolve(place: Chapter?, references: References) -> List<SourceId?> {
-  claim are_meant(result, place, references.sources)
+fn resolve(stored: Chapter?, references: References) -> List<SourceId?> {
+  claim are_meant(result, stored, references.sources)
 
-  some(chapter) = place else return []
+  some(chapter) = stored else return []
   chapter.citations.map(citation => citation.answer else certain_match(references, citation.terms))
 }
 

@@ -167,7 +167,7 @@ fn edited_by(pieces: [Piece], change: Edit) -> List<Piece> {
   }
 }
 
-// Each citation's rough words, and its setting as the ticket words it.
+// Each citation's rough words, and its setting as README.md words it.
 fn plain_citations(pieces: [Piece]) -> List<(Text, Text)> {
   var citations = List<(Text, Text)>()
   for at, piece in pieces {

@@ -116,10 +116,10 @@ pub fn write(thesis: Thesis, draft: Draft) -> Text {
   }
 
   var reply = ""
-  for number, place in thesis.chapters {
+  for number, stored in thesis.chapters {
     invariant reply.bytes == right_chapters(thesis, draft, number)
 
-    some(chapter) = place else continue
+    some(chapter) = stored else continue
     text = finished_text(thesis.style, chapter, draft.works[number], draft)
     reply.add("CHAPTER {number} {text.count("\n")}\n")
     reply.add(text)

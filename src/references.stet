@@ -32,7 +32,7 @@ pub fn References.add(edit self, take source: Source) -> SourceId {
   }
 
   if @sources.size >= max_sources { fail Refusal(:limit, "at most {max_sources} sources") }
-  @check_fits(source)
+  @check_duplicates_and_size(source)
 
   @index.add(@sources.size, source)
   @sources.push(source)
@@ -49,7 +49,7 @@ pub fn References.correct(edit self, take source: Source) -> SourceId {
   }
 
   id = @id_of(source.key)
-  @check_fits(source)
+  @check_duplicates_and_size(source)
 
   @index.remove(id, @sources[id])
   @index.add(id, source)
@@ -58,7 +58,7 @@ pub fn References.correct(edit self, take source: Source) -> SourceId {
 }
 
 // Checks a source against all those that have other keys.
-fn References.check_fits(self, source: Source) {
+fn References.check_duplicates_and_size(self, source: Source) {
   claim if succeeds {
     every other in @sources {
       other.key == source.key or not (is_same_work(other, source) or is_same_work(source, other))

@@ -16,8 +16,8 @@ pub type Item =
 pub fn of_thesis(thesis: Thesis) -> List<Item> {
   var items: List<Item> = [:style(thesis.style)]
   for source in thesis.references.sources { items.push(:source(source.key, source.line)) }
-  for number, place in thesis.chapters {
-    if place is not none { items.append(of_chapter(thesis, number)) }
+  for number, stored in thesis.chapters {
+    if stored is not none { items.append(of_chapter(thesis, number)) }
   }
 
   items

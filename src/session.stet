@@ -121,8 +121,8 @@ pub fn Session.respond(edit self, take request: Request) -> Text {
   }
 }
 
-// This is here for its claim. If two chapters are accepted in both orders, they leave the same
-// thesis, with the same answers carried over, and FINISH gives the same reply.
+// This is here for its claim. If two chapters and then FINISH are accepted in both orders, they
+// leave the same thesis, with the same answers carried over, and FINISH gives the same reply.
 pub fn uploads_finish_alike(
   session: Session,
   m: ChapterNumber,

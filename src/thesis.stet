@@ -6,7 +6,7 @@ import ./style { Style }
 
 const max_thesis_size = 16 << 20
 
-// There's a place for every chapter number.
+// The chapter that's stored under each number, if any.
 pub type Chapters = List<Chapter?> where it.size == chapter_count
 
 pub type Thesis {
@@ -52,7 +52,8 @@ pub fn Thesis.put_chapter(edit self, number: ChapterNumber, take chapter: Chapte
 }
 
 // This is here for its claim. If two chapters are accepted in both orders, they leave the same
-// thesis. Any order can be reached from any other by such swaps.
+// thesis. Any order can be reached from any other by such swaps. This also holds while a question
+// is open, when FINISH is refused and `session.uploads_finish_alike` says nothing.
 pub fn uploads_commute(
   thesis: Thesis,
   m: ChapterNumber,
@@ -72,7 +73,7 @@ pub fn uploads_commute(
 }
 
 // This is here for its claim too. The limits take two new chapters in both orders, or in neither.
-pub fn uploads_fit_alike(
+pub fn uploads_accepted_alike(
   thesis: Thesis,
   m: ChapterNumber,
   a: Chapter,
@@ -83,8 +84,8 @@ pub fn uploads_fit_alike(
   claim result
 
   var one_way = copy thesis, other_way = copy thesis
-  fits_one_way = is_accepted(edit one_way, m, a) and is_accepted(edit one_way, n, b)
-  fits_one_way == (is_accepted(edit other_way, n, b) and is_accepted(edit other_way, m, a))
+  takes_one_way = is_accepted(edit one_way, m, a) and is_accepted(edit one_way, n, b)
+  takes_one_way == (is_accepted(edit other_way, n, b) and is_accepted(edit other_way, m, a))
 }
 
 fn is_accepted(edit thesis: Thesis, number: ChapterNumber, chapter: Chapter) -> Bool {
@@ -93,21 +94,21 @@ fn is_accepted(edit thesis: Thesis, number: ChapterNumber, chapter: Chapter) -> 
 }
 
 spec fn are_within_limits(chapters: [Chapter?]) -> Bool {
-  chapters.sum(place => place?.size else 0) <= max_thesis_size
-    and chapters.sum(place => place?.citations.size else 0) <= max_citations
+  chapters.sum(stored => stored?.size else 0) <= max_thesis_size
+    and chapters.sum(stored => stored?.citations.size else 0) <= max_citations
 }
 
 fn Thesis.check_room(self, number: ChapterNumber, chapter: Chapter) {
   claim succeeds == are_within_limits(@chapters.with_item_at(number, chapter))
 
   var size = chapter.size, citations = chapter.citations.size
-  for other_number, place in @chapters {
+  for other_number, stored in @chapters {
     spec done = @chapters.with_item_at(number, none)[..other_number]
 
     invariant size == chapter.size + done.sum(it => it?.size else 0)
     invariant citations == chapter.citations.size + done.sum(it => it?.citations.size else 0)
 
-    if other_number != number and place is some(other) {
+    if other_number != number and stored is some(other) {
       size += other.size
       citations += other.citations.size
     }
