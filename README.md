@@ -146,23 +146,42 @@ Each thesis has one file, which only the server's user can read. It's written af
 
 ## Limits
 ### What can cite the wrong work without a question
-Citing a work by a distinctive key, or giving an `ANSWER`, avoids each of these.
+A match goes by words alone, so check the bibliography, and use `ANSWER` to overrule a wrong one.
 
-- **"O'Brien's" in a title doesn't have the word "O'Brien".** So `[@Smith O'Brien]` takes "Life of O'Brien" over "O'Brien's war".
+- **A work that you haven't sent can match another.** `[@World Bank 2019]` takes the World Health Organization's "Blood bank safety", and `[@Adam Smith]` takes Craig Smith's book about him. Send every source, or cite by keys.
+- **"O'Brien's" in a title doesn't have the word "O'Brien".** So `[@Smith O'Brien]` takes "Life of O'Brien" over "O'Brien's war". Cite such works by their keys.
 - **"U.S.E.P.A." isn't "US EPA",** but the one word "USEPA". A marker in one spelling passes over a source in the other, so spell a name in one way throughout.
+- **"Smith, J." and "Smith, John" are two people.** With a 2019 work under each, `[@John Smith 2019]` takes the second. Give each author's name in one way.
+- **A page that doesn't follow `|` is read as words.** `[@Smith 2019: 2]` takes "Tides, part 2" over "Kelp forests", and `[@smith kelp, p. 12]` loses its page. Always put `|` before a page.
+- **A `;` in a locator begins another citation.** `[@brown | pp. 3; 12]` also cites a source whose key is `12`. Put commas between pages.
+- **An edit can undo an overruled match.** If the answer is lost, the match applies again, and only a `LOST` line says so. Those lines are given once, and `OPEN` doesn't repeat them. So answer again after each, and check the chapter's citations if the reply was cut off.
 
-### What can lose your work
+### What can lose your text
+- **Text can run as commands** after a misspelled `CHAPTER`, or after a line of just `.` in the text. A line that reads `Forget` then deletes the saved thesis. Check the command before you paste the text, and use `<<END`.
+- **A chapter with no closing `.` swallows what follows,** even the next chapter, and so does one whose `.` has a space after it. Wait for each chapter's reply before you send more.
 - **Some damage to a saved file can't be told from a crash.** That goes for damage to just its last change, a file that's cut short, and the loss of the header that begins a change along with every later header. `OPEN` then gives the thesis as it was before that point, with no warning, and writes the file afresh. So check the `THESIS` line, and keep a backup of the folder.
-- **`LOST` lines are given once,** in the reply to `CHAPTER`, and `OPEN` doesn't repeat them. If that reply is cut off, check the chapter's citations.
+- **Replacing the folder under a running server lets a second server in,** and one can then lose the other's changes. Stop the server before you restore a backup.
+
+### What can be left uncited
+`[see @smith]`, `[-@smith]`, `[ @smith]` and `\\[@smith]` aren't markers, so they come back as they were, with no warning. Search the finished chapters for `@`.
 
 ### Names and titles that look alike
-- **One work can be listed twice if its title is punctuated in two ways.** "Kelp: a history" and "Kelp. A history" are two works, and so are "The Ph.D. glut" and "The PhD glut". Send each work once.
-- **Two citations can look the same.** Look-alike letters from different alphabets, such as a Cyrillic "С" and a Latin "C", make different names. Spell each author in one way.
+- **One work can be listed twice if it's spelled in two ways.** "The Ph.D. glut" and "The PhD glut" are two works. So are "A U.S. view" and "A US view", "Kelp: a history" and "Kelp. A history", «Kelp» and “Kelp”, and one title by "Yılmaz" and by "YILMAZ". So is one by `van der Berg, Jan` and by `Berg, Jan van der`. Send each work once.
+- **Two citations can look the same, and get no letters.** That happens with "U.S. E.P.A." and "US EPA", with "Şahin" and "ŞAHİN", and with look-alike letters such as a Cyrillic "С" and a Latin "C". Use `CORRECT` to spell each author in one way.
+- **Two works can be refused as one,** such as an author's two pieces called "Editorial" in one year. Add the journal to one's title.
+- **Different authors can get letters that they don't need,** as in `Al Smith, 2019a` and `A. L. Smith, 2019b`. The citations are still distinct, so you can leave the letters or remove them by hand.
+
+### Entries that can look wrong
+- **An organization with a comma is taken for a person,** so `Apple, Inc.` is listed as `Apple, I.` Leave the comma out.
+- **Authors in another format come out wrong.** `Lee, Ann; et al.` is cited as `Lee & et al.` List every author as `Surname, Given`.
+- **Some entries are out of the usual order.** They're sorted by given names that may not be shown, "The World Bank" is under T, and names that begin with Æ, Œ or Ħ come after Z. "A.I. and you", "À propos" and "A-level results" are filed without their first letter, and "vol. 10" comes before "vol. 2", which affects year letters too. Write "vol. 02" or "World Bank" where you can, and otherwise reorder the finished thesis by hand.
 
 ### Sizes and times
 A thesis has chapters 0 to 99, of 4 MiB each and 16 MiB in all. It may have 3,000 sources in 1 MiB, and 20,000 citations that come to 16 MiB when finished. A command has up to 8,192 bytes, and a rough citation 500 bytes and 40 words.
 
 The server says `BYE` and closes after two hours of silence, five minutes of it partway through a request, or a command of over 4 MiB. Read each reply as it comes, since a connection that has been too full to write to for a minute is reset.
+
+Send a large thesis's sources before its chapters. With 20,000 citations already sent and saved, 3,000 sources take about a minute, where they'd take a second if they came first.
 
 The server has no quotas. Within the limits, 1 MiB of contrived sources holds about 170 MB, and a contrived thesis takes 10 s of CPU for each change, or up to 30 s if its citations are all abbreviations. `OPEN` takes under a second on the largest thesis of ordinary sources, but about 18 s if 3,000 of them share a title, a year and a long list of names. Once memory is full, a writer who adds more may lose her connection.
 
