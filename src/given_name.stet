@@ -64,8 +64,12 @@ fn is_undotted_initials(name: Str, surname: Str) -> Bool {
 
 // "John Ronald" gives "J. R.", and "Jean-Paul" gives "J.-P.".
 pub fn GivenName.initials(self) -> Text {
+  if @is_undotted { initials_of(@text()) } else { initials_of(@plain) }
+}
+
+fn initials_of(name: Str) -> Text {
   // The quote that ends "J.J." isn't one more name.
-  plain = unicode.nfkc(with_plain_marks(@text())).replace(".\"", ".").replace(".'", ".")
+  plain = unicode.nfkc(with_plain_marks(name)).replace(".\"", ".").replace(".'", ".")
   parts = plain.replace(".", " ").split('-').filter(part => not part.is_blank())
   parts.map(part => part.words().map(word => dotted_initial(word)).join(" ")).join("-")
 }

@@ -10,24 +10,18 @@
 import ./references { max_sources, References }
 import ./source { Source, SourceId }
 import ./vocabulary { Need, Vocabulary }
-import ./word_index { meets_all }
+import ./word_index { fits, has_term, meets_all }
 import ./words { Term }
 
 pub fn certain_match(references: References, rough: [Term]) -> SourceId? {
   claim every id: SourceId { (result == id) == is_certain(references.sources, rough, id) }
 
-  [id] = references.index.with_all(references.sources, needs_of(rough), 2)[..] else return none
+  [id] = references.index.with_all(references.sources, rough, 2)[..] else return none
   if has_rival(references, rough, id) { return none }
 
   Source { key, vocabulary, .. } = references.sources[id]
   is_named = vocabulary.is_first_author_in(rough) and vocabulary.stray_in(rough) is none
   if is_named or words.split(key) == rough.map(term => term.word) { id } else { none }
-}
-
-fn needs_of(rough: [Term]) -> List<Need> {
-  claim every source: Vocabulary { meets_all(source, result) == fits(rough, source) }
-
-  rough.map(term => Need { term })
 }
 
 // `id` is the only source that has all the words, so it has a rival only if it loosens one.
@@ -40,7 +34,7 @@ fn has_rival(references: References, rough: [Term], id: SourceId) -> Bool {
   vocabulary = references.sources[id].vocabulary
   if rough.all(term => vocabulary.loosen(Need { term }) == Need { term }) { return false }
 
-  found = references.index.with_all(references.sources, rival_needs(rough, vocabulary), 2)
+  found = references.index.meeting_all(references.sources, rival_needs(rough, vocabulary), 2)
   prove if found.size == 2 { found[0] != found[1] }
 
   found.any(other => other != id)
@@ -80,16 +74,16 @@ pub fn question(references: References, rough: [Term]) -> Question {
 }
 
 fn fitting_and_rivals(references: References, rough: [Term]) -> List<SourceId> {
-  var needs = needs_of(rough)
-  fitting = references.index.with_all(references.sources, needs, max_sources)
+  fitting = references.index.with_all(references.sources, rough, max_sources)
   if fitting.is_empty() { return [] }
 
+  var needs = rough.map(term => Need { term })
   for id in fitting {
     needs = needs.filter_map(need => references.sources[id].vocabulary.loosen(need))
   }
 
   if needs.is_empty() { return fitting }
-  references.index.with_all(references.sources, needs, max_sources)
+  references.index.meeting_all(references.sources, needs, max_sources)
 }
 
 fn closest(references: References, rough: [Term]) -> List<SourceId> {
@@ -108,14 +102,6 @@ pub spec fn is_certain(sources: [Source], rough: [Term], id: SourceId) -> Bool {
     })
     and ((has_first_author(rough, matched.vocabulary) and has_no_stray(rough, matched.vocabulary))
       or words.split(matched.key) == rough.map(term => term.word))
-}
-
-spec fn has_term(source: Vocabulary, term: Term) -> Bool {
-  source.words.has(term.word) or source.has_whole(term)
-}
-
-spec fn fits(rough: [Term], source: Vocabulary) -> Bool {
-  rough.size > 0 and every term in rough { has_term(source, term) }
 }
 
 spec fn fits_just(sources: [Source], rough: [Term], id: SourceId) -> Bool {

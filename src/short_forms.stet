@@ -162,12 +162,14 @@ data Rank { run_key: Text, number: Int }
 // work in parentheses and another in a sentence joins their runs.
 fn ranks(stems: [Stem]) -> List<Rank> {
   keys = stems.map(stem => comparable(stem.text))
-  positions = List.filled_by(stems.size, at => at)
-  var runs = UnionFind()
-  for group in positions.group_by(at => keys[at]).values() + lookalikes_in_sentences(stems) {
+  var runs = UnionFind(), first_with_key = Map<Str, Int>()
+  for at, key in keys { _ = runs.union(first_with_key.get_or_insert(key, at), at) }
+
+  for group in lookalikes_in_sentences(stems) {
     for at in group { _ = runs.union(group[0], at) }
   }
 
+  positions = List.filled_by(stems.size, at => at)
   members = positions.group_by(at => runs.find(at))
   positions.map(at => {
     run = members[runs.find(at)]

@@ -90,6 +90,16 @@ pub fn WordIndex.remove(edit self, id: SourceId, source: Source) {
   @by_initials.remove(id, source.vocabulary.initials)
 }
 
+// ## Looking words up
+
+pub spec fn has_term(source: Vocabulary, term: Term) -> Bool {
+  source.words.has(term.word) or source.has_whole(term)
+}
+
+pub spec fn fits(rough: [Term], source: Vocabulary) -> Bool {
+  rough.size > 0 and every term in rough { has_term(source, term) }
+}
+
 // A source meets a need by its word, by the abbreviation that it's part of, or by the initials.
 spec fn meets(source: Vocabulary, need: Need) -> Bool {
   source.words.has(need.term.word)
@@ -102,10 +112,6 @@ spec fn meets(source: Vocabulary, need: Need) -> Bool {
 
 pub spec fn meets_all(source: Vocabulary, needs: [Need]) -> Bool {
   needs.size > 0 and every need in needs { meets(source, need) }
-}
-
-spec fn meets_all_at(sources: [Source], id: SourceId, needs: [Need]) -> Bool {
-  sources.get(id) is some(source) and meets_all(source.vocabulary, needs)
 }
 
 // The sources that have a need's word, and those that have its abbreviation or its initials.
@@ -145,8 +151,20 @@ fn Holders.include(self, sources: [Source], id: SourceId) -> Bool {
   @of_word.has(id) or (@others.has(id) and not sources[id].vocabulary.refuses_dots(@need.term))
 }
 
-// Returns the sources that meet every one of these needs, or the first `limit` of them.
-pub fn WordIndex.with_all(self, sources: [Source], needs: [Need], limit: Int) -> List<SourceId> {
+// Returns the sources that have every one of these terms, or the first `limit` of them.
+pub fn WordIndex.with_all(self, sources: [Source], rough: [Term], limit: Int) -> List<SourceId> {
+  proved require @is_of(sources)
+  claim result.all_distinct(id => id)
+  claim every id in result { id < sources.size and fits(rough, sources[id].vocabulary) }
+  claim every id, source in sources {
+    if fits(rough, source.vocabulary) { result.has(id) or result.size == limit }
+  }
+
+  in_all(sources, rough.map(term => @holders_of(Need { term })), limit)
+}
+
+// The same, for needs that may be looser than their terms.
+pub fn WordIndex.meeting_all(self, sources: [Source], needs: [Need], limit: Int) -> List<SourceId> {
   proved require @is_of(sources)
   claim result.all_distinct(id => id)
   claim every id in result {
@@ -157,22 +175,31 @@ pub fn WordIndex.with_all(self, sources: [Source], needs: [Need], limit: Int) ->
     if meets_all(source.vocabulary, needs) { result.has(id) or result.size == limit }
   }
 
-  var holders = List<Holders>(), found = List<SourceId>()
-  for at, need in needs {
-    invariant holders.size == at
-    invariant every i, it in holders { it.need == needs[i] and it.is_right(sources) }
+  in_all(sources, needs.map(need => @holders_of(need)), limit)
+}
 
-    holders.push(@holders_of(need))
+spec fn is_in_all(sources: [Source], holders: [Holders], id: SourceId) -> Bool {
+  some(source) = sources.get(id) else return false
+  holders.size > 0 and every it in holders { meets(source.vocabulary, it.need) }
+}
+
+fn in_all(sources: [Source], take holders: List<Holders>, limit: Int) -> List<SourceId> {
+  proved require every it in holders { it.is_right(sources) }
+  claim result.all_distinct(id => id)
+  claim every id in result { is_in_all(sources, old holders, id) }
+  claim every id in 0..sources.size {
+    if is_in_all(sources, old holders, id) { result.has(id) or result.size == limit }
   }
 
   // The rarest words rule out the most sources.
   holders.sort_by_int(it => it.of_word.size + it.others.size)
   rarest = holders.first() else return []
+  var found = List<SourceId>()
   for id in rarest.of_word {
     invariant found.all_distinct(it => it)
     invariant every any_id: SourceId {
       found.has(any_id)
-        == (meets_all_at(sources, any_id, needs)
+        == (is_in_all(sources, old holders, any_id)
           and rarest.of_word.has(any_id)
           and not _rest.has(any_id))
     }
@@ -185,7 +212,7 @@ pub fn WordIndex.with_all(self, sources: [Source], needs: [Need], limit: Int) ->
     invariant found.all_distinct(it => it)
     invariant every any_id: SourceId {
       found.has(any_id)
-        == (meets_all_at(sources, any_id, needs)
+        == (is_in_all(sources, old holders, any_id)
           and (rarest.of_word.has(any_id) or not _rest.has(any_id)))
     }
 
